@@ -1,0 +1,43 @@
+// Starts the crash dump sampling store. NOTES.md lists the rules that must always hold, and
+// `State.rules` in state.stet enforces those about stored data.
+
+import cores
+import settings
+import system
+import server/auth
+import server/config
+import server/http
+import server/saved_state
+import server/saved_state_disk
+import ./routes/reports
+import ./state { database }
+
+fn add_routes(edit router: http.Router<Text>) {
+  reports.add_routes(edit router)
+  router.health("/healthz", () => true)
+}
+
+pub fn main() {
+  system.private_file_modes()  // Dumps hold whatever was in a laptop's memory.
+  host = settings.host("HOST") else "127.0.0.1"
+  port = settings.port("PORT") else 8080
+  tokens_file = settings.path("TOKENS") else fail settings.invalid("TOKENS", "is required")
+  tokens = config.tokens_from_file(tokens_file)
+  http_config = http.Config { max_body: 65_536 }
+
+  // Check the settings first, since opening the data may upgrade it, and that can't be undone.
+  http_config.validate(host)
+  with saved_state.Store = saved_state_disk.open(database) {
+    cores.each(config.core_count(port), _ => {
+      http.serve(
+        host,
+        port,
+        http_config,
+        request => auth.by_token(request.bearer(), tokens),
+        http.coded_errors,
+        add_routes,
+        store: database.upkeep(),
+      )
+    })
+  }
+}

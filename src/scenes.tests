@@ -1,0 +1,28 @@
+// Helpers for the tests that run the real server on a simulated network, disk and clock.
+import json
+import server/scenarios { Reply, TestClient, as_user }
+import ./main
+import ./report { Report }
+
+const tokens = """
+  lap1 0 [REDACTED]
+  lap2 0 lap2-0123456789abcdef
+
+  """
+
+pub fn with_server(scene: fn()) {
+  scenarios.run(main.main, settings: ["TOKENS=tokens"], files: [("tokens", tokens)], scene)
+}
+
+pub fn client(name: Str) -> TestClient {
+  as_user(name).with_header("authorization", "Bearer {name}-0123456789abcdef")
+}
+
+pub fn laptop() -> TestClient { client("lap1") }
+
+// A report of a crash in the function `call`, with a dump of 10 bytes.
+pub fn crash(id: Str, call: Str, model: Str = "air", build: Str = "1") -> Report {
+  Report { id, model, build, calls: [call, "main"], dump_bytes: 10 }
+}
+
+pub fn send(report: Report) -> Reply { laptop().post("/reports", json.encode(report)) }
