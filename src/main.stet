@@ -9,11 +9,14 @@ import server/config
 import server/http
 import server/saved_state
 import server/saved_state_disk
+import ./routes/groups
 import ./routes/reports
+import ./signature { GenericCalls, usual_generic_calls }
 import ./state { database }
 
 fn add_routes(edit router: http.Router<Text>) {
   reports.add_routes(edit router)
+  groups.add_routes(edit router)
   router.health("/healthz", () => true)
 }
 
@@ -23,11 +26,16 @@ pub fn main() {
   port = settings.port("PORT") else 8080
   tokens_file = settings.path("TOKENS") else fail settings.invalid("TOKENS", "is required")
   tokens = config.tokens_from_file(tokens_file)
+  generic = GenericCalls {
+    patterns: settings.list("GENERIC_CALLS") else usual_generic_calls.patterns,
+  }
+
   http_config = http.Config { max_body: 65_536 }
 
   // Check the settings first, since opening the data may upgrade it, and that can't be undone.
   http_config.validate(host)
-  with saved_state.Store = saved_state_disk.open(database) {
+  with saved_state.Store = saved_state_disk.open(database),
+      settings.Given = settings.give(generic) {
     cores.each(config.core_count(port), _ => {
       http.serve(
         host,

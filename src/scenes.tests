@@ -7,6 +7,7 @@ import ./report { Report }
 const tokens = """
   lap1 0 [REDACTED]
   lap2 0 lap2-0123456789abcdef
+  erin 1 erin-0123456789abcdef
 
   """
 
@@ -19,6 +20,7 @@ pub fn client(name: Str) -> TestClient {
 }
 
 pub fn laptop() -> TestClient { client("lap1") }
+pub fn engineer() -> TestClient { client("erin") }
 
 // A report of a crash in the function `call`, with a dump of 10 bytes.
 pub fn crash(id: Str, call: Str, model: Str = "air", build: Str = "1") -> Report {

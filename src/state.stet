@@ -2,13 +2,16 @@
 import server/saved_state { Tx }
 import server/store
 import ./report { Fingerprint }
+import ./signature { SignatureId }
+import ./tally { Tally }
 
 // What's remembered of a report, so that it's recognized if it comes again.
-pub data Receipt { fingerprint: Fingerprint }
+pub data Receipt { fingerprint: Fingerprint, signature: SignatureId }
 
 pub type State {
   // By the laptop's name and the report's id. They're kept for good, so they're on disk.
   pub receipts: store.Table<(Text, Text), Receipt, store.OnDisk> = store.Table(),
+  pub tally: Tally = Tally {},
 }
 
 pub State is store.Tables
@@ -17,9 +20,35 @@ pub const database = saved_state.Database<State>.new()
 
 pub State is saved_state.Stored {
   fn rules(before: State, after: State, edit tx: Tx) {
-    State { receipts } = after  // A new table won't compile until it's listed here.
-
-    receipts_stay = receipts.all_old_rows(before.receipts, _ => false)
-    tx.guard_rule("a report is never forgotten or rewritten", receipts_stay)
+    State { receipts: _, tally: _ } = after  // A new field won't compile until it's listed here.
+    counting_rules(before, after, edit tx)
   }
+}
+
+// Every distinct report is counted once.
+fn counting_rules(before: State, after: State, edit tx: Tx) {
+  receipts_stay = after.receipts.all_old_rows(before.receipts, _ => false)
+  tx.guard_rule("a report is never forgotten or rewritten", receipts_stay)
+
+  buckets_add_up = after.receipts.totals_match(
+    before.receipts,
+    key: receipt => receipt.signature,
+    amount: _ => 1,
+    totals: after.tally.buckets,
+    totals_before: before.tally.buckets,
+    total: bucket => bucket.reports,
+  )
+
+  tx.guard_rule("a bucket counts each of its reports once", buckets_add_up)
+
+  groups_add_up = after.tally.buckets.totals_match(
+    before.tally.buckets,
+    key: bucket => bucket.group,
+    amount: bucket => bucket.reports,
+    totals: after.tally.groups,
+    totals_before: before.tally.groups,
+    total: group => group.reports,
+  )
+
+  tx.guard_rule("a group's count is the sum of its buckets'", groups_add_up)
 }

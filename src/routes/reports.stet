@@ -1,10 +1,12 @@
 // The route by which laptops report crashes.
-import error
 import json { Json }
+import settings
 import server/http { Request, Response, SignedIn }
 import server/verbs { Verbs }
+import ../intake { Crash }
 import ../report { Report }
-import ../state { database, Receipt }
+import ../signature { GenericCalls }
+import ../state { database }
 
 // A stack overflow leaves a very long list of calls.
 const report_limits = http.Options { max_body: 1 << 20, cpu: 2s }
@@ -13,19 +15,12 @@ pub fn add_routes(edit router: http.Router<Text>) {
   router.with(report_limits, group => group.write("POST /reports", receive))
 }
 
+data Answer is Json { group: Text }
+
 fn receive(laptop: SignedIn<Text>, request: Request, report: Report) -> Response {
-  fingerprint = report.fingerprint()
+  crash = Crash(report, settings.Given<GenericCalls>.get())
   database.write(request, laptop, (state, tx) => {
-    key = (tx.user_id, report.id)
-    if state.receipts.get(key) is some(receipt) {
-      if receipt.fingerprint != fingerprint {
-        fail error.conflict("Another report has this id.", code: "id_reused")
-      }
-
-      return http.empty(200)
-    }
-
-    state.receipts.insert(key, Receipt { fingerprint })
-    http.empty(201)
+    outcome = intake.record(edit state, tx.user_id, crash, tx.now)
+    http.json_of(if outcome.is_repeat { 200 } else { 201 }, Answer { group: outcome.group })
   })
 }

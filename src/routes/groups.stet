@@ -1,0 +1,67 @@
+// The routes by which engineers look at groups.
+import error
+import json { Json }
+import server/http { Request }
+import server/verbs { Verbs }
+import ../access { Engineer }
+import ../state { database, State }
+import ../tally { GroupId }
+import ./paging { WantedPage }
+
+pub fn add_routes(edit router: http.Router<Text>) {
+  router.read("GET /groups", list)
+  router.read("GET /groups/:id", show)
+  router.read("GET /groups/:id/signatures", list_signatures)
+}
+
+// Finds the group that a path names, or the one that it has been merged into.
+pub fn find_group(state: State, id: Str) -> GroupId { error.found(state.tally.group_of(id)) }
+
+data GroupView is Json {
+  id: Text,
+  title: Text,
+  reports: Int,
+  first_seen: Moment,
+  last_seen: Moment,
+}
+
+fn view(state: State, id: GroupId) -> GroupView {
+  group = state.tally.groups.get(id) else panic("a bucket's group exists")
+  GroupView {
+    id,
+    title: group.title,
+    reports: group.reports,
+    first_seen: group.first_seen,
+    last_seen: group.last_seen,
+  }
+}
+
+data Groups is Json { groups: List<GroupView>, next: Text? }
+
+// The groups with the most reports come first.
+fn list(_: Engineer, request: Request, wanted: WantedPage) -> Groups {
+  database.read(request, state => {
+    rows = state.tally.groups.all_by(it => it.reports).reversed()
+    page = rows.page(wanted.from, wanted.limit, (id, _) => some(view(state, id)))
+    Groups { groups: page.items, next: page.next }
+  })
+}
+
+fn show(_: Engineer, request: Request, id: Str) -> GroupView {
+  database.read(request, state => view(state, find_group(state, id)))
+}
+
+data SignatureView is Json { calls: List<Text>, reports: Int }
+data Signatures is Json { signatures: List<SignatureView>, next: Text? }
+
+fn list_signatures(_: Engineer, request: Request, id: Str, wanted: WantedPage) -> Signatures {
+  database.read(request, state => {
+    rows = state.tally.buckets.all_with_key(it => it.group, find_group(state, id))
+    page = rows.page(wanted.from, wanted.limit, (key, bucket) => {
+      signature = state.tally.signatures.get(key) else panic("a bucket's signature is saved")
+      some(SignatureView { calls: signature.calls, reports: bucket.reports })
+    })
+
+    Signatures { signatures: page.items, next: page.next }
+  })
+}

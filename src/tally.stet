@@ -1,0 +1,56 @@
+// The groups, and how many reports each has had.
+import server/store
+import ./signature { Signature, SignatureId }
+
+// A group has the id of the signature that it began with.
+pub type GroupId = Text
+
+// `title` is the innermost call that isn't generic, cut short if it's long.
+pub data Group { title: Text, reports: Int = 0, first_seen: Moment, last_seen: Moment }
+
+// The reports that have one signature. A group has several buckets once others are merged into it.
+pub data Bucket { group: GroupId, reports: Int = 0 }
+
+pub data GroupIndexes { reports: store.Index<Int> }
+
+pub GroupIndexes is store.Indexes<GroupId, Group> {
+  fn add_keys(edit self, _id: GroupId, group: Group) { @reports.add(group.reports) }
+}
+
+pub data BucketIndexes { group: store.Index<GroupId> }
+
+pub BucketIndexes is store.Indexes<SignatureId, Bucket> {
+  fn add_keys(edit self, _id: SignatureId, bucket: Bucket) { @group.add(bucket.group) }
+}
+
+pub data Tally {
+  groups: store.Table<GroupId, Group, store.InMemory, GroupIndexes> = store.Table(),
+  buckets: store.Table<SignatureId, Bucket, store.InMemory, BucketIndexes> = store.Table(),
+  signatures: store.Table<SignatureId, Signature, store.OnDisk> = store.Table(),
+}
+
+pub Tally is store.Tables
+
+const max_title_bytes = 200
+
+// Returns the group that has this signature. That also finds a group by any id that it has had.
+pub fn Tally.group_of(self, id: SignatureId) -> GroupId? { @buckets.get(id)?.group }
+
+// Counts one report, and returns its group.
+pub fn Tally.count(edit self, id: SignatureId, signature: Signature, now: Moment) -> GroupId {
+  if not @buckets.has(id) {
+    title = signature.calls.first()?.first_bytes(max_title_bytes) else ""
+    @groups.insert(id, Group { title, first_seen: now, last_seen: now })
+    @buckets.insert(id, Bucket { group: id })
+    @signatures.insert(id, signature)
+  }
+
+  var bucket = @buckets.get(id) else panic("the bucket was just made")
+  var group = @groups.get(bucket.group) else panic("a bucket's group exists")
+  bucket.reports += 1
+  group.reports += 1
+  group.last_seen = now
+  @buckets.put(id, bucket)
+  @groups.put(bucket.group, group)
+  bucket.group
+}
