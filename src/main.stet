@@ -11,12 +11,14 @@ import server/saved_state
 import server/saved_state_disk
 import ./routes/groups
 import ./routes/reports
+import ./routes/storage
 import ./signature { GenericCalls, usual_generic_calls }
 import ./state { database }
 
 fn add_routes(edit router: http.Router<Text>) {
   reports.add_routes(edit router)
   groups.add_routes(edit router)
+  storage.add_routes(edit router)
   router.health("/healthz", () => true)
 }
 

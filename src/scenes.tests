@@ -8,6 +8,7 @@ const tokens = """
   lap1 0 [REDACTED]
   lap2 0 lap2-0123456789abcdef
   erin 1 erin-0123456789abcdef
+  ada 2 ada-0123456789abcdef
 
   """
 
@@ -21,6 +22,7 @@ pub fn client(name: Str) -> TestClient {
 
 pub fn laptop() -> TestClient { client("lap1") }
 pub fn engineer() -> TestClient { client("erin") }
+pub fn admin() -> TestClient { client("ada") }
 
 // A report of a crash in the function `call`, with a dump of 10 bytes.
 pub fn crash(id: Str, call: Str, model: Str = "air", build: Str = "1") -> Report {
@@ -28,3 +30,17 @@ pub fn crash(id: Str, call: Str, model: Str = "air", build: Str = "1") -> Report
 }
 
 pub fn send(report: Report) -> Reply { laptop().post("/reports", json.encode(report)) }
+
+pub fn reason_for(report: Report) -> Text { send(report).text_at("reason") }
+
+pub fn set_limit(bytes: Int) -> Reply { admin().put("/storage", "\{\"limit_bytes\":{bytes}}") }
+
+pub fn used_bytes() -> Int { engineer().get("/storage").int_at("used_bytes") }
+
+// Runs a scene on a server that has room for this many bytes.
+pub fn with_limit(bytes: Int, scene: fn()) {
+  with_server(() => {
+    expect set_limit(bytes).status() == 200
+    scene()
+  })
+}

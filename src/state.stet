@@ -1,17 +1,25 @@
 // The stored data, and the rules that every change to it has to pass.
 import server/saved_state { Tx }
 import server/store
+import ./access { administrator_role }
 import ./report { Fingerprint }
+import ./shelf { DumpId, Shelf }
 import ./signature { SignatureId }
 import ./tally { Tally }
 
+// Why a report's dump isn't wanted.
+pub type Refusal = nothing_new | no_room | invitation_closed
+
+pub type Decision = invited(DumpId) | declined(Refusal)
+
 // What's remembered of a report, so that it's recognized if it comes again.
-pub data Receipt { fingerprint: Fingerprint, signature: SignatureId }
+pub data Receipt { fingerprint: Fingerprint, signature: SignatureId, decision: Decision }
 
 pub type State {
   // By the laptop's name and the report's id. They're kept for good, so they're on disk.
   pub receipts: store.Table<(Text, Text), Receipt, store.OnDisk> = store.Table(),
   pub tally: Tally = Tally {},
+  pub shelf: Shelf = Shelf {},
 }
 
 pub State is store.Tables
@@ -20,8 +28,10 @@ pub const database = saved_state.Database<State>.new()
 
 pub State is saved_state.Stored {
   fn rules(before: State, after: State, edit tx: Tx) {
-    State { receipts: _, tally: _ } = after  // A new field won't compile until it's listed here.
+    // A new field won't compile until it's listed here.
+    State { receipts: _, tally: _, shelf } = after
     counting_rules(before, after, edit tx)
+    limit_rules(before.shelf, shelf, edit tx)
   }
 }
 
@@ -51,4 +61,14 @@ fn counting_rules(before: State, after: State, edit tx: Tx) {
   )
 
   tx.guard_rule("a group's count is the sum of its buckets'", groups_add_up)
+}
+
+// Stored dumps and outstanding invitations together never exceed the limit.
+fn limit_rules(before: Shelf, after: Shelf, edit tx: Tx) {
+  invited = after.invitations.total_change(before.invitations, it => it.sample.bytes)
+  tx.guard_rule("the room in use adds up", invited == after.used - before.used)
+  tx.guard_rule("the limit is never exceeded", after.used <= after.limit)
+
+  is_allowed = after.limit == before.limit or tx.role >= administrator_role
+  tx.guard_rule("only the administrator sets the limit", is_allowed)
 }

@@ -2,25 +2,62 @@
 import json { Json }
 import settings
 import server/http { Request, Response, SignedIn }
+import server/jobs
+import server/saved_state { Tx }
 import server/verbs { Verbs }
-import ../intake { Crash }
+import ../intake { Crash, Outcome }
 import ../report { Report }
 import ../signature { GenericCalls }
-import ../state { database }
+import ../state { database, Refusal, State }
 
 // A stack overflow leaves a very long list of calls.
 const report_limits = http.Options { max_body: 1 << 20, cpu: 2s }
 
 pub fn add_routes(edit router: http.Router<Text>) {
   router.with(report_limits, group => group.write("POST /reports", receive))
+  router.background(() => {
+    jobs.when_due(database, state => state.shelf.invitations.times(it => it.expires), expire)
+  })
 }
-
-data Answer is Json { group: Text }
 
 fn receive(laptop: SignedIn<Text>, request: Request, report: Report) -> Response {
   crash = Crash(report, settings.Given<GenericCalls>.get())
   database.write(request, laptop, (state, tx) => {
-    outcome = intake.record(edit state, tx.user_id, crash, tx.now)
-    http.json_of(if outcome.is_repeat { 200 } else { 201 }, Answer { group: outcome.group })
+    outcome = intake.record(edit state, edit tx, crash)
+    http.json_of(if outcome.is_repeat { 200 } else { 201 }, answer(state, outcome, tx.now))
   })
 }
+
+data Answer is Json {
+  group: Text,
+  dump_wanted: Bool,
+  reason: Text,
+  upload_to: Text? = none,
+  expires_at: Moment? = none,
+}
+
+// A repeat is only shown its invitation for as long as that can be used.
+fn answer(state: State, outcome: Outcome, now: Moment) -> Answer {
+  group = outcome.group
+  match outcome.decision {
+    :declined(refusal) => declined(group, refusal)
+    :invited(id) => if state.shelf.invitations.get(id) is some(invitation)
+        and invitation.is_open(now) {
+      Answer {
+        group,
+        dump_wanted: true,
+        reason: invitation.need.name,
+        upload_to: "/dumps/{id}",
+        expires_at: invitation.expires_at,
+      }
+    } else {
+      declined(group, :invitation_closed)
+    }
+  }
+}
+
+fn declined(group: Str, refusal: Refusal) -> Answer {
+  Answer { group, dump_wanted: false, reason: refusal.name }
+}
+
+fn expire(edit state: State, edit _tx: Tx, id: Str) { state.shelf.withdraw(id) }

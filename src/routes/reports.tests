@@ -1,5 +1,8 @@
-import server/scenarios { anonymous, power_loss, start }
-import ../scenes { client, crash, laptop, send, with_server }
+import tasks
+import server/scenarios { anonymous, becomes_true, move_clock, power_loss, start }
+import ../scenes {
+  client, crash, engineer, laptop, reason_for, send, set_limit, used_bytes, with_limit, with_server,
+}
 
 with scenarios
 
@@ -51,5 +54,49 @@ test "a report needs a known token" {
     for stranger in [anonymous(), client("eve")] {
       expect stranger.post("/reports", json.encode(crash("1", "draw"))).status() == 401
     }
+  })
+}
+
+test "a dump is invited only for a model or a build that its group lacks" {
+  with_limit(1000, () => {
+    expect reason_for(crash("1", "draw", "air", "1")) == "first_dump"
+    expect reason_for(crash("2", "draw", "air", "1")) == "nothing_new"
+    expect reason_for(crash("3", "draw", "pro", "1")) == "new_model"
+    expect reason_for(crash("4", "draw", "pro", "2")) == "new_build"
+    expect reason_for(crash("5", "draw", "air", "2")) == "nothing_new"
+    expect reason_for(crash("6", "paint", "air", "1")) == "first_dump"
+    expect used_bytes() == 40
+    expect engineer().get("/groups").int_at("groups.0.reports") == 5
+  })
+}
+
+test "a repeat gets the first answer, and reserves nothing more" {
+  with_limit(10, () => {
+    (invited, declined) = (send(crash("1", "draw")), send(crash("2", "paint")))
+    expect invited.json_at("dump_wanted") == "true" and declined.json_at("dump_wanted") == "false"
+    _ = set_limit(100)
+    expect send(crash("1", "draw")).body == invited.body
+    expect send(crash("2", "paint")).body == declined.body
+    expect used_bytes() == 10
+  })
+}
+
+test "an invitation lapses after six hours, which frees its room for the next report" {
+  with_limit(10, () => {
+    _ = send(crash("1", "draw"))
+    move_clock(6h - 1m)
+    expect reason_for(crash("1", "draw")) == "first_dump"
+    move_clock(1m)
+    expect reason_for(crash("1", "draw")) == "invitation_closed"
+    expect becomes_true(10s, () => used_bytes() == 0)
+    expect reason_for(crash("2", "draw")) == "first_dump"
+  })
+}
+
+test "when several laptops want the last room, only one gets it" {
+  with_limit(19, () => {
+    reasons = simulate(only: [], () => tasks.map_index(3, i => reason_for(crash("{i}", "f{i}"))))
+    expect reasons.sorted() == ["first_dump", "no_room", "no_room"]
+    expect used_bytes() == 10
   })
 }

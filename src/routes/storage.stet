@@ -1,0 +1,39 @@
+// The routes for the storage limit.
+import error
+import json { Json }
+import server/http { Request, Response }
+import server/verbs { Verbs }
+import ../access { Administrator, Engineer }
+import ../shelf { ByteCount, Shelf }
+import ../state { database }
+
+pub fn add_routes(edit router: http.Router<Text>) {
+  router.read("GET /storage", show)
+  router.write("PUT /storage", change_limit)
+}
+
+data Storage is Json { limit_bytes: Int, used_bytes: Int, invitations: Int }
+
+fn view(shelf: Shelf) -> Storage {
+  Storage {
+    limit_bytes: shelf.limit,
+    used_bytes: shelf.used,
+    invitations: shelf.invitations.size(),
+  }
+}
+
+fn show(_: Engineer, request: Request) -> Storage {
+  database.read(request, state => view(state.shelf))
+}
+
+data NewLimit is Json { limit_bytes: ByteCount }
+
+fn change_limit(admin: Administrator, request: Request, new: NewLimit) -> Response {
+  database.write(request, admin.caller, (state, _) => {
+    if not state.shelf.set_limit(new.limit_bytes) {
+      fail error.conflict("What's held doesn't fit in that limit.", code: "limit_too_low")
+    }
+
+    http.json_of(200, view(state.shelf))
+  })
+}

@@ -1,0 +1,74 @@
+// The room that dumps and invitations take up under the storage limit.
+import server/store
+import ./report { DumpSize, Label, max_bytes }
+import ./tally { GroupId }
+import ./variety { Coverage, Need }
+
+pub type ByteCount = Int where 0 <= it <= max_bytes
+
+// An invitation's id, which its dump keeps.
+pub type DumpId = Text
+
+// Describes a dump, whether it's stored or still to come.
+pub data Sample { group: GroupId, laptop: Text, model: Label, build: Label, bytes: DumpSize }
+
+pub data Invitation { sample: Sample, need: Need, expires_at: Moment }
+
+pub fn Invitation.is_open(self, now: Moment) -> Bool { now < @expires_at }
+
+pub data InvitationIndexes {
+  group: store.Index<GroupId>,
+  model: store.Index<(GroupId, Text)>,
+  build: store.Index<(GroupId, Text)>,
+  expires: store.Due,
+}
+
+pub InvitationIndexes is store.Indexes<DumpId, Invitation> {
+  fn add_keys(edit self, _id: DumpId, invitation: Invitation) {
+    sample = invitation.sample
+    @group.add(sample.group)
+    @model.add((sample.group, sample.model))
+    @build.add((sample.group, sample.build))
+    @expires.add(invitation.expires_at)
+  }
+}
+
+// `used` is the size of all the dumps and invitations. The limit is 0 until it's been set.
+pub data Shelf {
+  limit: ByteCount = 0,
+  used: ByteCount = 0,
+  invitations: store.Table<DumpId, Invitation, store.InMemory, InvitationIndexes> = store.Table(),
+}
+
+pub Shelf is store.Tables
+
+// An invitation counts as held, so that a burst of one crash doesn't bring a burst of uploads.
+pub fn Shelf.coverage(self, sample: Sample) -> Coverage {
+  Coverage {
+    samples: @invitations.count_by(it => it.group, sample.group),
+    has_model: @invitations.count_by(it => it.model, (sample.group, sample.model)) > 0,
+    has_build: @invitations.count_by(it => it.build, (sample.group, sample.build)) > 0,
+  }
+}
+
+// Reserves room for a dump. Returns false, and changes nothing, if there isn't enough.
+pub fn Shelf.invite(edit self, id: DumpId, take invitation: Invitation) -> Bool {
+  if @used + invitation.sample.bytes > @limit { return false }
+  @used += invitation.sample.bytes
+  @invitations.insert(id, invitation)
+  true
+}
+
+// Frees the room of an invitation that wasn't taken up.
+pub fn Shelf.withdraw(edit self, id: DumpId) {
+  invitation = @invitations.get(id) else panic("the invitation is outstanding")
+  @used -= invitation.sample.bytes
+  @invitations.remove(id)
+}
+
+// Returns false, and changes nothing, if what's held doesn't fit.
+pub fn Shelf.set_limit(edit self, limit: ByteCount) -> Bool {
+  if @used > limit { return false }
+  @limit = limit
+  true
+}
