@@ -4,20 +4,31 @@
 import cores
 import settings
 import system
+import server/attachments
 import server/auth
 import server/config
 import server/http
 import server/saved_state
 import server/saved_state_disk
+import ./routes/dumps
 import ./routes/groups
 import ./routes/reports
 import ./routes/storage
 import ./signature { GenericCalls, usual_generic_calls }
 import ./state { database }
 
+// The administrator's limit is the only one on dumps, so no laptop has a quota of its own.
+const store_options = saved_state.Options {
+  files: attachments.Options {
+    max_bytes_per_owner: system.no_limit,
+    max_files_per_owner: system.no_limit,
+  },
+}
+
 fn add_routes(edit router: http.Router<Text>) {
   reports.add_routes(edit router)
   groups.add_routes(edit router)
+  dumps.add_routes(edit router)
   storage.add_routes(edit router)
   router.health("/healthz", () => true)
 }
@@ -36,7 +47,7 @@ pub fn main() {
 
   // Check the settings first, since opening the data may upgrade it, and that can't be undone.
   http_config.validate(host)
-  with saved_state.Store = saved_state_disk.open(database),
+  with saved_state.Store = saved_state_disk.open(database, store_options),
       settings.Given = settings.give(generic) {
     cores.each(config.core_count(port), _ => {
       http.serve(

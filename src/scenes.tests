@@ -44,3 +44,12 @@ pub fn with_limit(bytes: Int, scene: fn()) {
     scene()
   })
 }
+
+// Sends a report whose dump has to be invited, and returns the dump's path.
+pub fn invited(report: Report) -> Text { send(report).text_at("upload_to") }
+
+pub fn put_dump(path: Str, contents: Str = "0123456789") -> Reply {
+  laptop().put(path, contents, :text)
+}
+
+pub fn dump_count() -> Int { engineer().get("/storage").int_at("dumps") }

@@ -1,4 +1,5 @@
 // The room that dumps and invitations take up under the storage limit.
+import server/attachments
 import server/store
 import ./report { DumpSize, Label, max_bytes }
 import ./tally { GroupId }
@@ -33,21 +34,49 @@ pub InvitationIndexes is store.Indexes<DumpId, Invitation> {
   }
 }
 
+pub data Dump { sample: Sample, file: attachments.File, stored_at: Moment }
+  where file.blob.size == sample.bytes
+
+pub data DumpIndexes {
+  group: store.Index<GroupId>,
+  model: store.Index<(GroupId, Text)>,
+  build: store.Index<(GroupId, Text)>,
+  age: store.Index<(GroupId, Moment)>,
+}
+
+pub DumpIndexes is store.Indexes<DumpId, Dump> {
+  fn add_keys(edit self, _id: DumpId, dump: Dump) {
+    sample = dump.sample
+    @group.add(sample.group)
+    @model.add((sample.group, sample.model))
+    @build.add((sample.group, sample.build))
+    @age.add((sample.group, dump.stored_at))
+  }
+}
+
 // `used` is the size of all the dumps and invitations. The limit is 0 until it's been set.
 pub data Shelf {
   limit: ByteCount = 0,
   used: ByteCount = 0,
   invitations: store.Table<DumpId, Invitation, store.InMemory, InvitationIndexes> = store.Table(),
+  dumps: store.Table<DumpId, Dump, store.InMemory, DumpIndexes> = store.Table(),
 }
 
 pub Shelf is store.Tables
 
+pub fn Shelf.dump_count(self, group: GroupId) -> Int { @dumps.count_by(it => it.group, group) }
+
 // An invitation counts as held, so that a burst of one crash doesn't bring a burst of uploads.
 pub fn Shelf.coverage(self, sample: Sample) -> Coverage {
+  group = sample.group
+  model = (group, sample.model)
+  build = (group, sample.build)
   Coverage {
-    samples: @invitations.count_by(it => it.group, sample.group),
-    has_model: @invitations.count_by(it => it.model, (sample.group, sample.model)) > 0,
-    has_build: @invitations.count_by(it => it.build, (sample.group, sample.build)) > 0,
+    samples: @dump_count(group) + @invitations.count_by(it => it.group, group),
+    has_model: @dumps.count_by(it => it.model, model) > 0
+      or @invitations.count_by(it => it.model, model) > 0,
+    has_build: @dumps.count_by(it => it.build, build) > 0
+      or @invitations.count_by(it => it.build, build) > 0,
   }
 }
 
@@ -56,6 +85,16 @@ pub fn Shelf.invite(edit self, id: DumpId, take invitation: Invitation) -> Bool 
   if @used + invitation.sample.bytes > @limit { return false }
   @used += invitation.sample.bytes
   @invitations.insert(id, invitation)
+  true
+}
+
+// Puts a dump in the room that its invitation reserved. Returns false, and changes nothing, if it's
+// of another size.
+pub fn Shelf.store(edit self, id: DumpId, take file: attachments.File, now: Moment) -> Bool {
+  invitation = @invitations.get(id) else panic("the invitation is outstanding")
+  if file.blob.size != invitation.sample.bytes { return false }
+  @invitations.remove(id)
+  @dumps.insert(id, Dump { sample: invitation.sample, file, stored_at: now })
   true
 }
 

@@ -8,7 +8,7 @@ import ./signature { SignatureId }
 import ./tally { Tally }
 
 // Why a report's dump isn't wanted.
-pub type Refusal = nothing_new | no_room | invitation_closed
+pub type Refusal = nothing_new | no_room | already_uploaded | invitation_closed
 
 pub type Decision = invited(DumpId) | declined(Refusal)
 
@@ -27,6 +27,8 @@ pub State is store.Tables
 pub const database = saved_state.Database<State>.new()
 
 pub State is saved_state.Stored {
+  keeps_files = true
+
   fn rules(before: State, after: State, edit tx: Tx) {
     // A new field won't compile until it's listed here.
     State { receipts: _, tally: _, shelf } = after
@@ -66,7 +68,8 @@ fn counting_rules(before: State, after: State, edit tx: Tx) {
 // Stored dumps and outstanding invitations together never exceed the limit.
 fn limit_rules(before: Shelf, after: Shelf, edit tx: Tx) {
   invited = after.invitations.total_change(before.invitations, it => it.sample.bytes)
-  tx.guard_rule("the room in use adds up", invited == after.used - before.used)
+  stored = after.dumps.total_change(before.dumps, it => it.sample.bytes)
+  tx.guard_rule("the room in use adds up", stored + invited == after.used - before.used)
   tx.guard_rule("the limit is never exceeded", after.used <= after.limit)
 
   is_allowed = after.limit == before.limit or tx.role >= administrator_role

@@ -21,6 +21,7 @@ data GroupView is Json {
   id: Text,
   title: Text,
   reports: Int,
+  dumps: Int,
   first_seen: Moment,
   last_seen: Moment,
 }
@@ -31,6 +32,7 @@ fn view(state: State, id: GroupId) -> GroupView {
     id,
     title: group.title,
     reports: group.reports,
+    dumps: state.shelf.dump_count(id),
     first_seen: group.first_seen,
     last_seen: group.last_seen,
   }

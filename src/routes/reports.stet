@@ -50,6 +50,8 @@ fn answer(state: State, outcome: Outcome, now: Moment) -> Answer {
         upload_to: "/dumps/{id}",
         expires_at: invitation.expires_at,
       }
+    } else if state.shelf.dumps.has(id) {
+      declined(group, :already_uploaded)
     } else {
       declined(group, :invitation_closed)
     }

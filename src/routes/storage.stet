@@ -12,12 +12,13 @@ pub fn add_routes(edit router: http.Router<Text>) {
   router.write("PUT /storage", change_limit)
 }
 
-data Storage is Json { limit_bytes: Int, used_bytes: Int, invitations: Int }
+data Storage is Json { limit_bytes: Int, used_bytes: Int, dumps: Int, invitations: Int }
 
 fn view(shelf: Shelf) -> Storage {
   Storage {
     limit_bytes: shelf.limit,
     used_bytes: shelf.used,
+    dumps: shelf.dumps.size(),
     invitations: shelf.invitations.size(),
   }
 }

@@ -1,0 +1,111 @@
+// The routes by which laptops upload dumps, and engineers download them.
+import error
+import json { Json }
+import server/attachments
+import server/http { Request, SignedIn }
+import server/rules
+import server/verbs { Verbs }
+import ../access { Engineer }
+import ../intake { invitation_lifetime }
+import ../report { max_bytes }
+import ../shelf { Dump, DumpId, Invitation, Shelf }
+import ../state { database }
+import ./groups { find_group }
+import ./paging { WantedPage }
+
+// Each upload is also held to the size that its report gave.
+const upload_limits = http.Options {
+  max_body: max_bytes,
+  stream_body: true,
+  time_limit: invitation_lifetime,
+}
+
+pub fn add_routes(edit router: http.Router<Text>) {
+  router.with(upload_limits, group => group.write_stream("PUT /dumps/:id", upload))
+  router.stream("GET /dumps/:id", download)
+  router.read("GET /groups/:id/dumps", list)
+}
+
+// Fails unless this laptop may upload this dump now.
+fn open_invitation(shelf: Shelf, id: Str, laptop: Str, now: Moment) -> Invitation {
+  if shelf.dumps.get(id) is some(dump) and dump.sample.laptop == laptop {
+    fail error.conflict("The dump has been uploaded.", code: "already_uploaded")
+  }
+
+  if shelf.invitations.get(id) is some(invitation)
+      and invitation.sample.laptop == laptop
+      and invitation.is_open(now) {
+    return invitation
+  }
+
+  fail error.new(404, "You have no open invitation with this id.", code: "invitation_closed")
+}
+
+fn upload(laptop: SignedIn<Text>, edit out: http.Stream, id: Str, request: Request) {
+  now = Clock.now()
+  reserved =
+    database.read(request, state => open_invitation(state.shelf, id, laptop.id, now).sample.bytes)
+  attachments.receive(
+    request,
+    rules.caller(laptop),
+    database.upload_folder(),
+    reserved,
+    edit out,
+    database,
+    // This runs again once the body has arrived, by when the invitation may have lapsed.
+    (state, tx) => open_invitation(state.shelf, id, tx.user_id, tx.now).sample.laptop,
+    (state, tx, file) => {
+      if not state.shelf.store(id, file, tx.now) {
+        fail error.bad_request("The dump isn't the size that was reported.", code: "wrong_size")
+      }
+
+      http.empty(204)
+    },
+  )
+}
+
+fn download(_: Engineer, edit out: http.Stream, id: Str, request: Request) {
+  file = database.read(request, state => error.found(state.shelf.dumps.get(id)).file)
+  attachments.send(
+    request,
+    database.upload_folder(),
+    file,
+    "application/octet-stream",
+    "{id}.dump",
+    edit out,
+  )
+}
+
+data DumpView is Json {
+  id: Text,
+  laptop: Text,
+  model: Text,
+  build: Text,
+  bytes: Int,
+  sha256: Text,
+  stored_at: Moment,
+}
+
+fn view(id: DumpId, dump: Dump) -> DumpView {
+  sample = dump.sample
+  DumpView {
+    id,
+    laptop: sample.laptop,
+    model: sample.model,
+    build: sample.build,
+    bytes: sample.bytes,
+    sha256: dump.file.sha256,
+    stored_at: dump.stored_at,
+  }
+}
+
+data Dumps is Json { dumps: List<DumpView>, next: Text? }
+
+// The newest come first.
+fn list(_: Engineer, request: Request, id: Str, wanted: WantedPage) -> Dumps {
+  database.read(request, state => {
+    rows = state.shelf.dumps.all_by(it => it.age).under(find_group(state, id)).reversed()
+    page = rows.page(wanted.from, wanted.limit, (dump_id, dump) => some(view(dump_id, dump)))
+    Dumps { dumps: page.items, next: page.next }
+  })
+}

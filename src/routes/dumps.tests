@@ -1,0 +1,94 @@
+import tasks
+import server/scenarios {
+  becomes_true, count_files_containing, move_clock, power_loss, start, wait,
+}
+import ../scenes {
+  client, crash, dump_count, engineer, invited, laptop, put_dump, reason_for, used_bytes,
+  with_limit,
+}
+
+with scenarios
+
+test "an engineer downloads what the laptop sent, even after a power failure" {
+  with_limit(10, () => {
+    path = invited(crash("1", "draw"))
+    expect engineer().get(path).status() == 404
+    bytes: List<u8> = [0, 255, 13, 10, 128, 1, 2, 3, 4, 0]
+    expect laptop().call_with_bytes("PUT", path, bytes).status() == 204
+    power_loss()
+    start([])
+    expect engineer().get(path).bytes() == bytes
+    expect laptop().get(path).status() == 403
+    expect used_bytes() == 10
+  })
+}
+
+test "a group's dumps are listed with the newest first, and still count as held" {
+  with_limit(100, () => {
+    for build in ["1", "2"] {
+      _ = put_dump(invited(crash(build, "draw", "air", build)))
+      wait(1s)
+    }
+
+    group = engineer().get("/groups").text_at("groups.0.id")
+    listed = engineer().get("/groups/{group}/dumps")
+    expect listed.text_at("dumps.0.build") == "2" and listed.text_at("dumps.1.build") == "1"
+    expect listed.text_at("dumps.0.sha256")
+      == "84d89877f0d4041efb6bf91a16f0248f2fd573e6af05c19f96bedb9f882f7882"
+    expect reason_for(crash("3", "draw", "air", "1")) == "nothing_new"
+    expect reason_for(crash("1", "draw", "air", "1")) == "already_uploaded"
+  })
+}
+
+test "only the invited laptop can upload, and only once" {
+  with_limit(10, () => {
+    path = invited(crash("1", "draw"))
+    expect client("lap2").put(path, "0123456789", :text).status() == 404
+    expect put_dump("/dumps/other").status() == 404
+    expect put_dump(path).status() == 204
+    expect put_dump(path, "9876543210").text_at("error") == "already_uploaded"
+    expect engineer().get(path).body == "0123456789"
+  })
+}
+
+test "a dump of the wrong size isn't kept, and the laptop can try again" {
+  with_limit(100, () => {
+    path = invited(crash("1", "draw"))
+    expect put_dump(path, "too short").text_at("error") == "wrong_size"
+    expect put_dump(path, "").text_at("error") == "wrong_size"
+    expect put_dump(path, "a bit long!").status() == 413
+    expect becomes_true(1m, () => count_files_containing("too short") == 0)
+    expect put_dump(path).status() == 204
+  })
+}
+
+test "an upload that outlasts its invitation is refused, since the room may be another's" {
+  with_limit(10, () => {
+    path = invited(crash("1", "draw"))
+    move_clock(6h - 10s)
+    expect laptop().with_slow_body(30s).put(path, "0123456789", :text).status() == 404
+    expect used_bytes() == 0 and dump_count() == 0
+  })
+}
+
+test "of two uploads at once, one is kept whole" {
+  with_limit(10, () => {
+    path = invited(crash("1", "draw"))
+    statuses =
+      simulate(only: [], () => tasks.map_index(2, i => put_dump(path, "{i}".repeat(10)).status()))
+    expect statuses.sorted() == [204, 409]
+    expect engineer().get(path).body == "{statuses.find(204) else panic("one won")}".repeat(10)
+    expect used_bytes() == 10
+  })
+}
+
+test "whatever fails, an acknowledged dump is kept, and any other can be sent again" {
+  with_limit(10, () => {
+    path = invited(crash("1", "draw"))
+    first = simulate(() => put_dump(path))
+    status = put_dump(path).status()
+    expect status == 409 or (status == 204 and first.end is not :status(204))
+    expect engineer().get(path).body == "0123456789"
+    expect used_bytes() == 10
+  })
+}
