@@ -1,6 +1,7 @@
 // What happens to a report when it arrives.
 import error
 import server/saved_state { Tx }
+import ./displacement { pressure_for, shrink }
 import ./report { Fingerprint, Report }
 import ./signature { GenericCalls, Signature, SignatureId, signature_of }
 import ./shelf { Invitation, Sample }
@@ -57,8 +58,14 @@ pub fn record(edit state: State, edit tx: Tx, crash: Crash) -> Outcome {
 }
 
 fn decide(edit state: State, edit tx: Tx, take sample: Sample) -> Decision {
-  need = need_for(state.shelf.coverage(sample)) else return :declined(:nothing_new)
+  coverage = state.shelf.coverage(sample)
+  need = need_for(coverage) else return :declined(:nothing_new)
+  target = state.shelf.limit - sample.bytes
+  if shrink(edit state.shelf, target, pressure_for(coverage.samples)) is not :made {
+    return :declined(:no_room)
+  }
+
   id = tx.new_id()
-  invitation = Invitation { sample, need, expires_at: tx.now + invitation_lifetime }
-  if state.shelf.invite(id, invitation) { :invited(id) } else { :declined(:no_room) }
+  state.shelf.invite(id, Invitation { sample, need, expires_at: tx.now + invitation_lifetime })
+  :invited(id)
 }

@@ -1,6 +1,6 @@
 // Helpers for the tests that run the real server on a simulated network, disk and clock.
 import json
-import server/scenarios { Reply, TestClient, as_user }
+import server/scenarios { Reply, TestClient, as_user, wait }
 import ./main
 import ./report { Report }
 
@@ -53,3 +53,13 @@ pub fn put_dump(path: Str, contents: Str = "0123456789") -> Reply {
 }
 
 pub fn dump_count() -> Int { engineer().get("/storage").int_at("dumps") }
+
+// Sends a report and uploads its dump, and returns the dump's path.
+pub fn stored(report: Report) -> Text {
+  path = invited(report)
+  expect put_dump(path).status() == 204
+  wait(1s)  // so that the next dump is newer
+  path
+}
+
+pub fn is_held(path: Str) -> Bool { engineer().get(path).status() == 200 }

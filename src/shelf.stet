@@ -54,12 +54,24 @@ pub DumpIndexes is store.Indexes<DumpId, Dump> {
   }
 }
 
+// How many dumps a group has. It's kept so that the most crowded group can be found by an index.
+pub data Holding { dumps: Int = 0 }
+
+pub data HoldingIndexes { crowding: store.Index<Int> }
+
+pub HoldingIndexes is store.Indexes<GroupId, Holding> {
+  fn add_keys(edit self, _group: GroupId, holding: Holding) {
+    if holding.dumps > 1 { @crowding.add(holding.dumps) }
+  }
+}
+
 // `used` is the size of all the dumps and invitations. The limit is 0 until it's been set.
 pub data Shelf {
   limit: ByteCount = 0,
   used: ByteCount = 0,
   invitations: store.Table<DumpId, Invitation, store.InMemory, InvitationIndexes> = store.Table(),
   dumps: store.Table<DumpId, Dump, store.InMemory, DumpIndexes> = store.Table(),
+  holdings: store.Table<GroupId, Holding, store.InMemory, HoldingIndexes> = store.Table(),
 }
 
 pub Shelf is store.Tables
@@ -80,12 +92,12 @@ pub fn Shelf.coverage(self, sample: Sample) -> Coverage {
   }
 }
 
-// Reserves room for a dump. Returns false, and changes nothing, if there isn't enough.
-pub fn Shelf.invite(edit self, id: DumpId, take invitation: Invitation) -> Bool {
-  if @used + invitation.sample.bytes > @limit { return false }
+// Reserves room for a dump.
+pub fn Shelf.invite(edit self, id: DumpId, take invitation: Invitation) {
+  require @used + invitation.sample.bytes <= @limit
+
   @used += invitation.sample.bytes
   @invitations.insert(id, invitation)
-  true
 }
 
 // Puts a dump in the room that its invitation reserved. Returns false, and changes nothing, if it's
@@ -95,6 +107,7 @@ pub fn Shelf.store(edit self, id: DumpId, take file: attachments.File, now: Mome
   if file.blob.size != invitation.sample.bytes { return false }
   @invitations.remove(id)
   @dumps.insert(id, Dump { sample: invitation.sample, file, stored_at: now })
+  @add_to_holding(invitation.sample.group, 1)
   true
 }
 
@@ -105,9 +118,16 @@ pub fn Shelf.withdraw(edit self, id: DumpId) {
   @invitations.remove(id)
 }
 
-// Returns false, and changes nothing, if what's held doesn't fit.
-pub fn Shelf.set_limit(edit self, limit: ByteCount) -> Bool {
-  if @used > limit { return false }
-  @limit = limit
-  true
+// Removes a stored dump. Its file goes once the change is saved.
+pub fn Shelf.discard(edit self, id: DumpId) {
+  dump = @dumps.get(id) else panic("the dump is stored")
+  @used -= dump.sample.bytes
+  @dumps.remove(id)
+  @add_to_holding(dump.sample.group, -1)
+}
+
+fn Shelf.add_to_holding(edit self, group: GroupId, dumps: Int) {
+  var holding = @holdings.get(group) else Holding {}
+  holding.dumps += dumps
+  @holdings.put(group, holding)
 }

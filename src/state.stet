@@ -34,6 +34,7 @@ pub State is saved_state.Stored {
     State { receipts: _, tally: _, shelf } = after
     counting_rules(before, after, edit tx)
     limit_rules(before.shelf, shelf, edit tx)
+    displacement_rules(before.shelf, shelf, edit tx)
   }
 }
 
@@ -74,4 +75,25 @@ fn limit_rules(before: Shelf, after: Shelf, edit tx: Tx) {
 
   is_allowed = after.limit == before.limit or tx.role >= administrator_role
   tx.guard_rule("only the administrator sets the limit", is_allowed)
+}
+
+// A group's only dump is never displaced.
+fn displacement_rules(before: Shelf, after: Shelf, edit tx: Tx) {
+  one_is_left = after.dumps.all_changes(before.dumps, (_, old_dump, new_dump) => {
+    gone = old_dump else return true
+    new_dump is not none or after.dump_count(gone.sample.group) > 0
+  })
+
+  tx.guard_rule("a group's only dump is never displaced", one_is_left)
+
+  holdings_add_up = after.dumps.totals_match(
+    before.dumps,
+    key: dump => dump.sample.group,
+    amount: _ => 1,
+    totals: after.holdings,
+    totals_before: before.holdings,
+    total: holding => holding.dumps,
+  )
+
+  tx.guard_rule("a holding counts its group's dumps", holdings_add_up)
 }

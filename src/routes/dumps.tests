@@ -3,8 +3,8 @@ import server/scenarios {
   becomes_true, count_files_containing, move_clock, power_loss, start, wait,
 }
 import ../scenes {
-  client, crash, dump_count, engineer, invited, laptop, put_dump, reason_for, used_bytes,
-  with_limit,
+  client, crash, dump_count, engineer, invited, is_held, send, stored, laptop, put_dump, reason_for,
+  used_bytes, with_limit,
 }
 
 with scenarios
@@ -90,5 +90,39 @@ test "whatever fails, an acknowledged dump is kept, and any other can be sent ag
     expect status == 409 or (status == 204 and first.end is not :status(204))
     expect engineer().get(path).body == "0123456789"
     expect used_bytes() == 10
+  })
+}
+
+test "a group's first dump displaces another's second, whose file is deleted" {
+  with_limit(20, () => {
+    older = invited(crash("1", "draw"))
+    _ = put_dump(older, "displaced!")
+    wait(1s)
+    newer = stored(crash("2", "draw", "pro"))
+    expect count_files_containing("displaced!") == 1
+    first = stored(crash("3", "paint"))
+    expect not is_held(older) and is_held(newer) and is_held(first) and used_bytes() == 20
+    expect becomes_true(1m, () => count_files_containing("displaced!") == 0)
+    expect reason_for(crash("1", "draw")) == "invitation_closed"
+  })
+}
+
+test "a group's only dump makes way for neither a second nor a first" {
+  with_limit(20, () => {
+    paths = [stored(crash("1", "draw")), stored(crash("2", "paint"))]
+    expect reason_for(crash("3", "draw", "pro")) == "no_room"
+    expect reason_for(crash("4", "print")) == "no_room"
+    expect paths.all(path => is_held(path))
+  })
+}
+
+test "whatever fails, a dump is displaced only together with the invitation that it makes way for" {
+  with_limit(20, () => {
+    _ = stored(crash("1", "draw"))
+    newer = stored(crash("2", "draw", "pro"))
+    _ = simulate(() => send(crash("3", "paint")))
+    expect used_bytes() == 20
+    expect reason_for(crash("3", "paint")) == "first_dump"
+    expect used_bytes() == 20 and dump_count() == 1 and is_held(newer)
   })
 }

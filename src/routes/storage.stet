@@ -4,6 +4,7 @@ import json { Json }
 import server/http { Request, Response }
 import server/verbs { Verbs }
 import ../access { Administrator, Engineer }
+import ../displacement { max_displaced, shrink, utmost }
 import ../shelf { ByteCount, Shelf }
 import ../state { database }
 
@@ -31,8 +32,16 @@ data NewLimit is Json { limit_bytes: ByteCount }
 
 fn change_limit(admin: Administrator, request: Request, new: NewLimit) -> Response {
   database.write(request, admin.caller, (state, _) => {
-    if not state.shelf.set_limit(new.limit_bytes) {
-      fail error.conflict("What's held doesn't fit in that limit.", code: "limit_too_low")
+    match shrink(edit state.shelf, new.limit_bytes, utmost) {
+      :made => state.shelf.limit = new.limit_bytes
+      :too_few_spare => fail error.conflict(
+        "The invitations and each group's last dump don't fit in that limit.",
+        code: "limit_too_low",
+      )
+      :too_many_steps => fail error.conflict(
+        "That would displace over {max_displaced} dumps. Lower the limit in smaller steps.",
+        code: "step_too_large",
+      )
     }
 
     http.json_of(200, view(state.shelf))

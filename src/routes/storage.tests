@@ -1,5 +1,8 @@
 import server/scenarios
-import ../scenes { crash, engineer, laptop, reason_for, send, set_limit, with_limit, with_server }
+import ../scenes {
+  crash, dump_count, engineer, is_held, stored, laptop, reason_for, send, set_limit, with_limit,
+  with_server,
+}
 
 with scenarios
 
@@ -22,5 +25,17 @@ test "the limit can't go below what has been promised" {
     expect set_limit(9).text_at("error") == "limit_too_low"
     expect engineer().get("/storage").int_at("limit_bytes") == 100
     expect set_limit(10).status() == 200
+  })
+}
+
+test "a lower limit displaces spare dumps, and is refused if that isn't enough" {
+  with_limit(100, () => {
+    [only, older, newer] = [crash("1", "paint"), crash("2", "draw"), crash("3", "draw", "pro")].map(
+      report => stored(report)
+    ) else panic("there are three")
+    expect set_limit(19).text_at("error") == "limit_too_low"
+    expect dump_count() == 3
+    expect set_limit(20).int_at("used_bytes") == 20
+    expect is_held(only) and not is_held(older) and is_held(newer)
   })
 }
