@@ -43,7 +43,7 @@ pub fn main() {
     patterns: settings.list("GENERIC_CALLS") else usual_generic_calls.patterns,
   }
 
-  http_config = http.Config { max_body: 65_536 }
+  http_config = http.Config { max_body: 65_536, logged_params: ["id"] }
 
   // Check the settings first, since opening the data may upgrade it, and that can't be undone.
   http_config.validate(host)

@@ -66,9 +66,11 @@ pub HoldingIndexes is store.Indexes<GroupId, Holding> {
 }
 
 // `used` is the size of all the dumps and invitations. The limit is 0 until it's been set.
+// `deletions` lets the rules tell a change that deletes a dump from one that displaces it.
 pub data Shelf {
   limit: ByteCount = 0,
   used: ByteCount = 0,
+  deletions: Int = 0,
   invitations: store.Table<DumpId, Invitation, store.InMemory, InvitationIndexes> = store.Table(),
   dumps: store.Table<DumpId, Dump, store.InMemory, DumpIndexes> = store.Table(),
   holdings: store.Table<GroupId, Holding, store.InMemory, HoldingIndexes> = store.Table(),
@@ -124,6 +126,12 @@ pub fn Shelf.discard(edit self, id: DumpId) {
   @used -= dump.sample.bytes
   @dumps.remove(id)
   @add_to_holding(dump.sample.group, -1)
+}
+
+// Removes a dump at the administrator's word, even if it's its group's only one.
+pub fn Shelf.delete(edit self, id: DumpId) {
+  @discard(id)
+  @deletions += 1
 }
 
 fn Shelf.add_to_holding(edit self, group: GroupId, dumps: Int) {

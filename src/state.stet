@@ -84,7 +84,12 @@ fn displacement_rules(before: Shelf, after: Shelf, edit tx: Tx) {
     new_dump is not none or after.dump_count(gone.sample.group) > 0
   })
 
-  tx.guard_rule("a group's only dump is never displaced", one_is_left)
+  is_deletion = after.deletions != before.deletions
+  tx.guard_rule("a group's only dump is never displaced", one_is_left or is_deletion)
+  tx.guard_rule(
+    "only the administrator deletes a dump",
+    not is_deletion or tx.role >= administrator_role,
+  )
 
   holdings_add_up = after.dumps.totals_match(
     before.dumps,

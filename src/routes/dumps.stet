@@ -2,10 +2,10 @@
 import error
 import json { Json }
 import server/attachments
-import server/http { Request, SignedIn }
+import server/http { Request, Response, SignedIn }
 import server/rules
 import server/verbs { Verbs }
-import ../access { Engineer }
+import ../access { Administrator, Engineer }
 import ../intake { invitation_lifetime }
 import ../report { max_bytes }
 import ../shelf { Dump, DumpId, Invitation, Shelf }
@@ -23,6 +23,7 @@ const upload_limits = http.Options {
 pub fn add_routes(edit router: http.Router<Text>) {
   router.with(upload_limits, group => group.write_stream("PUT /dumps/:id", upload))
   router.stream("GET /dumps/:id", download)
+  router.write("DELETE /dumps/:id", delete)
   router.read("GET /groups/:id/dumps", list)
 }
 
@@ -74,6 +75,16 @@ fn download(_: Engineer, edit out: http.Stream, id: Str, request: Request) {
     "{id}.dump",
     edit out,
   )
+}
+
+// Nothing displaces a group's only dump, so this is the way to free the room of a crash that has
+// been fixed.
+fn delete(admin: Administrator, request: Request, id: Str) -> Response {
+  database.write(request, admin.caller, (state, _) => {
+    if not state.shelf.dumps.has(id) { fail error.not_found() }
+    state.shelf.delete(id)
+    http.empty(204)
+  })
 }
 
 data DumpView is Json {

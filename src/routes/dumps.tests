@@ -3,8 +3,8 @@ import server/scenarios {
   becomes_true, count_files_containing, move_clock, power_loss, start, wait,
 }
 import ../scenes {
-  client, crash, dump_count, engineer, invited, is_held, send, stored, laptop, put_dump, reason_for,
-  used_bytes, with_limit,
+  admin, client, crash, dump_count, engineer, invited, is_held, send, stored, laptop, put_dump,
+  reason_for, used_bytes, with_limit,
 }
 
 with scenarios
@@ -124,5 +124,16 @@ test "whatever fails, a dump is displaced only together with the invitation that
     expect used_bytes() == 20
     expect reason_for(crash("3", "paint")) == "first_dump"
     expect used_bytes() == 20 and dump_count() == 1 and is_held(newer)
+  })
+}
+
+test "the administrator can delete even an only dump, and its group then needs a first again" {
+  with_limit(10, () => {
+    path = stored(crash("1", "draw"))
+    for other in [laptop(), engineer()] { expect other.delete(path).status() == 403 }
+    expect admin().delete(path).status() == 204
+    expect admin().delete(path).status() == 404
+    expect not is_held(path) and used_bytes() == 0
+    expect reason_for(crash("2", "draw")) == "first_dump"
   })
 }
