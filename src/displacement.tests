@@ -46,8 +46,8 @@ test "if too few are spare, none is displaced" {
 }
 
 test "a group's second only displaces another's third" {
-  expect left_after(["a air 1", "a air 2"], 1, pressure_for(1)).0 == :too_few_spare
-  expect left_after(["a air 1", "a air 2", "a air 3"], 2, pressure_for(1)).0 == :made
+  expect left_after(["a air 1", "a air 2"], 1, pressure_for(:new_model, 1)).0 == :too_few_spare
+  expect left_after(["a air 1", "a air 2", "a air 3"], 2, pressure_for(:new_model, 1)).0 == :made
 }
 
 test "an invitation doesn't make a group's only dump spare" {

@@ -1,10 +1,12 @@
-// What happens to a report when it arrives.
+// What happens to a report or a dump when it arrives.
 import error
+import server/attachments
 import server/saved_state { Tx }
 import ./displacement { pressure_for, shrink }
+import ./extras { RequestId }
 import ./report { Fingerprint, Report }
 import ./signature { GenericCalls, Signature, SignatureId, signature_of }
-import ./shelf { Invitation, Sample }
+import ./shelf { DumpId, Invitation, Sample }
 import ./state { Decision, Receipt, State }
 import ./tally { GroupId }
 import ./variety { need_for }
@@ -49,6 +51,7 @@ pub fn record(edit state: State, edit tx: Tx, crash: Crash) -> Outcome {
     model: report.model,
     build: report.build,
     bytes: report.dump_bytes,
+    request: request_for(state, group, report),
   }
 
   decision = decide(edit state, edit tx, sample)
@@ -57,15 +60,37 @@ pub fn record(edit state: State, edit tx: Tx, crash: Crash) -> Outcome {
   Outcome { group, decision, is_repeat: false }
 }
 
+// Finds the oldest request that this report's dump would answer, and that isn't already waiting for
+// all the dumps that it needs.
+fn request_for(state: State, group: GroupId, report: Report) -> RequestId? {
+  for row in state.extras.requests.all_with_key(it => it.group, group) {
+    (id, request) = (row.key(), row.value())
+    promised = state.shelf.invitations.count_by(it => it.request, id)
+    if promised < request.remaining and request.accepts(report.model, report.build) { return id }
+  }
+
+  none
+}
+
 fn decide(edit state: State, edit tx: Tx, take sample: Sample) -> Decision {
   coverage = state.shelf.coverage(sample)
-  need = need_for(coverage) else return :declined(:nothing_new)
+  need = need_for(coverage, sample.is_extra()) else return :declined(:nothing_new)
   target = state.shelf.limit - sample.bytes
-  if shrink(edit state.shelf, target, pressure_for(coverage.samples)) is not :made {
+  if shrink(edit state.shelf, target, pressure_for(need, coverage.samples)) is not :made {
     return :declined(:no_room)
   }
 
   id = tx.new_id()
   state.shelf.invite(id, Invitation { sample, need, expires_at: tx.now + invitation_lifetime })
   :invited(id)
+}
+
+// Stores the dump of an outstanding invitation.
+pub fn store_dump(edit state: State, id: DumpId, take file: attachments.File, now: Moment) {
+  request = state.shelf.invitations.get(id)?.sample.request
+  if not state.shelf.store(id, file, now) {
+    fail error.bad_request("The dump isn't the size that was reported.", code: "wrong_size")
+  }
+
+  if request is some(request_id) { state.extras.count_upload(request_id) }
 }

@@ -13,6 +13,7 @@ import server/saved_state_disk
 import ./routes/dumps
 import ./routes/groups
 import ./routes/reports
+import ./routes/requests
 import ./routes/storage
 import ./signature { GenericCalls, usual_generic_calls }
 import ./state { database }
@@ -29,6 +30,7 @@ fn add_routes(edit router: http.Router<Text>) {
   reports.add_routes(edit router)
   groups.add_routes(edit router)
   dumps.add_routes(edit router)
+  requests.add_routes(edit router)
   storage.add_routes(edit router)
   router.health("/healthz", () => true)
 }

@@ -1,6 +1,7 @@
 // The room that dumps and invitations take up under the storage limit.
 import server/attachments
 import server/store
+import ./extras { RequestId }
 import ./report { DumpSize, Label, max_bytes }
 import ./tally { GroupId }
 import ./variety { Coverage, Need }
@@ -10,8 +11,18 @@ pub type ByteCount = Int where 0 <= it <= max_bytes
 // An invitation's id, which its dump keeps.
 pub type DumpId = Text
 
-// Describes a dump, whether it's stored or still to come.
-pub data Sample { group: GroupId, laptop: Text, model: Label, build: Label, bytes: DumpSize }
+// Describes a dump, whether it's stored or still to come. `request` is the engineer's request that
+// it answers.
+pub data Sample {
+  group: GroupId,
+  laptop: Text,
+  model: Label,
+  build: Label,
+  bytes: DumpSize,
+  request: RequestId? = none,
+}
+
+pub fn Sample.is_extra(self) -> Bool { @request is not none }
 
 pub data Invitation { sample: Sample, need: Need, expires_at: Moment }
 
@@ -21,6 +32,7 @@ pub data InvitationIndexes {
   group: store.Index<GroupId>,
   model: store.Index<(GroupId, Text)>,
   build: store.Index<(GroupId, Text)>,
+  request: store.Index<RequestId>,
   expires: store.Due,
 }
 
@@ -30,6 +42,7 @@ pub InvitationIndexes is store.Indexes<DumpId, Invitation> {
     @group.add(sample.group)
     @model.add((sample.group, sample.model))
     @build.add((sample.group, sample.build))
+    if sample.request is some(id) { @request.add(id) }
     @expires.add(invitation.expires_at)
   }
 }
@@ -41,7 +54,7 @@ pub data DumpIndexes {
   group: store.Index<GroupId>,
   model: store.Index<(GroupId, Text)>,
   build: store.Index<(GroupId, Text)>,
-  age: store.Index<(GroupId, Moment)>,
+  turn: store.Index<(GroupId, Int, Moment)>,  // A group's dumps by age, but with its extras last.
 }
 
 pub DumpIndexes is store.Indexes<DumpId, Dump> {
@@ -50,18 +63,22 @@ pub DumpIndexes is store.Indexes<DumpId, Dump> {
     @group.add(sample.group)
     @model.add((sample.group, sample.model))
     @build.add((sample.group, sample.build))
-    @age.add((sample.group, dump.stored_at))
+    @turn.add((sample.group, if sample.is_extra() { 1 } else { 0 }, dump.stored_at))
   }
 }
 
-// How many dumps a group has. It's kept so that the most crowded group can be found by an index.
-pub data Holding { dumps: Int = 0 }
+// How many dumps a group has, and how many of those are extras. It's kept so that the group that
+// gives way next can be found by an index.
+pub data Holding { dumps: Int = 0, extras: Int = 0 }
 
-pub data HoldingIndexes { crowding: store.Index<Int> }
+// The groups that have a dump to spare, by their number of dumps. Those with only extras are
+// lowest.
+pub data HoldingIndexes { crowding: store.Index<(Int, Int)> }
 
 pub HoldingIndexes is store.Indexes<GroupId, Holding> {
   fn add_keys(edit self, _group: GroupId, holding: Holding) {
-    if holding.dumps > 1 { @crowding.add(holding.dumps) }
+    tier = if holding.extras < holding.dumps { 1 } else { 0 }
+    if holding.dumps > 1 { @crowding.add((tier, holding.dumps)) }
   }
 }
 
@@ -109,7 +126,7 @@ pub fn Shelf.store(edit self, id: DumpId, take file: attachments.File, now: Mome
   if file.blob.size != invitation.sample.bytes { return false }
   @invitations.remove(id)
   @dumps.insert(id, Dump { sample: invitation.sample, file, stored_at: now })
-  @add_to_holding(invitation.sample.group, 1)
+  @add_to_holding(invitation.sample, 1)
   true
 }
 
@@ -125,7 +142,7 @@ pub fn Shelf.discard(edit self, id: DumpId) {
   dump = @dumps.get(id) else panic("the dump is stored")
   @used -= dump.sample.bytes
   @dumps.remove(id)
-  @add_to_holding(dump.sample.group, -1)
+  @add_to_holding(dump.sample, -1)
 }
 
 // Removes a dump at the administrator's word, even if it's its group's only one.
@@ -134,8 +151,9 @@ pub fn Shelf.delete(edit self, id: DumpId) {
   @deletions += 1
 }
 
-fn Shelf.add_to_holding(edit self, group: GroupId, dumps: Int) {
-  var holding = @holdings.get(group) else Holding {}
-  holding.dumps += dumps
-  @holdings.put(group, holding)
+fn Shelf.add_to_holding(edit self, sample: Sample, change: Int) {
+  var holding = @holdings.get(sample.group) else Holding {}
+  holding.dumps += change
+  if sample.is_extra() { holding.extras += change }
+  @holdings.put(sample.group, holding)
 }

@@ -2,6 +2,7 @@
 import server/saved_state { Tx }
 import server/store
 import ./access { administrator_role }
+import ./extras { Extras }
 import ./report { Fingerprint }
 import ./shelf { DumpId, Shelf }
 import ./signature { SignatureId }
@@ -20,6 +21,7 @@ pub type State {
   pub receipts: store.Table<(Text, Text), Receipt, store.OnDisk> = store.Table(),
   pub tally: Tally = Tally {},
   pub shelf: Shelf = Shelf {},
+  pub extras: Extras = Extras {},
 }
 
 pub State is store.Tables
@@ -31,7 +33,7 @@ pub State is saved_state.Stored {
 
   fn rules(before: State, after: State, edit tx: Tx) {
     // A new field won't compile until it's listed here.
-    State { receipts: _, tally: _, shelf } = after
+    State { receipts: _, tally: _, shelf, extras: _ } = after
     counting_rules(before, after, edit tx)
     limit_rules(before.shelf, shelf, edit tx)
     displacement_rules(before.shelf, shelf, edit tx)

@@ -56,10 +56,7 @@ fn upload(laptop: SignedIn<Text>, edit out: http.Stream, id: Str, request: Reque
     // This runs again once the body has arrived, by when the invitation may have lapsed.
     (state, tx) => open_invitation(state.shelf, id, tx.user_id, tx.now).sample.laptop,
     (state, tx, file) => {
-      if not state.shelf.store(id, file, tx.now) {
-        fail error.bad_request("The dump isn't the size that was reported.", code: "wrong_size")
-      }
-
+      intake.store_dump(edit state, id, file, tx.now)
       http.empty(204)
     },
   )
@@ -94,6 +91,7 @@ data DumpView is Json {
   build: Text,
   bytes: Int,
   sha256: Text,
+  is_extra: Bool,
   stored_at: Moment,
 }
 
@@ -106,16 +104,17 @@ fn view(id: DumpId, dump: Dump) -> DumpView {
     build: sample.build,
     bytes: sample.bytes,
     sha256: dump.file.sha256,
+    is_extra: sample.is_extra(),
     stored_at: dump.stored_at,
   }
 }
 
 data Dumps is Json { dumps: List<DumpView>, next: Text? }
 
-// The newest come first.
+// The one that was invited last comes first.
 fn list(_: Engineer, request: Request, id: Str, wanted: WantedPage) -> Dumps {
   database.read(request, state => {
-    rows = state.shelf.dumps.all_by(it => it.age).under(find_group(state, id)).reversed()
+    rows = state.shelf.dumps.all_with_key(it => it.group, find_group(state, id)).reversed()
     page = rows.page(wanted.from, wanted.limit, (dump_id, dump) => some(view(dump_id, dump)))
     Dumps { dumps: page.items, next: page.next }
   })

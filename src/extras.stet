@@ -1,0 +1,44 @@
+// Engineers' requests for dumps beyond those that add variety.
+import server/store
+import ./report { Label }
+import ./tally { GroupId }
+
+pub type RequestId = Text
+pub type ExtraCount = Int where 1 <= it <= 1_000
+
+// Each new report is compared with all of its group's requests.
+pub const max_requests_per_group = 100
+
+// Asks for `remaining` more dumps, of any model or build that it doesn't name.
+pub data ExtraRequest {
+  group: GroupId,
+  engineer: Text,
+  model: Label?,
+  build: Label?,
+  remaining: ExtraCount,
+}
+
+pub fn ExtraRequest.accepts(self, model: Str, build: Str) -> Bool {
+  (@model is none or @model == model) and (@build is none or @build == build)
+}
+
+pub data RequestIndexes { group: store.Index<GroupId> }
+
+pub RequestIndexes is store.Indexes<RequestId, ExtraRequest> {
+  fn add_keys(edit self, _id: RequestId, request: ExtraRequest) { @group.add(request.group) }
+}
+
+pub data Extras {
+  requests: store.Table<RequestId, ExtraRequest, store.InMemory, RequestIndexes> = store.Table(),
+}
+
+pub Extras is store.Tables
+
+// Counts an uploaded dump toward its request, which ends with the last one. That waits for the
+// upload, so that an invitation that lapses doesn't use up an extra.
+pub fn Extras.count_upload(edit self, id: RequestId) {
+  var request = @requests.get(id) else return  // It was canceled after the invitation went out.
+  if request.remaining == 1 { return @requests.remove(id) }
+  request.remaining -= 1
+  @requests.put(id, request)
+}
