@@ -42,3 +42,9 @@ pub fn Extras.count_upload(edit self, id: RequestId) {
   request.remaining -= 1
   @requests.put(id, request)
 }
+
+pub fn Extras.merge(edit self, source: GroupId, target: GroupId) {
+  for id in @requests.all_with_key(it => it.group, source).keys() {
+    _ = @requests.update(id, request => { request.group = target })
+  }
+}

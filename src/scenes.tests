@@ -63,3 +63,7 @@ pub fn stored(report: Report) -> Text {
 }
 
 pub fn is_held(path: Str) -> Bool { engineer().get(path).status() == 200 }
+
+pub fn merge_groups(source: Str, target: Str) -> Reply {
+  engineer().post("/groups/{source}/merge", json.object().put("into", target).finish())
+}

@@ -151,9 +151,29 @@ pub fn Shelf.delete(edit self, id: DumpId) {
   @deletions += 1
 }
 
+// Moves a group's dumps and invitations to another group. They're all kept, even if some are now
+// alike, until their room is needed.
+pub fn Shelf.merge(edit self, source: GroupId, target: GroupId) {
+  for id in @invitations.all_with_key(it => it.group, source).keys() {
+    _ = @invitations.update(id, invitation => { invitation.sample.group = target })
+  }
+
+  for id in @dumps.all_with_key(it => it.group, source).keys() {
+    var dump = @dumps.get(id) else panic("an indexed dump is stored")
+    @add_to_holding(dump.sample, -1)
+    dump.sample.group = target
+    @add_to_holding(dump.sample, 1)
+    @dumps.put(id, dump)
+  }
+}
+
 fn Shelf.add_to_holding(edit self, sample: Sample, change: Int) {
   var holding = @holdings.get(sample.group) else Holding {}
   holding.dumps += change
   if sample.is_extra() { holding.extras += change }
-  @holdings.put(sample.group, holding)
+  if holding.dumps == 0 {
+    @holdings.remove(sample.group)
+  } else {
+    @holdings.put(sample.group, holding)
+  }
 }

@@ -6,7 +6,7 @@ import ./extras { Extras }
 import ./report { Fingerprint }
 import ./shelf { DumpId, Shelf }
 import ./signature { SignatureId }
-import ./tally { Tally }
+import ./tally { GroupId, Tally }
 
 // Why a report's dump isn't wanted.
 pub type Refusal = nothing_new | no_room | already_uploaded | invitation_closed
@@ -25,6 +25,14 @@ pub type State {
 }
 
 pub State is store.Tables
+
+pub fn State.merge(edit self, source: GroupId, target: GroupId) {
+  require source != target
+
+  @tally.merge(source, target)
+  @shelf.merge(source, target)
+  @extras.merge(source, target)
+}
 
 pub const database = saved_state.Database<State>.new()
 

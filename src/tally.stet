@@ -54,3 +54,19 @@ pub fn Tally.count(edit self, id: SignatureId, signature: Signature, now: Moment
   @groups.put(bucket.group, group)
   bucket.group
 }
+
+// Moves a group's reports, and all later ones with its signatures, to another group.
+pub fn Tally.merge(edit self, source: GroupId, target: GroupId) {
+  require source != target
+
+  merged = @groups.get(source) else panic("the group to merge exists")
+  var group = @groups.get(target) else panic("the group to merge into exists")
+  group.reports += merged.reports
+  group.first_seen = min(group.first_seen, merged.first_seen)
+  group.last_seen = max(group.last_seen, merged.last_seen)
+  @groups.put(target, group)
+  @groups.remove(source)
+  for id in @buckets.all_with_key(it => it.group, source).keys() {
+    _ = @buckets.update(id, bucket => { bucket.group = target })
+  }
+}

@@ -1,7 +1,7 @@
-// The routes by which engineers look at groups.
+// The routes by which engineers look at groups and merge them.
 import error
 import json { Json }
-import server/http { Request }
+import server/http { Request, Response }
 import server/verbs { Verbs }
 import ../access { Engineer }
 import ../state { database, State }
@@ -12,6 +12,7 @@ pub fn add_routes(edit router: http.Router<Text>) {
   router.read("GET /groups", list)
   router.read("GET /groups/:id", show)
   router.read("GET /groups/:id/signatures", list_signatures)
+  router.write("POST /groups/:id/merge", merge)
 }
 
 // Finds the group that a path names, or the one that it has been merged into.
@@ -65,5 +66,23 @@ fn list_signatures(_: Engineer, request: Request, id: Str, wanted: WantedPage) -
     })
 
     Signatures { signatures: page.items, next: page.next }
+  })
+}
+
+data Merge is Json { into: Text }
+
+fn merge(engineer: Engineer, request: Request, id: Str, wanted: Merge) -> Response {
+  database.write(request, engineer.caller, (state, _) => {
+    (source, target) = (find_group(state, id), find_group(state, wanted.into))
+    if source != target {
+      // A merge can't be undone, so an old id mustn't drag along a group that it has since joined.
+      if source != id {
+        fail error.conflict("The group has been merged into another.", code: "already_merged")
+      }
+
+      state.merge(source, target)
+    }
+
+    http.json_of(200, view(state, target))
   })
 }

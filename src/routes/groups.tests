@@ -1,7 +1,10 @@
 import tasks
 import server/scenarios { kill, start }
 import ../report { Report }
-import ../scenes { crash, engineer, laptop, send, with_server }
+import ../scenes {
+  crash, engineer, invited, is_held, laptop, merge_groups, put_dump, reason_for, send, stored,
+  with_limit, with_server,
+}
 
 with scenarios
 
@@ -73,5 +76,71 @@ test "whatever fails, an acknowledged report is kept and a retry doesn't count i
     }
 
     expect engineer().get("/groups").int_at("groups.0.reports") == 2
+  })
+}
+
+test "a merged group has both groups' reports, dumps, invitations and requests" {
+  with_limit(100, () => {
+    (draw, paint) = (crash("1", "draw"), crash("2", "paint", "pro"))
+    _ = (stored(draw), stored(paint))
+    (source, target) = (group_of(draw), group_of(paint))
+    first_seen = engineer().get("/groups/{source}").text_at("first_seen")
+    promised = invited(crash("3", "draw", "max"))
+    _ = engineer().post("/groups/{source}/requests", `{"count":1,"model":"pro"}`)
+
+    merged = merge_groups(source, target)
+    expect merged.int_at("reports") == 3 and merged.int_at("dumps") == 2
+    expect merged.text_at("first_seen") == first_seen
+    expect engineer().get("/groups").int_at("groups.size") == 1
+    expect engineer().get("/groups/{target}/signatures").int_at("signatures.size") == 2
+    expect reason_for(crash("4", "paint", "air")) == "nothing_new"
+    expect reason_for(crash("5", "paint", "max")) == "nothing_new"
+    expect reason_for(crash("6", "paint", "pro")) == "requested"
+    expect put_dump(promised).status() == 204
+    expect engineer().get("/groups/{target}/dumps").int_at("dumps.size") == 3
+  })
+}
+
+test "repeats, new reports and old ids all follow a chain of merges" {
+  with_server(() => {
+    (a, b, c) = (group_of(crash("a", "a")), group_of(crash("b", "b")), group_of(crash("c", "c")))
+    expect merge_groups(a, b).status() == 200
+    expect merge_groups(a, c).text_at("error") == "already_merged"
+    expect merge_groups(b, c).status() == 200
+    expect group_of(crash("a", "a")) == c and group_of(crash("new", "a")) == c
+    expect engineer().get("/groups/{a}").text_at("id") == c
+    for (source, target) in [(a, b), (c, a), (c, c)] {
+      expect merge_groups(source, target).int_at("reports") == 4
+    }
+
+    expect merge_groups(c, "nothing").status() == 404 and merge_groups("nothing", c).status() == 404
+    expect laptop().post("/groups/{a}/merge", `{"into":"x"}`).status() == 403
+  })
+}
+
+test "two only dumps that are merged leave one to spare" {
+  with_limit(20, () => {
+    (older, newer) = (stored(crash("1", "draw")), stored(crash("2", "paint")))
+    _ = merge_groups(group_of(crash("1", "draw")), group_of(crash("2", "paint")))
+    expect reason_for(crash("3", "print")) == "first_dump"
+    expect not is_held(older) and is_held(newer)
+  })
+}
+
+test "opposite merges, a report and an upload at the same time lose nothing" {
+  with_limit(100, () => {
+    path = invited(crash("1", "draw"))
+    (a, b) = (group_of(crash("1", "draw")), group_of(crash("2", "paint")))
+    statuses = simulate(only: [], () => tasks.map_index(4, i => match i {
+      0 => merge_groups(a, b).status()
+      1 => merge_groups(b, a).status()
+      2 => send(crash("3", "draw")).status()
+      else => put_dump(path).status()
+    }))
+
+    expect statuses == [200, 200, 201, 204]
+    groups = engineer().get("/groups")
+    expect groups.int_at("groups.size") == 1
+    expect groups.int_at("groups.0.reports") == 3 and groups.int_at("groups.0.dumps") == 1
   })
 }
