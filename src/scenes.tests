@@ -46,7 +46,7 @@ pub fn with_limit(bytes: Int, scene: fn()) {
 }
 
 // Sends a report whose dump has to be invited, and returns the dump's path.
-pub fn invited(report: Report) -> Text { send(report).text_at("upload_to") }
+pub fn invited(report: Report) -> Text { "/dumps/{send(report).text_at("dump_id")}" }
 
 pub fn put_dump(path: Str, contents: Str = "0123456789") -> Reply {
   laptop().put(path, contents, :text)

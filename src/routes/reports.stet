@@ -32,7 +32,7 @@ data Answer is Json {
   group: Text,
   dump_wanted: Bool,
   reason: Text,
-  upload_to: Text? = none,
+  dump_id: Text? = none,
   expires_at: Moment? = none,
 }
 
@@ -47,7 +47,7 @@ fn answer(state: State, outcome: Outcome, now: Moment) -> Answer {
         group,
         dump_wanted: true,
         reason: invitation.need.name,
-        upload_to: "/dumps/{id}",
+        dump_id: id,
         expires_at: invitation.expires_at,
       }
     } else if state.shelf.dumps.has(id) {
