@@ -1,0 +1,130 @@
+#!/usr/bin/env python3
+"""Runs the built server on real sockets and files, with large inputs and many callers at once."""
+import hashlib
+import http.client
+import json
+import os
+import subprocess
+import time
+from concurrent.futures import ThreadPoolExecutor
+from contextlib import closing, contextmanager
+
+MIB = 1 << 20
+DUMP_MIB = int(os.environ.get("DUMP_MIB", 256))
+SMALL_DUMPS = int(os.environ.get("SMALL_DUMPS", 2_000))
+ROLES = {"laptop": 0, "engineer": 1, "admin": 2}
+
+
+def token(name):
+    return f"{name}-0123456789abcdef"
+
+
+@contextmanager
+def server():
+    """Runs the server until the block ends, and then kills it without warning."""
+    with open("server.log", "ab") as log:
+        process = subprocess.Popen(
+            [os.environ["PROGRAM"]], env={**os.environ, "TOKENS": "tokens"}, stdout=subprocess.PIPE, stderr=log
+        )
+    try:
+        assert process.stdout.readline(), "the server didn't start"
+        yield
+    finally:
+        process.kill()
+        process.wait()
+
+
+@contextmanager
+def request(name, method, path, body=None, headers=None):
+    with closing(http.client.HTTPConnection("127.0.0.1", int(os.environ["PORT"]), timeout=300)) as connection:
+        connection.request(method, path, body, {"Authorization": f"Bearer {token(name)}", **(headers or {})})
+        yield connection.getresponse()
+
+
+def call(name, method, path, value=None, status=200):
+    body = None if value is None else json.dumps(value, separators=(",", ":"))
+    with request(name, method, path, body, {"Content-Type": "application/json"}) as reply:
+        text = reply.read()
+        assert reply.status == status, (method, path, reply.status, text[:200])
+        return json.loads(text)
+
+
+def report(id, calls, size, build="1", status=201):
+    crash = {"id": id, "model": "air", "build": build, "calls": calls, "dump_bytes": size}
+    return call("laptop", "POST", "/reports", crash, status)
+
+
+def upload(answer, chunks, size):
+    with request("laptop", "PUT", f"/dumps/{answer['dump_id']}", chunks, {"Content-Length": size}) as reply:
+        assert reply.status == 204, (reply.status, reply.read())
+
+
+def set_limit(size, status=200):
+    return call("admin", "PUT", "/storage", {"limit_bytes": size}, status)
+
+
+@contextmanager
+def timed(what):
+    began = time.monotonic()
+    yield
+    print(f"{what}: {time.monotonic() - began:.2f} s", flush=True)
+
+
+def longest_reports():
+    for id, calls in [("many", ["f"] * 262_000), ("most", [""] * 349_000), ("long", ["é" * 174_000])]:
+        with timed(f"a report of 1 MiB ({id})"):
+            group = report(id, calls, 1)["group"]
+            assert call("engineer", "GET", f"/groups/{group}/signatures")["signatures"][0]["calls"] == calls
+
+
+def crowded_groups():
+    """Fills two groups with small dumps, merges them, and then displaces as many as one change may."""
+    def add(i):
+        answer = report(f"small-{i}", [f"crowded_{i % 2}"], 1, build=str(i))
+        report(f"small-{i}", [f"crowded_{i % 2}"], 1, build=str(i), status=200)
+        upload(answer, b"x", 1)
+        return answer["group"]
+
+    set_limit(SMALL_DUMPS)
+    with timed(f"{SMALL_DUMPS} reports, repeats and uploads"), ThreadPoolExecutor(16) as pool:
+        source, target = set(pool.map(add, range(SMALL_DUMPS)))
+    with timed("merging them"):
+        merged = call("engineer", "POST", f"/groups/{source}/merge", {"into": target})
+    assert merged["reports"] == merged["dumps"] == SMALL_DUMPS
+    with timed("refusing to displace 1001"):
+        assert set_limit(SMALL_DUMPS - 1_001, status=409)["error"] == "step_too_large"
+    with timed("displacing 1000"):
+        assert report("wide", ["wide"], 1_000)["reason"] == "first_dump"
+
+
+def large_dump():
+    block = os.urandom(MIB)
+    chunks = lambda: (i.to_bytes(8, "big") + block[8:] for i in range(DUMP_MIB))
+    set_limit(SMALL_DUMPS + DUMP_MIB * MIB)
+    answer = report("large", ["large"], DUMP_MIB * MIB)
+    with timed(f"uploading {DUMP_MIB} MiB"):
+        upload(answer, chunks(), DUMP_MIB * MIB)
+    return answer["dump_id"], digest(chunks())
+
+
+def digest(chunks):
+    hash = hashlib.sha256()
+    for chunk in chunks:
+        hash.update(chunk)
+    return hash.hexdigest()
+
+
+with open("tokens", "w") as file:
+    file.writelines(f"{name} {role} {token(name)}\n" for name, role in ROLES.items())
+
+with server():
+    longest_reports()
+    crowded_groups()
+    dump_id, sent = large_dump()
+
+with server():
+    size = SMALL_DUMPS + DUMP_MIB * MIB
+    expected = {"limit_bytes": size, "used_bytes": size, "dumps": SMALL_DUMPS - 999, "invitations": 1}
+    assert call("engineer", "GET", "/storage") == expected
+    with timed("downloading it"), request("engineer", "GET", f"/dumps/{dump_id}") as reply:
+        assert digest(iter(lambda: reply.read(MIB), b"")) == sent
