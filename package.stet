@@ -6,3 +6,6 @@ limits src/main.stet
   may read $BACKUP_SENT, $TOKENS
   // `including` lets an operator link a subfolder to another disk, which they name in MORE_DATA.
   may edit ($DATA or data) including $MORE_DATA
+  // The proofs in src/state.stet leave out any change that calls either of these.
+  nobody may use saved_state.Tx.skip_proof
+  only src/routes/dumps may use src/shelf.Shelf.delete

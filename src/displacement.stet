@@ -25,14 +25,35 @@ pub fn pressure_for(need: Need, samples_held: Int) -> Pressure {
 
 pub type Room = made | too_few_spare | too_many_steps
 
+// Each dump is either as it was, or gone from a group that still has its share.
+spec fn is_fair(before: Shelf, after: Shelf, pressure: Pressure) -> Bool {
+  every id: DumpId {
+    if before.dumps.row(id) is some(dump) and after.dumps.row(id) is none {
+      after.dumps_in(dump.sample.group) >= pressure.leave
+    } else {
+      identical(after.dumps.row(id), before.dumps.row(id))
+    }
+  }
+}
+
 // Displaces dumps until at most `target` bytes are in use. If it can't get there, it displaces
 // none.
 pub fn shrink(edit shelf: Shelf, target: Int, pressure: Pressure) -> Room {
+  claim if result is :made { shelf.used <= target } else { identical(shelf, old shelf) }
+  claim if old shelf.used <= target { result is :made and identical(shelf, old shelf) }
+  claim is_fair(old shelf, shelf, pressure)
+  claim if (old shelf).is_within_limit() { shelf.is_within_limit() }
+  claim shelf.limit == old shelf.limit and shelf.deletions == old shelf.deletions
+
   if shelf.used <= target { return :made }
   if target < 0 { return :too_few_spare }
 
   var trial = copy shelf
   for _ in 0..max_displaced {
+    invariant is_fair(shelf, trial, pressure)
+    invariant if shelf.is_within_limit() { trial.is_within_limit() }
+    invariant trial.limit == shelf.limit and trial.deletions == shelf.deletions
+
     trial.discard(next_to_go(trial, pressure) else return :too_few_spare)
     if trial.used <= target {
       shelf = trial
@@ -46,6 +67,10 @@ pub fn shrink(edit shelf: Shelf, target: Int, pressure: Pressure) -> Room {
 // The group with the most dumps gives up the one that adds least variety, or the oldest of those.
 // No extra goes while any group has another dump to spare.
 fn next_to_go(shelf: Shelf, pressure: Pressure) -> DumpId? {
+  claim if result is some(chosen) {
+    shelf.dumps.row(chosen) is some(row) and shelf.dumps_in(row.sample.group) > pressure.leave
+  }
+
   group = try shelf.holdings.all_by(it => it.crowding).reversed().limit(1).keys().first()
   oldest = shelf.dumps.all_by(it => it.turn).under(group).limit(oldest_considered).to_list()
   (id, dump) = try oldest.min_by(((_, each)) => worth(shelf, each.sample))

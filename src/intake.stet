@@ -33,6 +33,15 @@ pub data Outcome { group: GroupId, decision: Decision, is_repeat: Bool }
 // Counts a new report and decides on its dump. A repeat changes nothing, and gets the decision that
 // was made the first time.
 pub fn record(edit state: State, edit tx: Tx, crash: Crash) -> Outcome {
+  spec name = ((old tx).user_id, crash.report.id)
+  spec is_known = (old state).receipts.row(name) is not none
+  claim if is_known { identical(state, old state) } else { succeeds }
+  claim if succeeds { result.is_repeat == is_known }
+  claim if succeeds and not is_known {
+    state.receipts.row(name) is not none
+      and state.tally.reports_in(result.group) == (old state).tally.reports_in(result.group) + 1
+  }
+
   report = crash.report
   key = (tx.user_id, report.id)
   if state.receipts.get(key) is some(receipt) {
@@ -72,7 +81,16 @@ fn request_for(state: State, group: GroupId, report: Report) -> RequestId? {
   none
 }
 
-fn decide(edit state: State, edit tx: Tx, take sample: Sample) -> Decision {
+fn decide(edit state: State, edit tx: Tx, sample: Sample) -> Decision {
+  spec is_wanted = sample.is_extra()
+    or not (old state).shelf.holds_model(sample)
+    or not (old state).shelf.holds_build(sample)
+  spec fits = (old state).shelf.used + sample.bytes <= (old state).shelf.limit
+  claim if result is :invited(_) { is_wanted } else { identical(state.shelf, old state.shelf) }
+  claim if is_wanted and fits {
+    result is :invited(_) and identical(state.shelf.dumps, old state.shelf.dumps)
+  }
+
   coverage = state.shelf.coverage(sample)
   need = need_for(coverage, sample.is_extra()) else return :declined(:nothing_new)
   target = state.shelf.limit - sample.bytes

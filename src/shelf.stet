@@ -95,10 +95,46 @@ pub data Shelf {
 
 pub Shelf is store.Tables
 
+// The sizes of the rows themselves fit in the limit, and not just the running total.
+pub spec fn Shelf.is_within_limit(self) -> Bool {
+  @dumps.sum(it => it.sample.bytes) + @invitations.sum(it => it.sample.bytes) == @used
+    and @used <= @limit
+}
+
 pub fn Shelf.dump_count(self, group: GroupId) -> Int { @dumps.count_by(it => it.group, group) }
+
+pub spec fn Shelf.dumps_in(self, group: GroupId) -> Int {
+  @dumps.rows_with(it => it.group, group).size()
+}
+
+// These two say what's held in terms of the rows alone, so that a slip in an index can't fool them.
+pub spec fn Shelf.holds_model(self, offered: Sample) -> Bool {
+  any id: DumpId {
+    (@dumps.row(id) is some(dump)
+        and dump.sample.group == offered.group
+        and dump.sample.model == offered.model)
+      or (@invitations.row(id) is some(due)
+        and due.sample.group == offered.group
+        and due.sample.model == offered.model)
+  }
+}
+
+pub spec fn Shelf.holds_build(self, offered: Sample) -> Bool {
+  any id: DumpId {
+    (@dumps.row(id) is some(dump)
+        and dump.sample.group == offered.group
+        and dump.sample.build == offered.build)
+      or (@invitations.row(id) is some(due)
+        and due.sample.group == offered.group
+        and due.sample.build == offered.build)
+  }
+}
 
 // An invitation counts as held, so that a burst of one crash doesn't bring a burst of uploads.
 pub fn Shelf.coverage(self, sample: Sample) -> Coverage {
+  claim result.has_model == @holds_model(sample) and result.has_build == @holds_build(sample)
+  claim if result.samples == 0 { not result.has_model }
+
   group = sample.group
   model = (group, sample.model)
   build = (group, sample.build)
@@ -154,6 +190,8 @@ pub fn Shelf.delete(edit self, id: DumpId) {
 // Moves a group's dumps and invitations to another group. They're all kept, even if some are now
 // alike, until their room is needed.
 pub fn Shelf.merge(edit self, source: GroupId, target: GroupId) {
+  claim every id: DumpId { (@dumps.row(id) is none) == ((old @dumps).row(id) is none) }
+
   for id in @invitations.all_with_key(it => it.group, source).keys() {
     _ = @invitations.update(id, invitation => { invitation.sample.group = target })
   }

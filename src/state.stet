@@ -41,19 +41,44 @@ pub State is saved_state.Stored {
 
   fn rules(before: State, after: State, edit tx: Tx) {
     // A new field won't compile until it's listed here.
-    State { receipts: _, tally: _, shelf, extras: _ } = after
-    counting_rules(before, after, edit tx)
-    limit_rules(before.shelf, shelf, edit tx)
-    displacement_rules(before.shelf, shelf, edit tx)
+    State { receipts, tally, shelf, extras: _ } = after
+
+    // Every distinct report is counted once.
+    receipts_stay = receipts.all_old_rows(before.receipts, _ => false)
+    kept_receipts = tx.keeps_rule("a report is never forgotten or rewritten", receipts_stay)
+    proved require kept_receipts
+    kept_buckets =
+      tx.keeps_rule("a bucket counts each of its reports once", buckets_add_up(before, after))
+    proved require kept_buckets
+    tx.guard_rule("a group's count is the sum of its buckets'", groups_add_up(before.tally, tally))
+
+    // Stored dumps and outstanding invitations together never exceed the limit.
+    tx.guard_rule("the room in use adds up", room_adds_up(before.shelf, shelf))
+    tx.guard_rule("the limit is never exceeded", shelf.used <= shelf.limit)
+    if not tx.skips_proof {
+      proved require if before.shelf.is_within_limit() { shelf.is_within_limit() }
+    }
+
+    // A group's only dump is never displaced.
+    is_deletion = shelf.deletions != before.shelf.deletions
+    one_is_left = is_deletion or groups_keep_a_dump(before.shelf, shelf)
+    kept_dump = tx.keeps_rule("a group's only dump is never displaced", one_is_left)
+    proved require kept_dump
+    tx.guard_rule("a holding counts its group's dumps", holdings_add_up(before.shelf, shelf))
+
+    is_administrator = tx.role >= administrator_role
+    tx.guard_rule(
+      "only the administrator sets the limit",
+      is_administrator or shelf.limit == before.shelf.limit,
+    )
+    tx.guard_rule("only the administrator deletes a dump", is_administrator or not is_deletion)
   }
 }
 
-// Every distinct report is counted once.
-fn counting_rules(before: State, after: State, edit tx: Tx) {
-  receipts_stay = after.receipts.all_old_rows(before.receipts, _ => false)
-  tx.guard_rule("a report is never forgotten or rewritten", receipts_stay)
+pub proof fn new_state_is_within_limit() { claim State {}.shelf.is_within_limit() }
 
-  buckets_add_up = after.receipts.totals_match(
+fn buckets_add_up(before: State, after: State) -> Bool {
+  after.receipts.totals_match(
     before.receipts,
     key: receipt => receipt.signature,
     amount: _ => 1,
@@ -61,47 +86,34 @@ fn counting_rules(before: State, after: State, edit tx: Tx) {
     totals_before: before.tally.buckets,
     total: bucket => bucket.reports,
   )
+}
 
-  tx.guard_rule("a bucket counts each of its reports once", buckets_add_up)
-
-  groups_add_up = after.tally.buckets.totals_match(
-    before.tally.buckets,
+fn groups_add_up(before: Tally, after: Tally) -> Bool {
+  after.buckets.totals_match(
+    before.buckets,
     key: bucket => bucket.group,
     amount: bucket => bucket.reports,
-    totals: after.tally.groups,
-    totals_before: before.tally.groups,
+    totals: after.groups,
+    totals_before: before.groups,
     total: group => group.reports,
   )
-
-  tx.guard_rule("a group's count is the sum of its buckets'", groups_add_up)
 }
 
-// Stored dumps and outstanding invitations together never exceed the limit.
-fn limit_rules(before: Shelf, after: Shelf, edit tx: Tx) {
-  invited = after.invitations.total_change(before.invitations, it => it.sample.bytes)
+fn room_adds_up(before: Shelf, after: Shelf) -> Bool {
   stored = after.dumps.total_change(before.dumps, it => it.sample.bytes)
-  tx.guard_rule("the room in use adds up", stored + invited == after.used - before.used)
-  tx.guard_rule("the limit is never exceeded", after.used <= after.limit)
-
-  is_allowed = after.limit == before.limit or tx.role >= administrator_role
-  tx.guard_rule("only the administrator sets the limit", is_allowed)
+  invited = after.invitations.total_change(before.invitations, it => it.sample.bytes)
+  stored + invited == after.used - before.used
 }
 
-// A group's only dump is never displaced.
-fn displacement_rules(before: Shelf, after: Shelf, edit tx: Tx) {
-  one_is_left = after.dumps.all_changes(before.dumps, (_, old_dump, new_dump) => {
+fn groups_keep_a_dump(before: Shelf, after: Shelf) -> Bool {
+  after.dumps.all_changes(before.dumps, (_, old_dump, new_dump) => {
     gone = old_dump else return true
     new_dump is not none or after.dump_count(gone.sample.group) > 0
   })
+}
 
-  is_deletion = after.deletions != before.deletions
-  tx.guard_rule("a group's only dump is never displaced", one_is_left or is_deletion)
-  tx.guard_rule(
-    "only the administrator deletes a dump",
-    not is_deletion or tx.role >= administrator_role,
-  )
-
-  holdings_add_up = after.dumps.totals_match(
+fn holdings_add_up(before: Shelf, after: Shelf) -> Bool {
+  after.dumps.totals_match(
     before.dumps,
     key: dump => dump.sample.group,
     amount: _ => 1,
@@ -109,6 +121,4 @@ fn displacement_rules(before: Shelf, after: Shelf, edit tx: Tx) {
     totals_before: before.holdings,
     total: holding => holding.dumps,
   )
-
-  tx.guard_rule("a holding counts its group's dumps", holdings_add_up)
 }

@@ -36,6 +36,8 @@ const max_title_bytes = 200
 // Returns the group that has this signature. That also finds a group by any id that it has had.
 pub fn Tally.group_of(self, id: SignatureId) -> GroupId? { @buckets.get(id)?.group }
 
+pub spec fn Tally.reports_in(self, group: GroupId) -> Int { @groups.row(group)?.reports else 0 }
+
 // Counts one report, and returns its group.
 pub fn Tally.count(edit self, id: SignatureId, signature: Signature, now: Moment) -> GroupId {
   if not @buckets.has(id) {
