@@ -71,7 +71,11 @@ fn download(_: Engineer, edit out: http.Stream, id: Str, request: Request) {
     "application/octet-stream",
     "{id}.dump",
     edit out,
-  )
+  ) catch e {
+    // It may have been displaced or deleted since it was looked up, and then a retry won't help.
+    if not database.state().shelf.dumps.has(id) { fail error.not_found() }
+    fail e
+  }
 }
 
 // Nothing displaces a group's only dump, so this is the way to free the room of a crash that has

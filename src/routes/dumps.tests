@@ -137,3 +137,15 @@ test "the administrator can delete even an only dump, and its group then needs a
     expect reason_for(crash("2", "draw")) == "first_dump"
   })
 }
+
+test "a download of a dump that's being removed gets all of it or a 404" {
+  with_limit(10, () => {
+    path = stored(crash("1", "draw"))
+    replies = simulate(only: [], () => {
+      tasks.map_index(2, i => if i == 0 { admin().delete(path) } else { engineer().get(path) })
+    })
+
+    expect replies[0].status() == 204
+    expect replies[1].status() == 404 or replies[1].body == "0123456789"
+  })
+}
