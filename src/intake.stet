@@ -42,6 +42,18 @@ pub fn record(edit state: State, edit tx: Tx, crash: Crash) -> Outcome {
       and state.tally.reports_in(result.group) == (old state).tally.reports_in(result.group) + 1
   }
 
+  // Its dump is invited if it adds variety and fits, and only if it adds variety or is an extra.
+  claim if succeeds and not is_known {
+    adds_variety = (old state).shelf.lacks(result.group, crash.report.model, crash.report.build)
+    fits = (old state).shelf.used + crash.report.dump_bytes <= (old state).shelf.limit
+    if result.decision is :invited(id) {
+      (adds_variety or state.shelf.invitations.row(id)?.sample.request is not none)
+        and (not fits or identical(state.shelf.dumps, old state.shelf.dumps))
+    } else {
+      not (adds_variety and fits) and identical(state.shelf, old state.shelf)
+    }
+  }
+
   report = crash.report
   key = (tx.user_id, report.id)
   if state.receipts.get(key) is some(receipt) {
@@ -82,9 +94,8 @@ fn request_for(state: State, group: GroupId, report: Report) -> RequestId? {
 }
 
 fn decide(edit state: State, edit tx: Tx, sample: Sample) -> Decision {
-  spec is_wanted = sample.is_extra()
-    or not (old state).shelf.holds_model(sample)
-    or not (old state).shelf.holds_build(sample)
+  spec is_wanted =
+    sample.is_extra() or (old state).shelf.lacks(sample.group, sample.model, sample.build)
   spec fits = (old state).shelf.used + sample.bytes <= (old state).shelf.limit
   claim if result is :invited(_) { is_wanted } else { identical(state.shelf, old state.shelf) }
   claim if is_wanted and fits {

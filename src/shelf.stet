@@ -108,31 +108,32 @@ pub spec fn Shelf.dumps_in(self, group: GroupId) -> Int {
 }
 
 // These two say what's held in terms of the rows alone, so that a slip in an index can't fool them.
-pub spec fn Shelf.holds_model(self, offered: Sample) -> Bool {
+pub spec fn Shelf.holds_model(self, group: GroupId, model: Label) -> Bool {
   any id: DumpId {
-    (@dumps.row(id) is some(dump)
-        and dump.sample.group == offered.group
-        and dump.sample.model == offered.model)
+    (@dumps.row(id) is some(dump) and dump.sample.group == group and dump.sample.model == model)
       or (@invitations.row(id) is some(due)
-        and due.sample.group == offered.group
-        and due.sample.model == offered.model)
+        and due.sample.group == group
+        and due.sample.model == model)
   }
 }
 
-pub spec fn Shelf.holds_build(self, offered: Sample) -> Bool {
+pub spec fn Shelf.holds_build(self, group: GroupId, build: Label) -> Bool {
   any id: DumpId {
-    (@dumps.row(id) is some(dump)
-        and dump.sample.group == offered.group
-        and dump.sample.build == offered.build)
+    (@dumps.row(id) is some(dump) and dump.sample.group == group and dump.sample.build == build)
       or (@invitations.row(id) is some(due)
-        and due.sample.group == offered.group
-        and due.sample.build == offered.build)
+        and due.sample.group == group
+        and due.sample.build == build)
   }
+}
+
+pub spec fn Shelf.lacks(self, group: GroupId, model: Label, build: Label) -> Bool {
+  not @holds_model(group, model) or not @holds_build(group, build)
 }
 
 // An invitation counts as held, so that a burst of one crash doesn't bring a burst of uploads.
 pub fn Shelf.coverage(self, sample: Sample) -> Coverage {
-  claim result.has_model == @holds_model(sample) and result.has_build == @holds_build(sample)
+  claim result.has_model == @holds_model(sample.group, sample.model)
+  claim result.has_build == @holds_build(sample.group, sample.build)
   claim if result.samples == 0 { not result.has_model }
 
   group = sample.group
