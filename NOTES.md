@@ -26,3 +26,41 @@
 5. No dump is displaced for nothing: a declined report or a refused limit leaves them all in place.
 6. Only engineers and the administrator can download a dump, and they get the bytes that the
    invited laptop sent. Only the administrator can set the limit or delete a dump.
+
+## Other rules
+
+Reports and groups:
+
+- A report's body may be 1 MiB, and its id, model and build 200 bytes each.
+- An id that comes again with other contents gets 409 `id_reused`, and isn't counted.
+- A repeat of a declined report is declined again, even if there's room now.
+- Reports share a group if all their remaining calls are the same, in order. Names are compared
+  exactly, so laptops should leave out addresses and offsets.
+- Reports with no calls left share one group.
+- A change to `GENERIC_CALLS` applies to new reports only.
+- A merged group's id goes on working, and stands for the group that it joined. But merging it into
+  a third gets 409 `already_merged`.
+- A merge is one change, and the store stops a change after about a second, with 422. That allows
+  some 30,000 dumps in the group that's moved.
+
+Making room:
+
+- Dumps are displaced when the invitation goes out, and don't come back if it lapses. An invitation
+  is never displaced, and doesn't make its group's only dump a spare one.
+- A group's first dump, or a lower limit, may displace any spare dump. Extras go last.
+- A requested dump may displace any spare dump that isn't an extra.
+- Any other may only displace dumps that aren't extras, and only from a group that's left with at
+  least as many as its own will have.
+- The group with the most dumps gives way. Among its 32 oldest, it keeps its only dump of a model
+  longest, then its only one of a build, and otherwise loses the oldest.
+- One report or one new limit displaces at most 1,000 dumps. Past that, the report gets `no_room`,
+  and the limit gets 409 `step_too_large`.
+- The limit counts dumps' bytes. The disk also needs room for the reports, for removed dumps until
+  their files are deleted, and for a second copy if a laptop sends one dump twice at once.
+
+Extras:
+
+- A request is for up to 1,000 dumps, and a group that has 100 open requests takes no more.
+- A dump that matches a request counts toward the oldest one, even if it was wanted anyway. It counts
+  once it's uploaded, so an invitation that lapses doesn't use one up.
+- Any engineer may cancel any request. Invitations that have gone out still stand.
