@@ -23,7 +23,8 @@
 2. Stored dumps and outstanding invitations together never exceed the limit.
 3. A group's only dump is never displaced, whether for another group's second or for anything else.
 4. A dump is only asked for if it adds variety to its group, or an engineer requested it.
-5. No dump is displaced for nothing: a declined report or a refused limit leaves them all in place.
+5. No dump is displaced for nothing. After a report or a new limit, every dump that it displaced is
+   larger than the room left free. A declined report or a refused limit leaves them all in place.
 6. Only engineers and the administrator can download a dump, and they get the bytes that the
    invited laptop sent. Only the administrator can set the limit or delete a dump.
 

@@ -78,11 +78,16 @@ fn World.surely_spare(self) -> Int {
   })
 }
 
-// Drops the dumps that the real State has displaced. Their groups have to keep `leave` of them.
+// Drops the dumps that the real State has displaced. Their groups have to keep `leave` of them, and
+// none of them may fit in the room that's left free.
 fn World.note_displaced(edit self, leave: Int) -> List<Held> {
   gone = @held.filter(it => it.is_stored and not @state.shelf.dumps.has(it.id))
   @held.retain(it => not gone.has(it))
-  for each in gone { expect @dumps_of(each.offer.site).size >= leave }
+  for each in gone {
+    expect @dumps_of(each.offer.site).size >= leave
+    expect each.offer.bytes() > @state.shelf.limit - @state.shelf.used
+  }
+
   gone
 }
 
@@ -157,9 +162,9 @@ fn World.take_step(edit self, step: Step) {
     }
     :limit(limit) => if shrink(edit @state.shelf, limit, utmost) is :made {
       excess = @used() - limit
-      expect @note_displaced(1).is_empty() == (excess <= 0)
       @state.shelf.limit = limit
       @limit = limit
+      expect @note_displaced(1).is_empty() == (excess <= 0)
     } else {
       expect @used() - @surely_spare() > limit
     }

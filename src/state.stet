@@ -66,6 +66,11 @@ pub State is saved_state.Stored {
     proved require kept_dump
     tx.guard_rule("a holding counts its group's dumps", holdings_add_up(before.shelf, shelf))
 
+    // No dump is displaced for nothing.
+    none_would_fit = is_deletion or removed_dumps_are_too_large(before.shelf, shelf)
+    kept_fitting = tx.keeps_rule("a dump that fits is never displaced", none_would_fit)
+    proved require kept_fitting
+
     is_administrator = tx.role >= administrator_role
     tx.guard_rule(
       "only the administrator sets the limit",
@@ -109,6 +114,13 @@ fn groups_keep_a_dump(before: Shelf, after: Shelf) -> Bool {
   after.dumps.all_changes(before.dumps, (_, old_dump, new_dump) => {
     gone = old_dump else return true
     new_dump is not none or after.dump_count(gone.sample.group) > 0
+  })
+}
+
+fn removed_dumps_are_too_large(before: Shelf, after: Shelf) -> Bool {
+  after.dumps.all_changes(before.dumps, (_, old_dump, new_dump) => {
+    gone = old_dump else return true
+    new_dump is not none or gone.sample.bytes > after.limit - after.used
   })
 }
 

@@ -58,8 +58,18 @@ test "room can't be taken past the limit, or without being counted" {
   }).contains("never exceeded")
 }
 
+fn displace_for(edit state: State, ids: [Str]) {
+  state.shelf.discard("1")
+  for id in ids { invite(edit state, id) }
+}
+
+test "a dump can't be displaced if it would fit in the room that's left, even exactly" {
+  expect rule_broken_by(state => displace_for(edit state, ["3", "4"])) == ""
+  expect rule_broken_by(state => displace_for(edit state, ["3"])).contains("a dump that fits")
+  expect rule_broken_by(state => displace_for(edit state, [])).contains("a dump that fits")
+}
+
 test "a group's last dump stays, unless the administrator deletes it" {
-  expect rule_broken_by(state => state.shelf.discard("1")) == ""
   expect rule_broken_by(state => for id in ["1", "2"] { state.shelf.discard(id) })
     .contains("only dump")
   expect rule_broken_by(state => state.shelf.delete("1")).contains("only the administrator")
