@@ -48,14 +48,21 @@ Making room:
 
 - Dumps are displaced when the invitation goes out, and don't come back if it lapses. An invitation
   is never displaced, and doesn't make its group's only dump a spare one.
-- A group's first dump, or a lower limit, may displace any spare dump. Extras go last.
+- For a report and a lower limit alike, dumps are chosen one at a time, in the order below, until
+  there is room. Then, from the last chosen back to the first, each one stays if it fits in the room
+  that is still left over, even exactly. Only the rest are displaced.
+- A dump that stays is untouched. It keeps its id, bytes and age, is still an extra if it was one,
+  and downloads throughout.
+- A group's first dump, or a lower limit, may displace any spare dump. Extras are chosen last, but an
+  ordinary dump that was chosen before an extra may stay while the extra goes.
 - A requested dump may displace any spare dump that isn't an extra.
-- Any other may only displace dumps that aren't extras, and only from a group that's left with at
-  least as many as its own will have.
-- The group with the most dumps gives way. Among its 32 oldest, it keeps its only dump of a model
-  longest, then its only one of a build, and otherwise loses the oldest.
-- One report or one new limit displaces at most 1,000 dumps. Past that, the report gets `no_room`,
-  and the limit gets 409 `step_too_large`.
+- Any other may only displace dumps that aren't extras, and only from a group that would be left
+  with at least as many as its own will have, even if all those chosen went.
+- Each choice is from the group with the most dumps that aren't yet chosen. Among the 32 oldest of
+  those, its only dump of a model is spared longest, then its only one of a build, and otherwise the
+  oldest is chosen.
+- One report or one new limit chooses at most 1,000 dumps, counting those that then stay. Past that,
+  the report gets `no_room`, and the limit gets 409 `step_too_large`.
 - The limit counts dumps' bytes. The disk also needs room for the reports, for removed dumps until
   their files are deleted, and for a second copy if a laptop sends one dump twice at once.
 

@@ -63,7 +63,8 @@ A new report gets 201, and a repeat gets 200. The answer has its `group`, `dump_
   `expires_at`, six hours later, to upload to `dump_id`.
 - **Not wanted:** `nothing_new` or `no_room`, or for a repeat, `already_uploaded` or `invitation_closed`.
 
-When the store is full, the groups with the most dumps give way. NOTES.md has the details.
+When the store is full, dumps are chosen from the groups that have the most, until there is room. Those
+that still fit then stay, and the rest are displaced. NOTES.md has the details.
 
 ## What's proved, and what isn't
 
@@ -77,11 +78,14 @@ These are proved, taking the store's word for how its tables work:
 - A dump is invited only if its group lacks its model or its build, or it was matched to a request.
   One that adds variety is always invited if there's free room. Matching requests is only tested.
 - A report displaces nothing if it's declined, or if there's free room for its dump.
+- Every dump that a report or a new limit displaces is larger than the room that it leaves free. No
+  other route or job removes a dump that would fit, apart from the administrator's `DELETE`.
 
 These are checked on every change, which isn't saved if one fails: a group's count is the sum over its
 signatures, even after a merge, and only the administrator sets the limit or deletes a dump.
 
-The rest is only tested: which reports share a group, which spare dump is displaced, that a refused
-limit displaces none, expiry, who may call each route, and that a download has the uploaded bytes. The
-tests compare generated steps with a plain model, race callers against each other, and simulate
-crashes and disk faults. test/large.py runs the built server with the largest reports and a large dump.
+The rest is only tested: which reports share a group, the order in which spare dumps are chosen and
+then allowed to stay, that a refused limit displaces none, expiry, who may call each route, and that a
+download has the uploaded bytes. The tests compare generated steps with a plain model, race callers
+against each other, and simulate crashes and disk faults. test/large.py runs the built server with the
+largest reports and a large dump.

@@ -1,9 +1,10 @@
 // Chooses the dumps that make way when the shelf is full.
 import ./shelf { DumpId, Sample, Shelf }
+import ./tally { GroupId }
 import ./variety { Need }
 
 // Every other writer waits while dumps are displaced, and these two bound that work.
-pub const max_displaced = 1_000
+pub const max_chosen = 1_000
 const oldest_considered = 32
 
 // How hard to press for room. A group gives up a dump only if it has more than `leave`.
@@ -25,8 +26,11 @@ pub fn pressure_for(need: Need, samples_held: Int) -> Pressure {
 
 pub type Room = made | too_few_spare | too_many_steps
 
+// A dump that's chosen to make way, though it may yet stay.
+data Candidate { id: DumpId, sample: Sample }
+
 // Each dump is either as it was, or gone from a group that still has its share.
-spec fn is_fair(before: Shelf, after: Shelf, pressure: Pressure) -> Bool {
+pub spec fn is_fair(before: Shelf, after: Shelf, pressure: Pressure) -> Bool {
   every id: DumpId {
     if before.dumps.row(id) is some(dump) and after.dumps.row(id) is none {
       after.dumps_in(dump.sample.group) >= pressure.leave
@@ -36,39 +40,104 @@ spec fn is_fair(before: Shelf, after: Shelf, pressure: Pressure) -> Bool {
   }
 }
 
+pub spec fn none_gone_fits(before: Shelf, after: Shelf, room: Int) -> Bool {
+  every id: DumpId {
+    if before.dumps.row(id) is some(dump) and after.dumps.row(id) is none {
+      dump.sample.bytes > room
+    }
+  }
+}
+
+// These dumps are all stored, and their groups would keep their shares even if they all went.
+spec fn can_spare(shelf: Shelf, chosen: [Candidate], pressure: Pressure) -> Bool {
+  every each in chosen {
+    shelf.dumps.row(each.id)?.sample == each.sample
+      and shelf.dumps_in(each.sample.group) - count_in(chosen, each.sample.group) >= pressure.leave
+  }
+}
+
+spec fn count_in(chosen: [Candidate], group: GroupId) -> Int {
+  chosen.count(it => it.sample.group == group)
+}
+
 // Displaces dumps until at most `target` bytes are in use. If it can't get there, it displaces
 // none.
 pub fn shrink(edit shelf: Shelf, target: Int, pressure: Pressure) -> Room {
   claim if result is :made { shelf.used <= target } else { identical(shelf, old shelf) }
   claim if old shelf.used <= target { result is :made and identical(shelf, old shelf) }
   claim is_fair(old shelf, shelf, pressure)
+  claim none_gone_fits(old shelf, shelf, target - shelf.used)
   claim if (old shelf).is_within_limit() { shelf.is_within_limit() }
   claim shelf.limit == old shelf.limit and shelf.deletions == old shelf.deletions
 
   if shelf.used <= target { return :made }
   if target < 0 { return :too_few_spare }
 
-  var trial = copy shelf
-  for _ in 0..max_displaced {
-    invariant is_fair(shelf, trial, pressure)
-    invariant if shelf.is_within_limit() { trial.is_within_limit() }
-    invariant trial.limit == shelf.limit and trial.deletions == shelf.deletions
+  chosen = match choose(shelf, target, pressure) {
+    :enough(dumps) => dumps
+    :too_few_spare => return :too_few_spare
+    :too_many_steps => return :too_many_steps
+  }
 
-    trial.discard(next_to_go(trial, pressure) else return :too_few_spare)
-    if trial.used <= target {
-      shelf = trial
-      return :made
+  // A later choice may have made room for earlier ones, so each stays if it still fits.
+  var left_over = target - shelf.used + chosen.sum(it => it.sample.bytes)
+  for at, each in reverse chosen {
+    invariant left_over >= 0
+    invariant shelf.used + left_over == target + chosen[..at].sum(it => it.sample.bytes)
+    invariant every group: GroupId {
+      shelf.dumps_in(group) >= (old shelf).dumps_in(group) - count_in(chosen[at..], group)
+    }
+
+    invariant is_fair(old shelf, shelf, pressure) and none_gone_fits(old shelf, shelf, left_over)
+    invariant if (old shelf).is_within_limit() { shelf.is_within_limit() }
+    invariant shelf.limit == old shelf.limit and shelf.deletions == old shelf.deletions
+
+    if each.sample.bytes <= left_over {
+      left_over -= each.sample.bytes
+    } else {
+      prove count_in(chosen[at + 1..], each.sample.group) < count_in(chosen, each.sample.group)
+      prove shelf.dumps_in(each.sample.group) > pressure.leave
+      shelf.discard(each.id)
     }
   }
 
-  :too_many_steps
+  :made
 }
 
-// The group with the most dumps gives up the one that adds least variety, or the oldest of those.
-// No extra goes while any group has another dump to spare.
-fn next_to_go(shelf: Shelf, pressure: Pressure) -> DumpId? {
-  claim if result is some(chosen) {
-    shelf.dumps.row(chosen) is some(row) and shelf.dumps_in(row.sample.group) > pressure.leave
+type Choice = enough(List<Candidate>) | too_few_spare | too_many_steps
+
+// Chooses dumps, one after another, until at most `target` bytes would be in use without them.
+fn choose(shelf: Shelf, target: Int, pressure: Pressure) -> Choice {
+  claim if result is :enough(dumps) {
+    shelf.used - dumps.sum(it => it.sample.bytes) <= target and can_spare(shelf, dumps, pressure)
+  }
+
+  var trial = copy shelf, chosen = List<Candidate>()
+  while trial.used > target {
+    invariant trial.used == shelf.used - chosen.sum(it => it.sample.bytes)
+    invariant every group: GroupId {
+      trial.dumps_in(group) == shelf.dumps_in(group) - count_in(chosen, group)
+    }
+
+    invariant is_fair(shelf, trial, pressure) and can_spare(shelf, chosen, pressure)
+
+    if chosen.size == max_chosen { return :too_many_steps }
+    next = next_to_choose(trial, pressure) else return :too_few_spare
+
+    // allow(lost-edit): this is a dry run, so that a dump that stays is never touched.
+    trial.discard(next.id)
+    chosen.push(next)
+  }
+
+  :enough(chosen)
+}
+
+// The group with the most dumps offers the one that adds least variety, or the oldest of those. No
+// extra is chosen while any group has another dump to spare.
+fn next_to_choose(shelf: Shelf, pressure: Pressure) -> Candidate? {
+  claim if result is some(next) {
+    shelf.dumps.row(next.id)?.sample == next.sample
+      and shelf.dumps_in(next.sample.group) > pressure.leave
   }
 
   group = try shelf.holdings.all_by(it => it.crowding).reversed().limit(1).keys().first()
@@ -76,7 +145,7 @@ fn next_to_go(shelf: Shelf, pressure: Pressure) -> DumpId? {
   (id, dump) = try oldest.min_by(((_, each)) => worth(shelf, each.sample))
   if shelf.dump_count(dump.sample.group) <= pressure.leave { return none }
   if dump.sample.is_extra() and not pressure.takes_extras { return none }
-  id
+  Candidate { id, sample: dump.sample }
 }
 
 // In order of weight: whether it's an extra, its group's only dump of that model, and its only one

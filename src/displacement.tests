@@ -1,16 +1,20 @@
 import server/attachments { fake_file }
 import ./shelf { Invitation }
 
+// Stores a dump that's newer than all the others.
+fn add_dump(edit shelf: Shelf, id: Str, sample: Sample) {
+  now = Moment.from_seconds(shelf.dumps.size())
+  shelf.invite(id, Invitation { sample, need: :first_dump, expires_at: now })
+  expect shelf.store(id, fake_file("x".repeat(sample.bytes)), now)
+}
+
 // Builds a shelf from dumps that are written as "group model build", with the oldest first. Each
 // takes one byte, and has its text as its id.
 fn shelf_of(dumps: [Str]) -> Shelf {
   var shelf = Shelf { limit: dumps.size }
-  for at, id in dumps {
+  for id in dumps {
     [group, model, build, ..] = id.words().list() else panic("a dump has three words")
-    sample = Sample { group, laptop: "lap1", model, build, bytes: 1 }
-    now = Moment.from_seconds(at)
-    shelf.invite(id, Invitation { sample, need: :first_dump, expires_at: now })
-    expect shelf.store(id, fake_file("x"), now)
+    add_dump(edit shelf, id, Sample { group, laptop: "lap1", model, build, bytes: 1 })
   }
 
   shelf
@@ -64,4 +68,79 @@ test "at most a thousand dumps are displaced at once" {
   var shelf = shelf_of(ids.map(id => id[..]))
   expect shrink(edit shelf, 1, utmost) == :too_many_steps and shelf.used == 1_002
   expect shrink(edit shelf, 2, utmost) == :made and shelf.used == 2
+}
+
+test "the thousand are the dumps that are chosen, even if most of them then stay" {
+  set_time_limit(120s)
+  var shelf = Shelf { limit: 3_001 }
+  for at, bytes in List.filled(1_000, 1) + [2_000, 1] {
+    sample = Sample { group: "a", laptop: "lap1", model: "air", build: "{at}", bytes }
+    add_dump(edit shelf, "{at}", sample)
+  }
+
+  expect shrink(edit shelf, 1_001, utmost) == :too_many_steps and shelf.used == 3_001
+  shelf.delete("0")
+  expect shrink(edit shelf, 1_000, utmost) == :made and shelf.used == 1_000
+  expect not shelf.dumps.has("1000")
+}
+
+type Few = Int where 0 <= it < 3
+type Small = Int where 1 <= it <= 9
+type Shortfall = Int where 0 <= it <= 30
+
+data Drawn { group: Few, bytes: Small, is_extra: Bool }
+
+// The rule in NOTES.md, for dumps of different models, with the oldest first. Returns the positions
+// of those that go, or none if there can't be room.
+fn plainly_displaced(dumps: [Drawn], shortfall: Int, pressure: Pressure) -> List<Int>? {
+  var unchosen = List.filled_by(dumps.size, at => at), chosen = List<Int>()
+  while chosen.sum(at => dumps[at].bytes) < shortfall {
+    spare = unchosen.filter_map(at => {
+      (group, is_extra) = (dumps[at].group, dumps[at].is_extra)
+      held = unchosen.count(other => dumps[other].group == group)
+      if held > 1 { some((not is_extra, held, group, -at)) } else { none }
+    })
+
+    (is_ordinary, held, _, newness) = try spare.max()
+    if held <= pressure.leave or not (is_ordinary or pressure.takes_extras) { return none }
+    chosen.push(-newness)
+    unchosen.retain(at => at != -newness)
+  }
+
+  var going = copy chosen
+  for candidate in reverse chosen {
+    others = going.filter(at => at != candidate)
+    if others.sum(at => dumps[at].bytes) >= shortfall { going = others }
+  }
+
+  going
+}
+
+test "dumps of any sizes go just as a plain version of the rule says" (
+  dumps: [Drawn; 10],
+  shortfall: Shortfall,
+  share: Few,
+  takes_extras: Bool,
+) {
+  var shelf = Shelf { limit: dumps.sum(it => it.bytes) }
+  for at, dump in dumps {
+    sample = Sample {
+      group: "{dump.group}",
+      laptop: "lap1",
+      model: "{at}",
+      build: "1",
+      bytes: dump.bytes,
+      request: if dump.is_extra { "request" } else { none },
+    }
+
+    add_dump(edit shelf, "{at}", sample)
+  }
+
+  before = shelf.dumps.all().to_list()
+  pressure = Pressure { leave: share + 1, takes_extras }
+  expected = plainly_displaced(dumps, shortfall, pressure)
+  room = shrink(edit shelf, shelf.used - shortfall, pressure)
+  expect room == if expected is none { :too_few_spare } else { :made }
+  gone = (expected else []).map(at => "{at}")
+  expect shelf.dumps.all().to_list() == before.filter(((id, _)) => not gone.has(id))
 }

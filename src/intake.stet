@@ -2,7 +2,7 @@
 import error
 import server/attachments
 import server/saved_state { Tx }
-import ./displacement { pressure_for, shrink }
+import ./displacement { is_fair, none_gone_fits, pressure_for, shrink, utmost }
 import ./extras { RequestId }
 import ./report { Fingerprint, Report }
 import ./signature { GenericCalls, Signature, SignatureId, signature_of }
@@ -53,6 +53,21 @@ pub fn record(edit state: State, edit tx: Tx, crash: Crash) -> Outcome {
       not (adds_variety and fits) and identical(state.shelf, old state.shelf)
     }
   }
+
+  // The proofs of `State.rules` rest on these. It touches only its own receipt and bucket, and
+  // displaces only spare dumps that no longer fit.
+  spec bucket = crash.signature_id
+  claim state.receipts.differs_only_at((old state).receipts, name)
+  claim state.tally.buckets.differs_only_at((old state).tally.buckets, bucket)
+  claim if not is_known {
+    counted = (old state).tally.buckets.row(bucket)?.reports else 0
+    state.receipts.row(name)?.signature == bucket
+      and state.tally.buckets.row(bucket)?.reports == counted + 1
+  }
+
+  claim is_fair((old state).shelf, state.shelf, utmost)
+  claim none_gone_fits((old state).shelf, state.shelf, state.shelf.limit - state.shelf.used)
+  claim if (old state).shelf.is_within_limit() { state.shelf.is_within_limit() }
 
   report = crash.report
   key = (tx.user_id, report.id)

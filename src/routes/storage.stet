@@ -4,7 +4,7 @@ import json { Json }
 import server/http { Request, Response }
 import server/verbs { Verbs }
 import ../access { Administrator, Engineer }
-import ../displacement { max_displaced, shrink, utmost }
+import ../displacement { max_chosen, shrink, utmost }
 import ../shelf { ByteCount, Shelf }
 import ../state { database }
 
@@ -39,7 +39,7 @@ fn change_limit(admin: Administrator, request: Request, new: NewLimit) -> Respon
         code: "limit_too_low",
       )
       :too_many_steps => fail error.conflict(
-        "That would displace over {max_displaced} dumps. Lower the limit in smaller steps.",
+        "That would displace over {max_chosen} dumps. Lower the limit in smaller steps.",
         code: "step_too_large",
       )
     }
