@@ -11,7 +11,7 @@ fn add_dump(edit shelf: Shelf, id: Str, sample: Sample) {
 // Builds a shelf from dumps that are written as "group model build", with the oldest first. Each
 // takes one byte, and has its text as its id.
 fn shelf_of(dumps: [Str]) -> Shelf {
-  var shelf = Shelf { limit: dumps.size }
+  var shelf = Shelf(limit: dumps.size)
   for id in dumps {
     [group, model, build, ..] = id.words().list() else panic("a dump has three words")
     add_dump(edit shelf, id, Sample { group, laptop: "lap1", model, build, bytes: 1 })
@@ -72,7 +72,7 @@ test "at most a thousand dumps are displaced at once" {
 
 test "the thousand are the dumps that are chosen, even if most of them then stay" {
   set_time_limit(120s)
-  var shelf = Shelf { limit: 3_001 }
+  var shelf = Shelf(limit: 3_001)
   for at, bytes in List.filled(1_000, 1) + [2_000, 1] {
     sample = Sample { group: "a", laptop: "lap1", model: "air", build: "{at}", bytes }
     add_dump(edit shelf, "{at}", sample)
@@ -122,7 +122,7 @@ test "dumps of any sizes go just as a plain version of the rule says" (
   share: Few,
   takes_extras: Bool,
 ) {
-  var shelf = Shelf { limit: dumps.sum(it => it.bytes) }
+  var shelf = Shelf(limit: dumps.sum(it => it.bytes))
   for at, dump in dumps {
     sample = Sample {
       group: "{dump.group}",

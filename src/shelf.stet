@@ -83,17 +83,28 @@ pub HoldingIndexes is store.Indexes<GroupId, Holding> {
 }
 
 // `used` is the size of all the dumps and invitations. The limit is 0 until it's been set.
-// `deletions` lets the rules tell a change that deletes a dump from one that displaces it.
-pub data Shelf {
-  limit: ByteCount = 0,
-  used: ByteCount = 0,
-  deletions: Int = 0,
-  invitations: store.Table<DumpId, Invitation, store.InMemory, InvitationIndexes> = store.Table(),
-  dumps: store.Table<DumpId, Dump, store.InMemory, DumpIndexes> = store.Table(),
-  holdings: store.Table<GroupId, Holding, store.InMemory, HoldingIndexes> = store.Table(),
+// `deletions` and `last_deleted` let the rules tell a dump that's deleted from one that's
+// displaced.
+pub type Shelf {
+  pub limit: ByteCount = 0,
+  pub used: ByteCount = 0,
+  pub readonly deletions: Int = 0,
+  pub readonly last_deleted: DumpId? = none,
+  pub invitations: store.Table<DumpId, Invitation, store.InMemory, InvitationIndexes> =
+    store.Table(),
+  pub dumps: store.Table<DumpId, Dump, store.InMemory, DumpIndexes> = store.Table(),
+  pub holdings: store.Table<GroupId, Holding, store.InMemory, HoldingIndexes> = store.Table(),
 }
 
 pub Shelf is store.Tables
+
+pub fn Shelf.new(limit: ByteCount = 0) -> Shelf { Shelf { limit } }
+
+// The one dump that a change has deleted, if it has deleted any. If it has deleted several, the
+// others count as displaced.
+pub fn Shelf.deleted_since(self, before: Shelf) -> DumpId? {
+  if @deletions == before.deletions { none } else { @last_deleted }
+}
 
 // The sizes of the rows themselves fit in the limit, and not just the running total.
 pub spec fn Shelf.is_within_limit(self) -> Bool {
@@ -186,6 +197,7 @@ pub fn Shelf.discard(edit self, id: DumpId) {
 pub fn Shelf.delete(edit self, id: DumpId) {
   @discard(id)
   @deletions += 1
+  @last_deleted = id
 }
 
 // Moves a group's dumps and invitations to another group. They're all kept, even if some are now

@@ -4,7 +4,7 @@ import server/store
 import ./access { administrator_role }
 import ./extras { Extras }
 import ./report { Fingerprint }
-import ./shelf { DumpId, Shelf }
+import ./shelf { DumpId, Sample, Shelf }
 import ./signature { SignatureId }
 import ./tally { GroupId, Tally }
 
@@ -20,7 +20,7 @@ pub type State {
   // By the laptop's name and the report's id. They're kept for good, so they're on disk.
   pub receipts: store.Table<(Text, Text), Receipt, store.OnDisk> = store.Table(),
   pub tally: Tally = Tally {},
-  pub shelf: Shelf = Shelf {},
+  pub shelf: Shelf = Shelf(),
   pub extras: Extras = Extras {},
 }
 
@@ -60,14 +60,13 @@ pub State is saved_state.Stored {
     }
 
     // A group's only dump is never displaced.
-    is_deletion = shelf.deletions != before.shelf.deletions
-    one_is_left = is_deletion or groups_keep_a_dump(before.shelf, shelf)
+    one_is_left = groups_keep_a_dump(before.shelf, shelf)
     kept_dump = tx.keeps_rule("a group's only dump is never displaced", one_is_left)
     proved require kept_dump
     tx.guard_rule("a holding counts its group's dumps", holdings_add_up(before.shelf, shelf))
 
     // No dump is displaced for nothing.
-    none_would_fit = is_deletion or removed_dumps_are_too_large(before.shelf, shelf)
+    none_would_fit = displaced_dumps_are_too_large(before.shelf, shelf)
     kept_fitting = tx.keeps_rule("a dump that fits is never displaced", none_would_fit)
     proved require kept_fitting
 
@@ -76,7 +75,10 @@ pub State is saved_state.Stored {
       "only the administrator sets the limit",
       is_administrator or shelf.limit == before.shelf.limit,
     )
-    tx.guard_rule("only the administrator deletes a dump", is_administrator or not is_deletion)
+    tx.guard_rule(
+      "only the administrator deletes a dump",
+      is_administrator or shelf.deletions == before.shelf.deletions,
+    )
   }
 }
 
@@ -110,18 +112,21 @@ fn room_adds_up(before: Shelf, after: Shelf) -> Bool {
   stored + invited == after.used - before.used
 }
 
-fn groups_keep_a_dump(before: Shelf, after: Shelf) -> Bool {
-  after.dumps.all_changes(before.dumps, (_, old_dump, new_dump) => {
+// Tests each dump that a change has removed, apart from the one that the administrator deleted.
+inline fn all_displaced(before: Shelf, after: Shelf, rule: fn(Sample) -> Bool) -> Bool {
+  deleted = after.deleted_since(before)
+  after.dumps.all_changes(before.dumps, (id, old_dump, new_dump) => {
     gone = old_dump else return true
-    new_dump is not none or after.dump_count(gone.sample.group) > 0
+    new_dump is not none or deleted == id or rule(gone.sample)
   })
 }
 
-fn removed_dumps_are_too_large(before: Shelf, after: Shelf) -> Bool {
-  after.dumps.all_changes(before.dumps, (_, old_dump, new_dump) => {
-    gone = old_dump else return true
-    new_dump is not none or gone.sample.bytes > after.limit - after.used
-  })
+fn groups_keep_a_dump(before: Shelf, after: Shelf) -> Bool {
+  all_displaced(before, after, gone => after.dump_count(gone.group) > 0)
+}
+
+fn displaced_dumps_are_too_large(before: Shelf, after: Shelf) -> Bool {
+  all_displaced(before, after, gone => gone.bytes > after.limit - after.used)
 }
 
 fn holdings_add_up(before: Shelf, after: Shelf) -> Bool {

@@ -1,7 +1,7 @@
 // These tests break each rule in `State.rules` on purpose. The routes never do, so nothing else
 // would notice if a rule were weakened or removed.
 import server/attachments { fake_file }
-import ./shelf { Holding, Invitation, Sample }
+import ./shelf { Holding, Invitation }
 import ./signature { Signature }
 
 const epoch = Moment.epoch()
@@ -18,9 +18,12 @@ fn invite(edit state: State, id: Str) {
 }
 
 // Returns the rule that this edit breaks, or "", when it's made by someone who isn't the
-// administrator. It starts from one group, which has one report and the dumps "1" and "2".
-fn rule_broken_by(make_edit: fn(edit State)) -> Text {
-  var before = State { shelf: Shelf { limit: 3 } }
+// administrator.
+fn rule_broken_by(make_edit: fn(edit State)) -> Text { rule_broken_as(0, make_edit) }
+
+// It starts from one group, which has one report and the dumps "1" and "2".
+fn rule_broken_as(role: Int, make_edit: fn(edit State)) -> Text {
+  var before = State { shelf: Shelf(limit: 3) }
   count(edit before)
   before.receipts.insert(("lap1", "1"), receipt())
   for id in ["1", "2"] {
@@ -28,7 +31,7 @@ fn rule_broken_by(make_edit: fn(edit State)) -> Text {
     expect before.shelf.store(id, fake_file("x"), epoch)
   }
 
-  var after = copy before, tx = saved_state.fake_tx("lap1", epoch)
+  var after = copy before, tx = saved_state.fake_tx("lap1", epoch, role)
   make_edit(edit after)
   saved_state.run_rules(before, after, edit tx)
   if tx.broken_rule is some(broken) { "{broken.text()}" } else { "" }
@@ -74,4 +77,19 @@ test "a group's last dump stays, unless the administrator deletes it" {
     .contains("only dump")
   expect rule_broken_by(state => state.shelf.delete("1")).contains("only the administrator")
   expect rule_broken_by(state => state.shelf.holdings.put("a", Holding {})).contains("a holding")
+}
+
+test "a deletion excuses only the dump that's deleted" {
+  expect rule_broken_as(administrator_role, state => state.shelf.delete("1")) == ""
+  expect rule_broken_as(administrator_role, state => {
+    state.shelf.delete("1")
+    state.shelf.discard("2")
+  }).contains("only dump")
+
+  expect rule_broken_as(administrator_role, state => {
+    invite(edit state, "3")
+    expect state.shelf.store("3", fake_file("x"), epoch)
+    state.shelf.delete("1")
+    state.shelf.discard("2")
+  }).contains("a dump that fits")
 }
