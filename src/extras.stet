@@ -1,7 +1,7 @@
 // Engineers' requests for dumps beyond those that add variety.
 import server/store
 import ./report { Label }
-import ./tally { GroupId }
+import ./tally { GroupId, after_merge }
 
 pub type RequestId = Text
 pub type ExtraCount = Int where 1 <= it <= 1_000
@@ -44,7 +44,34 @@ pub fn Extras.count_upload(edit self, id: RequestId) {
 }
 
 pub fn Extras.merge(edit self, source: GroupId, target: GroupId) {
-  for id in @requests.all_with_key(it => it.group, source).keys() {
+  claim @has_merged_requests(old self, source, target)
+
+  ids = @requests.all_with_key(it => it.group, source).keys()
+  prove every key: RequestId { ids.has(key) == (@requests.row(key)?.group == source) }
+  for done, id in ids {
+    invariant every key: RequestId {
+      if (old @requests).row(key) is some(was) and ids[..done].has(key) {
+        @requests.row(key) == ExtraRequest { ..was, group: target }
+      } else {
+        @requests.row(key) == (old @requests).row(key)
+      }
+    }
+
     _ = @requests.update(id, request => { request.group = target })
+  }
+}
+
+pub spec fn Extras.has_merged_requests(
+  self,
+  before: Extras,
+  source: GroupId,
+  target: GroupId,
+) -> Bool {
+  every id: RequestId {
+    if before.requests.row(id) is some(was) {
+      @requests.row(id) == ExtraRequest { ..was, group: after_merge(was.group, source, target) }
+    } else {
+      @requests.row(id) is none
+    }
   }
 }

@@ -3,7 +3,7 @@ import server/attachments
 import server/store
 import ./extras { RequestId }
 import ./report { DumpSize, Label, max_bytes }
-import ./tally { GroupId }
+import ./tally { GroupId, after_merge }
 import ./variety { Coverage, Need }
 
 pub type ByteCount = Int where 0 <= it <= max_bytes
@@ -23,6 +23,10 @@ pub data Sample {
 }
 
 pub fn Sample.is_extra(self) -> Bool { @request is not none }
+
+pub spec fn Sample.merged(self, source: GroupId, target: GroupId) -> Sample {
+  Sample { ..self, group: after_merge(@group, source, target) }
+}
 
 pub data Invitation { sample: Sample, need: Need, expires_at: Moment }
 
@@ -203,13 +207,76 @@ pub fn Shelf.delete(edit self, id: DumpId) {
 // Moves a group's dumps and invitations to another group. They're all kept, even if some are now
 // alike, until their room is needed.
 pub fn Shelf.merge(edit self, source: GroupId, target: GroupId) {
-  claim every id: DumpId { (@dumps.row(id) is none) == ((old @dumps).row(id) is none) }
+  claim @has_merged_dumps(old self, source, target)
+  claim @has_merged_invitations(old self, source, target)
+  claim @limit == old @limit and @used == old @used and @deletions == old @deletions
 
-  for id in @invitations.all_with_key(it => it.group, source).keys() {
-    _ = @invitations.update(id, invitation => { invitation.sample.group = target })
+  @move_invitations(source, target)
+  @move_dumps(source, target)
+}
+
+// It has the same dumps as `before`. Those of `source` are in `target`, and nothing else about any
+// of them has changed.
+pub spec fn Shelf.has_merged_dumps(self, before: Shelf, source: GroupId, target: GroupId) -> Bool {
+  every id: DumpId {
+    if before.dumps.row(id) is some(was) {
+      @dumps.row(id) == Dump { ..was, sample: was.sample.merged(source, target) }
+    } else {
+      @dumps.row(id) is none
+    }
+  }
+}
+
+pub spec fn Shelf.has_merged_invitations(
+  self,
+  before: Shelf,
+  source: GroupId,
+  target: GroupId,
+) -> Bool {
+  every id: DumpId {
+    if before.invitations.row(id) is some(was) {
+      @invitations.row(id) == Invitation { ..was, sample: was.sample.merged(source, target) }
+    } else {
+      @invitations.row(id) is none
+    }
+  }
+}
+
+fn Shelf.move_invitations(edit self, source: GroupId, target: GroupId) {
+  claim @has_merged_invitations(old self, source, target)
+
+  ids = @invitations.all_with_key(it => it.group, source).keys()
+  prove every key: DumpId {
+    ids.has(key) == (@invitations.row(key)?.sample.group == source)
   }
 
-  for id in @dumps.all_with_key(it => it.group, source).keys() {
+  for done, id in ids {
+    invariant every key: DumpId {
+      if (old @invitations).row(key) is some(was) and ids[..done].has(key) {
+        @invitations.row(key) == Invitation { ..was, sample: was.sample.merged(source, target) }
+      } else {
+        @invitations.row(key) == (old @invitations).row(key)
+      }
+    }
+
+    _ = @invitations.update(id, invitation => { invitation.sample.group = target })
+  }
+}
+
+fn Shelf.move_dumps(edit self, source: GroupId, target: GroupId) {
+  claim @has_merged_dumps(old self, source, target)
+
+  ids = @dumps.all_with_key(it => it.group, source).keys()
+  prove every key: DumpId { ids.has(key) == (@dumps.row(key)?.sample.group == source) }
+  for done, id in ids {
+    invariant every key: DumpId {
+      if (old @dumps).row(key) is some(was) and ids[..done].has(key) {
+        @dumps.row(key) == Dump { ..was, sample: was.sample.merged(source, target) }
+      } else {
+        @dumps.row(key) == (old @dumps).row(key)
+      }
+    }
+
     var dump = @dumps.get(id) else panic("an indexed dump is stored")
     @add_to_holding(dump.sample, -1)
     dump.sample.group = target

@@ -26,8 +26,14 @@ pub type State {
 
 pub State is store.Tables
 
+// All that `source` has goes to `target`, otherwise unchanged, and no other group's is touched.
 pub fn State.merge(edit self, source: GroupId, target: GroupId) {
   require source != target
+  claim @tally.has_merged_groups(old @tally, source, target)
+  claim @tally.has_merged_buckets(old @tally, source, target)
+  claim @shelf.has_merged_dumps(old @shelf, source, target)
+  claim @shelf.has_merged_invitations(old @shelf, source, target)
+  claim @extras.has_merged_requests(old @extras, source, target)
 
   @tally.merge(source, target)
   @shelf.merge(source, target)

@@ -57,9 +57,16 @@ pub fn Tally.count(edit self, id: SignatureId, signature: Signature, now: Moment
   bucket.group
 }
 
+// Where something that was in `group` belongs, once `source` has been merged into `target`.
+pub spec fn after_merge(group: GroupId, source: GroupId, target: GroupId) -> GroupId {
+  if group == source { target } else { group }
+}
+
 // Moves a group's reports, and all later ones with its signatures, to another group.
 pub fn Tally.merge(edit self, source: GroupId, target: GroupId) {
   require source != target
+  claim @has_merged_groups(old self, source, target)
+  claim @has_merged_buckets(old self, source, target)
 
   merged = @groups.get(source) else panic("the group to merge exists")
   var group = @groups.get(target) else panic("the group to merge into exists")
@@ -68,7 +75,40 @@ pub fn Tally.merge(edit self, source: GroupId, target: GroupId) {
   group.last_seen = max(group.last_seen, merged.last_seen)
   @groups.put(target, group)
   @groups.remove(source)
-  for id in @buckets.all_with_key(it => it.group, source).keys() {
+  ids = @buckets.all_with_key(it => it.group, source).keys()
+  prove every key: SignatureId { ids.has(key) == (@buckets.row(key)?.group == source) }
+  for done, id in ids {
+    invariant every key: SignatureId {
+      if (old @buckets).row(key) is some(was) and ids[..done].has(key) {
+        @buckets.row(key) == Bucket { ..was, group: target }
+      } else {
+        @buckets.row(key) == (old @buckets).row(key)
+      }
+    }
+
     _ = @buckets.update(id, bucket => { bucket.group = target })
+  }
+}
+
+pub spec fn Tally.has_merged_groups(self, before: Tally, source: GroupId, target: GroupId) -> Bool {
+  @groups.row(source) is none
+    and @groups.row(target)?.reports == before.reports_in(target) + before.reports_in(source)
+    and every other: GroupId {
+      other == source or other == target or @groups.row(other) == before.groups.row(other)
+    }
+}
+
+pub spec fn Tally.has_merged_buckets(
+  self,
+  before: Tally,
+  source: GroupId,
+  target: GroupId,
+) -> Bool {
+  every id: SignatureId {
+    if before.buckets.row(id) is some(was) {
+      @buckets.row(id) == Bucket { ..was, group: after_merge(was.group, source, target) }
+    } else {
+      @buckets.row(id) is none
+    }
   }
 }
