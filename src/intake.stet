@@ -65,6 +65,7 @@ pub fn record(edit state: State, edit tx: Tx, crash: Crash) -> Outcome {
       and state.tally.buckets.row(bucket)?.reports == counted + 1
   }
 
+  claim if (old state).tally.adds_up() { state.tally.adds_up() }
   claim is_fair((old state).shelf, state.shelf, utmost)
   claim none_gone_fits((old state).shelf, state.shelf, state.shelf.limit - state.shelf.used)
   claim if (old state).shelf.is_within_limit() { state.shelf.is_within_limit() }

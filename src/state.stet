@@ -57,6 +57,9 @@ pub State is saved_state.Stored {
       tx.keeps_rule("a bucket counts each of its reports once", buckets_add_up(before, after))
     proved require kept_buckets
     tx.guard_rule("a group's count is the sum of its buckets'", groups_add_up(before.tally, tally))
+    if not tx.skips_proof {
+      proved require if before.tally.adds_up() { tally.adds_up() }
+    }
 
     // Stored dumps and outstanding invitations together never exceed the limit.
     tx.guard_rule("the room in use adds up", room_adds_up(before.shelf, shelf))
@@ -89,6 +92,7 @@ pub State is saved_state.Stored {
 }
 
 pub proof fn new_state_is_within_limit() { claim State {}.shelf.is_within_limit() }
+pub proof fn new_state_adds_up() { claim State {}.tally.adds_up() }
 
 fn buckets_add_up(before: State, after: State) -> Bool {
   after.receipts.totals_match(

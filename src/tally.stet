@@ -38,8 +38,19 @@ pub fn Tally.group_of(self, id: SignatureId) -> GroupId? { @buckets.get(id)?.gro
 
 pub spec fn Tally.reports_in(self, group: GroupId) -> Int { @groups.row(group)?.reports else 0 }
 
+spec fn Tally.in_buckets_of(self, group: GroupId) -> Int {
+  @buckets.sum(it => if it.group == group { it.reports } else { 0 })
+}
+
+// Each group's count is the sum over its signatures.
+pub spec fn Tally.adds_up(self) -> Bool {
+  every group: GroupId { @reports_in(group) == @in_buckets_of(group) }
+}
+
 // Counts one report, and returns its group.
 pub fn Tally.count(edit self, id: SignatureId, signature: Signature, now: Moment) -> GroupId {
+  claim if (old self).adds_up() { @adds_up() }
+
   if not @buckets.has(id) {
     title = signature.calls.first()?.first_bytes(max_title_bytes) else ""
     @groups.insert(id, Group { title, first_seen: now, last_seen: now })
@@ -67,6 +78,7 @@ pub fn Tally.merge(edit self, source: GroupId, target: GroupId) {
   require source != target
   claim @has_merged_groups(old self, source, target)
   claim @has_merged_buckets(old self, source, target)
+  claim if (old self).adds_up() { @adds_up() }
 
   merged = @groups.get(source) else panic("the group to merge exists")
   var group = @groups.get(target) else panic("the group to merge into exists")
@@ -86,8 +98,21 @@ pub fn Tally.merge(edit self, source: GroupId, target: GroupId) {
       }
     }
 
+    invariant @in_buckets_of(source) + @in_buckets_of(target)
+      == (old self).in_buckets_of(source) + (old self).in_buckets_of(target)
+    invariant every other: GroupId {
+      other == source or other == target or @in_buckets_of(other) == (old self).in_buckets_of(other)
+    }
+
     _ = @buckets.update(id, bucket => { bucket.group = target })
   }
+
+  prove every key: SignatureId { @buckets.row(key)?.group != source }
+  spec rows = @buckets.contents().entry_list()
+  prove every row in rows { row.value.group != source }
+  prove @in_buckets_of(source)
+    == rows.sum(it => if it.value.group == source { it.value.reports } else { 0 })
+  prove @in_buckets_of(source) == 0
 }
 
 pub spec fn Tally.has_merged_groups(self, before: Tally, source: GroupId, target: GroupId) -> Bool {
