@@ -69,6 +69,7 @@ pub fn shrink(edit shelf: Shelf, target: Int, pressure: Pressure) -> Room {
   claim none_gone_fits(old shelf, shelf, target - shelf.used)
   claim if (old shelf).is_within_limit() { shelf.is_within_limit() }
   claim shelf.limit == old shelf.limit and shelf.deletions == old shelf.deletions
+  claim identical(shelf.invitations, old shelf.invitations)
 
   if shelf.used <= target { return :made }
   if target < 0 { return :too_few_spare }

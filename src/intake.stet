@@ -6,7 +6,7 @@ import ./displacement { is_fair, none_gone_fits, pressure_for, shrink, utmost }
 import ./extras { RequestId }
 import ./report { Fingerprint, Report }
 import ./signature { GenericCalls, Signature, SignatureId, signature_of }
-import ./shelf { DumpId, Invitation, Sample }
+import ./shelf { DumpId, Invitation, Sample, Shelf }
 import ./state { Decision, Receipt, State }
 import ./tally { GroupId }
 import ./variety { need_for }
@@ -66,6 +66,10 @@ pub fn record(edit state: State, edit tx: Tx, crash: Crash) -> Outcome {
   }
 
   claim if (old state).tally.adds_up() { state.tally.adds_up() }
+  claim every id: DumpId {
+    if (old state).shelf.invitations.row(id) is some(was) { state.shelf.invitations.row(id) == was }
+  }
+
   claim is_fair((old state).shelf, state.shelf, utmost)
   claim none_gone_fits((old state).shelf, state.shelf, state.shelf.limit - state.shelf.used)
   claim if (old state).shelf.is_within_limit() { state.shelf.is_within_limit() }
@@ -130,10 +134,36 @@ fn decide(edit state: State, edit tx: Tx, sample: Sample) -> Decision {
   :invited(id)
 }
 
-// Stores the dump of an outstanding invitation.
-pub fn store_dump(edit state: State, id: DumpId, take file: attachments.File, now: Moment) {
-  request = state.shelf.invitations.get(id)?.sample.request
-  if not state.shelf.store(id, file, now) {
+// Fails unless this laptop may upload this dump now.
+pub fn open_invitation(shelf: Shelf, id: Str, laptop: Str, now: Moment) -> Invitation {
+  if shelf.dumps.get(id) is some(dump) and dump.sample.laptop == laptop {
+    fail error.conflict("The dump has been uploaded.", code: "already_uploaded")
+  }
+
+  if shelf.invitations.get(id) is some(invitation)
+      and invitation.sample.laptop == laptop
+      and invitation.is_open(now) {
+    return invitation
+  }
+
+  fail error.new(404, "You have no open invitation with this id.", code: "invitation_closed")
+}
+
+// Stores the dump of an open invitation.
+pub fn store_dump(edit state: State, tx: Tx, id: DumpId, take file: attachments.File) {
+  // The laptop can't be refused if it was invited, is in time and sends the size that it reported.
+  claim if (old state).shelf.invitations.row(id) is some(due)
+      and (old state).shelf.dumps.row(id) is none
+      and due.sample.laptop == tx.user_id
+      and tx.now < due.expires_at
+      and due.sample.bytes == (old file).blob.size {
+    succeeds
+  }
+
+  claim if succeeds { state.shelf.dumps.row(id)?.file == old file }
+
+  request = open_invitation(state.shelf, id, tx.user_id, tx.now).sample.request
+  if not state.shelf.store(id, file, tx.now) {
     fail error.bad_request("The dump isn't the size that was reported.", code: "wrong_size")
   }
 

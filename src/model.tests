@@ -119,7 +119,7 @@ fn World.report(edit self, offer: Offer) {
 fn World.upload(edit self, at: Int) {
   held = @held.get(at) else return
   if held.is_stored { return }
-  intake.store_dump(edit @state, held.id, fake_file("x".repeat(held.offer.bytes())), @tx.now)
+  intake.store_dump(edit @state, @tx, held.id, fake_file("x".repeat(held.offer.bytes())))
   if held.request is some(wish) { @wishes[wish].remaining -= 1 }
   @held[at].is_stored = true
 }

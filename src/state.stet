@@ -4,7 +4,7 @@ import server/store
 import ./access { administrator_role }
 import ./extras { Extras }
 import ./report { Fingerprint }
-import ./shelf { DumpId, Sample, Shelf }
+import ./shelf { Dump, DumpId, Invitation, Sample, Shelf }
 import ./signature { SignatureId }
 import ./tally { GroupId, Tally }
 
@@ -28,7 +28,7 @@ pub State is store.Tables
 
 // All that `source` has goes to `target`, otherwise unchanged, and no other group's is touched.
 pub fn State.merge(edit self, source: GroupId, target: GroupId) {
-  require source != target
+  require source != target and @tally.group_of(source) == source
   claim @tally.has_merged_groups(old @tally, source, target)
   claim @tally.has_merged_buckets(old @tally, source, target)
   claim @shelf.has_merged_dumps(old @shelf, source, target)
@@ -73,6 +73,18 @@ pub State is saved_state.Stored {
     kept_dump = tx.keeps_rule("a group's only dump is never displaced", one_is_left)
     proved require kept_dump
     tx.guard_rule("a holding counts its group's dumps", holdings_add_up(before.shelf, shelf))
+
+    // A dump is what its invited laptop sent, and stays in its group.
+    kept_dumps = tx.keeps_rule(
+      "a dump comes from its invited laptop, and only a merge changes it",
+      dumps_are_as_sent(before.shelf, after, tx.user_id, tx.now),
+    )
+    proved require kept_dumps
+    kept_invitations = tx.keeps_rule(
+      "an invitation stands until it's used or lapses, and only a merge changes it",
+      invitations_stand(before.shelf, after, tx.now),
+    )
+    proved require kept_invitations
 
     // No dump is displaced for nothing.
     none_would_fit = displaced_dumps_are_too_large(before.shelf, shelf)
@@ -137,6 +149,38 @@ fn groups_keep_a_dump(before: Shelf, after: Shelf) -> Bool {
 
 fn displaced_dumps_are_too_large(before: Shelf, after: Shelf) -> Bool {
   all_displaced(before, after, gone => gone.bytes > after.limit - after.used)
+}
+
+// Whether something may go from one group to the other. A merged group is gone, and its id stands
+// for the one that it joined.
+fn may_move(after: Tally, from: GroupId, to: GroupId) -> Bool {
+  from == to or (not after.groups.has(from) and after.group_of(from) == to)
+}
+
+fn dumps_are_as_sent(before: Shelf, after: State, sender: Str, now: Moment) -> Bool {
+  after.shelf.dumps.all_changes(before.dumps, (id, old_dump, new_dump) => {
+    dump = new_dump else return true
+    if old_dump is some(was) {
+      return dump == Dump { ..was, sample: Sample { ..was.sample, group: dump.sample.group } }
+        and may_move(after.tally, was.sample.group, dump.sample.group)
+    }
+
+    invitation = before.invitations.get(id) else return false
+    dump.sample == invitation.sample
+      and dump.sample.laptop == sender
+      and now < invitation.expires_at
+      and not after.shelf.invitations.has(id)
+  })
+}
+
+fn invitations_stand(before: Shelf, after: State, now: Moment) -> Bool {
+  after.shelf.invitations.all_changes(before.invitations, (id, old_invitation, new_invitation) => {
+    was = old_invitation else return true
+    invitation = new_invitation else return after.shelf.dumps.has(id) or now >= was.expires_at
+    group = invitation.sample.group
+    invitation == Invitation { ..was, sample: Sample { ..was.sample, group } }
+      and may_move(after.tally, was.sample.group, group)
+  })
 }
 
 fn holdings_add_up(before: Shelf, after: Shelf) -> Bool {

@@ -6,35 +6,57 @@ import ./signature { Signature }
 
 const epoch = Moment.epoch()
 
-fn receipt() -> Receipt {
-  Receipt { fingerprint: [0; 32], signature: "a", decision: :declined(:no_room) }
+fn receipt(signature: Str = "a") -> Receipt {
+  Receipt { fingerprint: [0; 32], signature, decision: :declined(:no_room) }
 }
 
-fn count(edit state: State) { _ = state.tally.count("a", Signature { calls: [] }, epoch) }
+fn count(edit state: State, signature: Str = "a") {
+  _ = state.tally.count(signature, Signature { calls: [] }, epoch)
+}
 
 fn invite(edit state: State, id: Str) {
   sample = Sample { group: "a", laptop: "lap1", model: "air", build: id, bytes: 1 }
-  state.shelf.invite(id, Invitation { sample, need: :new_build, expires_at: epoch })
+  state.shelf.invite(id, Invitation { sample, need: :new_build, expires_at: epoch + 1h })
 }
 
-// Returns the rule that this edit breaks, or "", when it's made by someone who isn't the
-// administrator.
-fn rule_broken_by(make_edit: fn(edit State)) -> Text { rule_broken_as(0, make_edit) }
+fn upload(edit state: State, id: Str) { expect state.shelf.store(id, fake_file("x"), epoch) }
 
-// It starts from one group, which has one report and the dumps "1" and "2".
-fn rule_broken_as(role: Int, make_edit: fn(edit State)) -> Text {
-  var before = State { shelf: Shelf(limit: 3) }
-  count(edit before)
-  before.receipts.insert(("lap1", "1"), receipt())
-  for id in ["1", "2"] {
-    invite(edit before, id)
-    expect before.shelf.store(id, fake_file("x"), epoch)
+// The groups "a", "b" and "c" have one report each. "a" has the dumps "1" and "2", and there's room
+// for one more.
+fn two_dumps() -> State {
+  var state = State { shelf: Shelf(limit: 3) }
+  for group in ["a", "b", "c"] {
+    count(edit state, group)
+    state.receipts.insert(("lap1", group), receipt(group))
   }
 
-  var after = copy before, tx = saved_state.fake_tx("lap1", epoch, role)
+  for id in ["1", "2"] {
+    invite(edit state, id)
+    upload(edit state, id)
+  }
+
+  state
+}
+
+// The same, with an invitation for a third.
+fn one_invited() -> State {
+  var state = two_dumps()
+  invite(edit state, "3")
+  state
+}
+
+data Change { before: State, by: Text = "lap1", role: Int = 0, now: Moment = epoch }
+
+// Returns the first rule that this edit breaks, or "".
+fn Change.rule_broken_by(self, make_edit: fn(edit State)) -> Text {
+  var after = copy @before, tx = saved_state.fake_tx(@by, @now, @role)
   make_edit(edit after)
-  saved_state.run_rules(before, after, edit tx)
+  saved_state.run_rules(@before, after, edit tx)
   if tx.broken_rule is some(broken) { "{broken.text()}" } else { "" }
+}
+
+fn rule_broken_by(make_edit: fn(edit State)) -> Text {
+  Change { before: two_dumps() }.rule_broken_by(make_edit)
 }
 
 test "a report is counted with its receipt, and not without" {
@@ -46,7 +68,7 @@ test "a report is counted with its receipt, and not without" {
   expect rule_broken_by(state => count(edit state)).contains("each of its reports once")
   expect rule_broken_by(state => state.receipts.insert(("lap1", "2"), receipt()))
     .contains("each of its reports once")
-  expect rule_broken_by(state => state.receipts.remove(("lap1", "1"))).contains("never forgotten")
+  expect rule_broken_by(state => state.receipts.remove(("lap1", "a"))).contains("never forgotten")
   expect rule_broken_by(state => state.tally.groups.remove("a")).contains("sum of its buckets")
 }
 
@@ -80,16 +102,77 @@ test "a group's last dump stays, unless the administrator deletes it" {
 }
 
 test "a deletion excuses only the dump that's deleted" {
-  expect rule_broken_as(administrator_role, state => state.shelf.delete("1")) == ""
-  expect rule_broken_as(administrator_role, state => {
-    state.shelf.delete("1")
-    state.shelf.discard("2")
-  }).contains("only dump")
+  var change = Change { before: two_dumps(), role: administrator_role }
+  expect change.rule_broken_by(state => state.shelf.delete("1")) == ""
+  expect change.rule_broken_by(state => delete_and_discard(edit state)).contains("only dump")
+  invite(edit change.before, "3")
+  upload(edit change.before, "3")
+  expect change.rule_broken_by(state => delete_and_discard(edit state)).contains("a dump that fits")
+}
 
-  expect rule_broken_as(administrator_role, state => {
+fn delete_and_discard(edit state: State) {
+  state.shelf.delete("1")
+  state.shelf.discard("2")
+}
+
+test "not even the administrator can rewrite a stored dump" {
+  change = Change { before: two_dumps(), role: administrator_role }
+  expect change
+    .rule_broken_by(state => {
+      _ = state.shelf.dumps.update("1", dump => match each(0..5) {
+        0 => dump.file = fake_file("y")
+        1 => dump.sample.model = "pro"
+        2 => dump.sample.laptop = "lap2"
+        3 => dump.sample.build = "9"
+        else => dump.stored_at = epoch + 1s
+      })
+    })
+    .contains("only a merge changes it")
+}
+
+test "dumps and invitations only change groups in a merge, and go where their reports do" {
+  change = Change { before: one_invited() }
+  expect change.rule_broken_by(state => state.merge("a", "b")) == ""
+  expect change.rule_broken_by(state => state.shelf.merge("a", "b")).contains("a dump comes from")
+  expect change
+    .rule_broken_by(state => {
+      state.tally.merge("a", "b")
+      state.shelf.merge("a", "c")
+    })
+    .contains("a dump comes from")
+
+  expect change
+    .rule_broken_by(state => {
+      _ = state.shelf.invitations.update("3", invitation => { invitation.sample.group = "b" })
+    })
+    .contains("an invitation stands")
+}
+
+test "a dump is only stored by its invited laptop, in time" {
+  expect Change { before: one_invited() }.rule_broken_by(state => upload(edit state, "3")) == ""
+  for change in [
+    Change { before: one_invited(), by: "lap2" },
+    Change { before: one_invited(), now: epoch + 1h },
+  ] {
+    expect change.rule_broken_by(state => upload(edit state, "3")).contains("invited laptop")
+  }
+
+  expect rule_broken_by(state => {
     invite(edit state, "3")
-    expect state.shelf.store("3", fake_file("x"), epoch)
-    state.shelf.delete("1")
-    state.shelf.discard("2")
-  }).contains("a dump that fits")
+    upload(edit state, "3")
+  }).contains("invited laptop")
+}
+
+test "an invitation can't be rewritten, or withdrawn before it lapses" {
+  (open, lapsed) = (
+    Change { before: one_invited(), now: epoch + 1h - 1ms },
+    Change { before: one_invited(), now: epoch + 1h },
+  )
+  expect lapsed.rule_broken_by(state => state.shelf.withdraw("3")) == ""
+  expect open.rule_broken_by(state => state.shelf.withdraw("3")).contains("an invitation stands")
+  expect open
+    .rule_broken_by(state => {
+      _ = state.shelf.invitations.update("3", invitation => { invitation.sample.laptop = "lap2" })
+    })
+    .contains("an invitation stands")
 }

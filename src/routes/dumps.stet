@@ -6,9 +6,9 @@ import server/http { Request, Response, SignedIn }
 import server/rules
 import server/verbs { Verbs }
 import ../access { Administrator, Engineer }
-import ../intake { invitation_lifetime }
+import ../intake { invitation_lifetime, open_invitation }
 import ../report { max_bytes }
-import ../shelf { Dump, DumpId, Invitation, Shelf }
+import ../shelf { Dump, DumpId }
 import ../state { database }
 import ./groups { find_group }
 import ./paging { WantedPage }
@@ -27,21 +27,6 @@ pub fn add_routes(edit router: http.Router<Text>) {
   router.read("GET /groups/:id/dumps", list)
 }
 
-// Fails unless this laptop may upload this dump now.
-fn open_invitation(shelf: Shelf, id: Str, laptop: Str, now: Moment) -> Invitation {
-  if shelf.dumps.get(id) is some(dump) and dump.sample.laptop == laptop {
-    fail error.conflict("The dump has been uploaded.", code: "already_uploaded")
-  }
-
-  if shelf.invitations.get(id) is some(invitation)
-      and invitation.sample.laptop == laptop
-      and invitation.is_open(now) {
-    return invitation
-  }
-
-  fail error.new(404, "You have no open invitation with this id.", code: "invitation_closed")
-}
-
 fn upload(laptop: SignedIn<Text>, edit out: http.Stream, id: Str, request: Request) {
   now = Clock.now()
   reserved =
@@ -56,7 +41,7 @@ fn upload(laptop: SignedIn<Text>, edit out: http.Stream, id: Str, request: Reque
     // This runs again once the body has arrived, by when the invitation may have lapsed.
     (state, tx) => open_invitation(state.shelf, id, tx.user_id, tx.now).sample.laptop,
     (state, tx, file) => {
-      intake.store_dump(edit state, id, file, tx.now)
+      intake.store_dump(edit state, tx, id, file)
       http.empty(204)
     },
   )

@@ -62,4 +62,9 @@ fn declined(group: Str, refusal: Refusal) -> Answer {
   Answer { group, dump_wanted: false, reason: refusal.name }
 }
 
-fn expire(edit state: State, edit _tx: Tx, id: Str) { state.shelf.withdraw(id) }
+// If the clock has just been set back, the invitation is open again, and this is tried later.
+fn expire(edit state: State, edit tx: Tx, id: Str) {
+  if state.shelf.invitations.get(id) is some(invitation) and not invitation.is_open(tx.now) {
+    state.shelf.withdraw(id)
+  }
+}
