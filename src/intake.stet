@@ -42,16 +42,37 @@ pub fn record(edit state: State, edit tx: Tx, crash: Crash) -> Outcome {
       and state.tally.reports_in(result.group) == (old state).tally.reports_in(result.group) + 1
   }
 
-  // Its dump is invited if it adds variety and fits, and only if it adds variety or is an extra.
+  // Its dump is invited if it's wanted and fits, and only if it's wanted.
   claim if succeeds and not is_known {
-    adds_variety = (old state).shelf.lacks(result.group, crash.report.model, crash.report.build)
-    fits = (old state).shelf.used + crash.report.dump_bytes <= (old state).shelf.limit
-    if result.decision is :invited(id) {
-      (adds_variety or state.shelf.invitations.row(id)?.sample.request is not none)
-        and (not fits or identical(state.shelf.dumps, old state.shelf.dumps))
+    (was, offered) = (old state, crash.report)
+    is_requested = any id: RequestId { would_answer(was, id, result.group, offered) }
+    is_wanted = is_requested or was.shelf.lacks(result.group, offered.model, offered.build)
+    fits = was.shelf.used + offered.dump_bytes <= was.shelf.limit
+    if result.decision is :invited(_) {
+      is_wanted and (not fits or identical(state.shelf.dumps, was.shelf.dumps))
     } else {
-      not (adds_variety and fits) and identical(state.shelf, old state.shelf)
+      result.decision == :declined(if is_wanted { :no_room } else { :nothing_new })
+        and not (is_wanted and fits)
+        and identical(state.shelf, was.shelf)
     }
+  }
+
+  // The invitation is for this laptop and this dump, and is an extra just if a request needs it.
+  claim if succeeds and not is_known and result.decision is :invited(id) {
+    (was, offered) = (old state, crash.report)
+    was.shelf.invitations.row(id) is none
+      and state.shelf.invitations.differs_only_at(was.shelf.invitations, id)
+      and state.shelf.invitations.row(id)?.sample is some(due)
+      and due.group == result.group
+      and due.laptop == (old tx).user_id
+      and due.model == offered.model
+      and due.build == offered.build
+      and due.bytes == offered.dump_bytes
+      and if due.request is some(request) {
+        would_answer(was, request, result.group, offered)
+      } else {
+        every request: RequestId { not would_answer(was, request, result.group, offered) }
+      }
   }
 
   // The proofs of `State.rules` rest on these. It touches only its own receipt and bucket, and
@@ -66,10 +87,6 @@ pub fn record(edit state: State, edit tx: Tx, crash: Crash) -> Outcome {
   }
 
   claim if (old state).tally.adds_up() { state.tally.adds_up() }
-  claim every id: DumpId {
-    if (old state).shelf.invitations.row(id) is some(was) { state.shelf.invitations.row(id) == was }
-  }
-
   claim is_fair((old state).shelf, state.shelf, utmost)
   claim none_gone_fits((old state).shelf, state.shelf, state.shelf.limit - state.shelf.used)
   claim if (old state).shelf.is_within_limit() { state.shelf.is_within_limit() }
@@ -101,9 +118,24 @@ pub fn record(edit state: State, edit tx: Tx, crash: Crash) -> Outcome {
   Outcome { group, decision, is_repeat: false }
 }
 
+// Whether this report's dump matches the request, which needs more than it has been promised.
+spec fn would_answer(state: State, id: RequestId, group: GroupId, report: Report) -> Bool {
+  state.extras.requests.row(id) is some(request)
+    and request.group == group
+    and (request.model is none or request.model == report.model)
+    and (request.build is none or request.build == report.build)
+    and state.shelf.invitations.rows_with(it => it.request, id).size() < request.remaining
+}
+
 // Finds the oldest request that this report's dump would answer, and that isn't already waiting for
 // all the dumps that it needs.
 fn request_for(state: State, group: GroupId, report: Report) -> RequestId? {
+  claim if result is some(found) {
+    would_answer(state, found, group, report)
+  } else {
+    every other: RequestId { not would_answer(state, other, group, report) }
+  }
+
   for row in state.extras.requests.all_with_key(it => it.group, group) {
     (id, request) = (row.key(), row.value())
     promised = state.shelf.invitations.count_by(it => it.request, id)

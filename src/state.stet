@@ -1,8 +1,8 @@
 // The stored data, and the rules that every change to it has to pass.
 import server/saved_state { Tx }
 import server/store
-import ./access { administrator_role }
-import ./extras { Extras }
+import ./access { administrator_role, engineer_role }
+import ./extras { ExtraRequest, Extras }
 import ./report { Fingerprint }
 import ./shelf { Dump, DumpId, Invitation, Sample, Shelf }
 import ./signature { SignatureId }
@@ -47,7 +47,7 @@ pub State is saved_state.Stored {
 
   fn rules(before: State, after: State, edit tx: Tx) {
     // A new field won't compile until it's listed here.
-    State { receipts, tally, shelf, extras: _ } = after
+    State { receipts, tally, shelf, extras } = after
 
     // Every distinct report is counted once.
     receipts_stay = receipts.all_old_rows(before.receipts, _ => false)
@@ -86,10 +86,31 @@ pub State is saved_state.Stored {
     )
     proved require kept_invitations
 
+    // A dump is only asked for if it adds variety, or an engineer requested it.
+    kept_wanted = tx.keeps_rule(
+      "an invitation adds variety, or matches a request that still needs it",
+      invitations_are_wanted(before, after),
+    )
+    proved require kept_wanted
+    kept_uploads =
+      tx.keeps_rule("an upload counts toward its request", uploads_are_counted(before, after))
+    proved require kept_uploads
+    kept_requests = tx.keeps_rule(
+      "a request only counts down, or moves in a merge",
+      requests_stand(before.extras, after),
+    )
+    proved require kept_requests
+
     // No dump is displaced for nothing.
     none_would_fit = displaced_dumps_are_too_large(before.shelf, shelf)
     kept_fitting = tx.keeps_rule("a dump that fits is never displaced", none_would_fit)
     proved require kept_fitting
+
+    tx.guard_rule(
+      "only an engineer requests a dump",
+      tx.role >= engineer_role
+        or extras.requests.all_changes(before.extras.requests, (_, was, _) => was is not none),
+    )
 
     is_administrator = tx.role >= administrator_role
     tx.guard_rule(
@@ -180,6 +201,48 @@ fn invitations_stand(before: Shelf, after: State, now: Moment) -> Bool {
     group = invitation.sample.group
     invitation == Invitation { ..was, sample: Sample { ..was.sample, group } }
       and may_move(after.tally, was.sample.group, group)
+  })
+}
+
+fn invitations_are_wanted(before: State, after: State) -> Bool {
+  after.shelf.invitations.all_changes(before.shelf.invitations, (_, was, new_invitation) => {
+    invitation = new_invitation else return true
+    if was is not none { return true }
+    sample = invitation.sample
+    id = sample.request else {
+      coverage = before.shelf.coverage(sample)
+      return not coverage.has_model or not coverage.has_build
+    }
+
+    request = after.extras.requests.get(id) else return false
+    request.group == sample.group
+      and (request.model else sample.model) == sample.model
+      and (request.build else sample.build) == sample.build
+      and after.shelf.invitations.count_by(it => it.request, id) <= request.remaining
+  })
+}
+
+// Each takes one off what its request still needs, so a change can't store two for the same one.
+fn uploads_are_counted(before: State, after: State) -> Bool {
+  (dumps, dumps_before) = (after.shelf.dumps, before.shelf.dumps)
+  dumps.all_changes(dumps_before, (id, was, dump) => {
+    if was is not none { return true }
+    request_id = dump?.sample.request else return true
+    request = before.extras.requests.get(request_id) else return true
+    (after.extras.requests.get(request_id)?.remaining else 0) == request.remaining - 1
+      and dumps.all_changes(dumps_before, (other_id, other_was, other) => {
+        other_id == id or other_was is not none or other?.sample.request != request_id
+      })
+  })
+}
+
+fn requests_stand(before: Extras, after: State) -> Bool {
+  after.extras.requests.all_changes(before.requests, (_, old_request, new_request) => {
+    was = old_request else return true
+    request = new_request else return true
+    request == ExtraRequest { ..was, group: request.group, remaining: request.remaining }
+      and request.remaining <= was.remaining
+      and may_move(after.tally, was.group, request.group)
   })
 }
 

@@ -14,8 +14,13 @@ fn count(edit state: State, signature: Str = "a") {
   _ = state.tally.count(signature, Signature { calls: [] }, epoch)
 }
 
+const first_sample = Sample { group: "a", laptop: "lap1", model: "air", build: "1", bytes: 1 }
+
 fn invite(edit state: State, id: Str) {
-  sample = Sample { group: "a", laptop: "lap1", model: "air", build: id, bytes: 1 }
+  offer(edit state, id, Sample { ..first_sample, build: id })
+}
+
+fn offer(edit state: State, id: Str, sample: Sample) {
   state.shelf.invite(id, Invitation { sample, need: :new_build, expires_at: epoch + 1h })
 }
 
@@ -175,4 +180,78 @@ test "an invitation can't be rewritten, or withdrawn before it lapses" {
       _ = state.shelf.invitations.update("3", invitation => { invitation.sample.laptop = "lap2" })
     })
     .contains("an invitation stands")
+}
+
+test "a dump that nobody requested has to bring a new model or build" {
+  for sample in [Sample { ..first_sample, model: "pro" }, Sample { ..first_sample, group: "b" }] {
+    expect rule_broken_by(state => offer(edit state, "3", sample)) == ""
+  }
+
+  expect rule_broken_by(state => offer(edit state, "3", first_sample)).contains("adds variety")
+}
+
+const request = ExtraRequest {
+  group: "a",
+  engineer: "erin",
+  model: "air",
+  build: "1",
+  remaining: 2,
+}
+
+const extra = Sample { ..first_sample, request: "r" }
+
+// The request "r" needs two dumps, and these have been invited for it.
+fn requested(invited: [Str]) -> Change {
+  var before = two_dumps()
+  before.shelf.limit = 9
+  before.extras.requests.insert("r", request)
+  for id in invited { offer(edit before, id, extra) }
+  Change { before }
+}
+
+test "an extra has to match a request that hasn't been promised all that it needs" {
+  expect requested(["3"]).rule_broken_by(state => offer(edit state, "4", extra)) == ""
+  expect requested(["3", "4"])
+    .rule_broken_by(state => offer(edit state, "5", extra))
+    .contains("matches a request")
+  for other in [
+    Sample { ..extra, group: "b" },
+    Sample { ..extra, model: "pro" },
+    Sample { ..extra, build: "2" },
+    Sample { ..extra, request: "unknown" },
+  ] {
+    expect requested([])
+      .rule_broken_by(state => offer(edit state, "3", other))
+      .contains("matches a request")
+  }
+}
+
+fn upload_and_count_once(edit state: State, ids: [Str]) {
+  for id in ids { upload(edit state, id) }
+  state.extras.count_upload("r")
+}
+
+test "every extra that's uploaded counts toward its request" {
+  change = requested(["3", "4"])
+  expect change.rule_broken_by(state => upload_and_count_once(edit state, ["3"])) == ""
+  expect change.rule_broken_by(state => upload(edit state, "3")).contains("counts toward")
+  expect change
+    .rule_broken_by(state => upload_and_count_once(edit state, ["3", "4"]))
+    .contains("counts toward")
+}
+
+test "only an engineer makes a request, and it can't be raised, widened or moved" {
+  expect rule_broken_by(state => state.extras.requests.insert("r", request))
+    .contains("only an engineer")
+  change = Change { before: two_dumps(), role: engineer_role }
+  expect change.rule_broken_by(state => state.extras.requests.insert("r", request)) == ""
+  for other in [
+    ExtraRequest { ..request, remaining: 3 },
+    ExtraRequest { ..request, model: none },
+    ExtraRequest { ..request, group: "b" },
+  ] {
+    expect requested([])
+      .rule_broken_by(state => state.extras.requests.put("r", other))
+      .contains("only counts down")
+  }
 }
