@@ -58,9 +58,9 @@ Making room:
 - A requested dump may displace any spare dump that isn't an extra.
 - Any other may only displace dumps that aren't extras, and only from a group that would be left
   with at least as many as its own will have, even if all those chosen went.
-- Each choice is from the group with the most dumps that aren't yet chosen. Among the 32 oldest of
-  those, its only dump of a model is spared longest, then its only one of a build, and otherwise the
-  oldest is chosen.
+- Each choice is from the group with the most dumps that aren't yet chosen, or in a tie the one with
+  the greatest id. Among the 32 oldest of those, its only dump of a model is spared longest, then its
+  only one of a build, and otherwise the oldest is chosen.
 - One report or one new limit chooses at most 1,000 dumps, counting those that then stay. Past that,
   the report gets `no_room`, and the limit gets 409 `step_too_large`.
 - The limit counts dumps' bytes. The disk also needs room for the reports, for removed dumps until

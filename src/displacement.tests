@@ -40,6 +40,13 @@ test "a group keeps its last dump of a model, and then of a build" {
     == ["a air 3", "a max 1", "a pro 1"]
 }
 
+test "a choice is among a group's 32 oldest dumps" {
+  (unlike, gone) = each((31, "a air 1 older"), (32, "a m0 1"))
+  dumps = List.filled_by(unlike, i => "a m{i} 1") + ["a air 1 older", "a air 1 newer"]
+  left = left_after(dumps.map(id => id[..]), dumps.size - 1).1
+  expect dumps.filter(id => not left.has(id)) == [gone]
+}
+
 test "if too few are spare, none is displaced" {
   dumps = ["a air 1", "b air 1", "b air 2"]
   for target in [1, 0, -1] {

@@ -1,5 +1,5 @@
-// Takes generated steps on the real State and on a plain model of the spec. The model doesn't say
-// which dumps are displaced. It's told, and checks that the choice was a fair one.
+// Takes generated steps on the real State and on a plain model of NOTES.md. The model works out for
+// itself whether each dump is invited, and which ones are displaced.
 import server/attachments { fake_file }
 import server/saved_state
 import ./displacement { shrink, utmost }
@@ -15,6 +15,7 @@ type Pick = Int where 0 <= it < 8
 type Limit = Int where 0 <= it <= 16
 
 data Offer { site: Site, model: Kind, build: Kind, size: Kind }
+data Ask { site: Site, model: Kind?, build: Kind?, count: Kind }
 
 type Step =
   | report(Offer)
@@ -23,20 +24,25 @@ type Step =
   | upload(Pick)
   | lapse(Pick)
   | delete(Pick)
-  | request(Site, Kind)
+  | request(Ask)
+  | cancel(Pick)
   | merge(Site, Site)
   | limit(Limit)
 
 fn Offer.bytes(self) -> Int { @size + 1 }
 
-// A dump or an invitation. `request` is a position in the model's requests.
-data Held { id: Text, offer: Offer, request: Int?, is_stored: Bool = false }
-data Wish { id: Text, site: Site, model: Kind, remaining: Int }
+// A dump or an invitation. `request` is a position in the model's requests, and `upload` is how
+// many uploads came before its own.
+data Held { id: Text, offer: Offer, request: Int?, upload: Int? = none }
+data Wish { id: Text, ask: Ask, remaining: Int }
+
+fn Held.is_stored(self) -> Bool { @upload is not none }
 
 type World {
   state: State = State {},
   tx: saved_state.Tx,
   limit: Int = 0,
+  uploads: Int = 0,
   reports: List<Offer> = [],
   held: List<Held> = [],
   wishes: List<Wish> = [],
@@ -65,63 +71,86 @@ fn World.held_by(self, site: Site) -> List<Held> {
   @held.filter(it => @together(it.offer.site, site))
 }
 
-fn World.dumps_of(self, site: Site) -> List<Held> { @held_by(site).filter(it => it.is_stored) }
+fn World.dumps_of(self, site: Site) -> List<Held> { @held_by(site).filter(it => it.is_stored()) }
 fn World.used(self) -> Int { @held.sum(it => it.offer.bytes()) }
 
-// The bytes that can be freed however each group's last dump is chosen.
-fn World.surely_spare(self) -> Int {
-  Set.of(@leaders).keys().sum(leader => {
-    sizes = @held
-      .filter(it => it.is_stored and @leaders[it.offer.site] == leader)
-      .map(it => it.offer.bytes())
-    sizes.sum() - (sizes.max() else 0)
+// The dump that's chosen next, from a group that has more than `leave` still unchosen.
+fn World.next_choice(self, unchosen: [Held], leave: Int, takes_extras: Bool) -> Held? {
+  allowed = unchosen.filter(dump => {
+    unchosen.count(it => @together(it.offer.site, dump.offer.site)) > leave
+      and (takes_extras or dump.request is none)
+  })
+
+  allowed.max_by(dump => {
+    group = unchosen.filter(it => @together(it.offer.site, dump.offer.site))
+    is_like_another = (
+      group.count(it => it.offer.model == dump.offer.model) > 1,
+      group.count(it => it.offer.build == dump.offer.build) > 1,
+    )
+
+    group_id = @real_group(dump.offer.site) else ""
+    (dump.request is none, group.size, group_id, is_like_another, -(dump.upload else 0))
   })
 }
 
-// Drops the dumps that the real State has displaced. Their groups have to keep `leave` of them, and
-// none of them may fit in the room that's left free.
-fn World.note_displaced(edit self, leave: Int) -> List<Held> {
-  gone = @held.filter(it => it.is_stored and not @state.shelf.dumps.has(it.id))
-  @held.retain(it => not gone.has(it))
-  for each in gone {
-    expect @dumps_of(each.offer.site).size >= leave
-    expect each.offer.bytes() > @state.shelf.limit - @state.shelf.used
+// Displaces dumps until at most `target` bytes are in use. If it can't, it displaces none.
+fn World.make_room(edit self, target: Int, leave: Int, takes_extras: Bool) -> Bool {
+  var unchosen = @held.filter(it => it.is_stored()), chosen = List<Held>(), used = @used()
+  while used > target {
+    next = @next_choice(unchosen, leave, takes_extras) else return false
+    unchosen.retain(it => it != next)
+    used -= next.offer.bytes()
+    chosen.push(next)
   }
 
-  gone
+  for dump in reverse chosen {
+    if used + dump.offer.bytes() <= target {
+      used += dump.offer.bytes()
+    } else {
+      @held.retain(it => it != dump)
+    }
+  }
+
+  true
+}
+
+fn World.wish_for(self, offer: Offer) -> Int? {
+  List.filled_by(@wishes.size, at => at).first_where(at => {
+    ask = @wishes[at].ask
+    @together(ask.site, offer.site)
+      and (ask.model else offer.model) == offer.model
+      and (ask.build else offer.build) == offer.build
+      and @held.count(it => it.request == at and not it.is_stored()) < @wishes[at].remaining
+  })
 }
 
 fn World.report(edit self, offer: Offer) {
-  held = @held_by(offer.site)
-  wish = List.filled_by(@wishes.size, at => at).first_where(at => {
-    @together(@wishes[at].site, offer.site)
-      and @wishes[at].model == offer.model
-      and @held.count(it => it.request == at and not it.is_stored) < @wishes[at].remaining
-  })
+  outcome = intake.record(edit @state, edit @tx, crash_of(@reports.size, offer))
+  expect not outcome.is_repeat
+  @reports.push(offer)
 
+  (held, wish) = (@held_by(offer.site), @wish_for(offer))
   adds_variety =
     held.all(it => it.offer.model != offer.model) or held.all(it => it.offer.build != offer.build)
-  missing = @used() + offer.bytes() - @limit
-  outcome = intake.record(edit @state, edit @tx, crash_of(@reports.size, offer))
-  @reports.push(offer)
-  expect not outcome.is_repeat
-  expect (outcome.decision == :declined(:nothing_new)) == (not adds_variety and wish is none)
-  if outcome.decision is :invited(id) {
-    gone = @note_displaced(if wish is none { held.size + 1 } else { 1 })
-    expect gone.is_empty() == (missing <= 0)
-    expect held.is_empty() or gone.all(it => it.request is none)
+  leave = if wish is none { held.size + 1 } else { 1 }
+  if not adds_variety and wish is none {
+    expect outcome.decision == :declined(:nothing_new)
+  } else if not @make_room(@limit - offer.bytes(), leave, takes_extras: held.is_empty()) {
+    expect outcome.decision == :declined(:no_room)
+  } else {
+    :invited(id) = outcome.decision else panic("the dump should have been invited")
     @held.push(Held { id, offer, request: wish })
-  } else if outcome.decision == :declined(:no_room) {
-    expect missing > if held.is_empty() { @surely_spare() } else { 0 }
   }
 }
 
 fn World.upload(edit self, at: Int) {
   held = @held.get(at) else return
-  if held.is_stored { return }
-  intake.store_dump(edit @state, @tx, held.id, fake_file("x".repeat(held.offer.bytes())))
-  if held.request is some(wish) { @wishes[wish].remaining -= 1 }
-  @held[at].is_stored = true
+  if held.is_stored() { return }
+  tx = saved_state.fake_tx("lap1", Moment.from_ms(@uploads))
+  intake.store_dump(edit @state, tx, held.id, fake_file("x".repeat(held.offer.bytes())))
+  if held.request is some(wish) and @wishes[wish].remaining > 0 { @wishes[wish].remaining -= 1 }
+  @held[at].upload = @uploads
+  @uploads += 1
 }
 
 fn World.take_step(edit self, step: Step) {
@@ -135,24 +164,28 @@ fn World.take_step(edit self, step: Step) {
       expect intake.record(edit @state, edit @tx, crash_of(at, offer)).is_repeat
     }
     :upload(at) => @upload(at)
-    :lapse(at) => if @held.get(at) is some(held) and not held.is_stored {
+    :lapse(at) => if @held.get(at) is some(held) and not held.is_stored() {
       @state.shelf.withdraw(@held.remove(at).id)
     }
-    :delete(at) => if @held.get(at) is some(held) and held.is_stored {
+    :delete(at) => if @held.get(at) is some(held) and held.is_stored() {
       @state.shelf.delete(@held.remove(at).id)
     }
-    :request(site, model) => if @real_group(site) is some(group) {
+    :request(ask) => if @real_group(ask.site) is some(group) {
       id = @tx.new_id()
       request = ExtraRequest {
         group,
         engineer: "erin",
-        model: "m{model}",
-        build: none,
-        remaining: 2,
+        model: ask.model.map(model => "m{model}"),
+        build: ask.build.map(build => "b{build}"),
+        remaining: ask.count + 1,
       }
 
+      @wishes.push(Wish { id, ask, remaining: request.remaining })
       @state.extras.requests.insert(id, request)
-      @wishes.push(Wish { id, site, model, remaining: 2 })
+    }
+    :cancel(at) => if at < @wishes.size {
+      @state.extras.requests.remove(@wishes[at].id)
+      @wishes[at].remaining = 0
     }
     :merge(a, b) => if @real_group(a) is some(source)
         and @real_group(b) is some(target)
@@ -160,13 +193,10 @@ fn World.take_step(edit self, step: Step) {
       @state.merge(source, target)
       @leaders = @leaders.map(leader => if leader == @leaders[a] { @leaders[b] } else { leader })
     }
-    :limit(limit) => if shrink(edit @state.shelf, limit, utmost) is :made {
-      excess = @used() - limit
-      @state.shelf.limit = limit
-      @limit = limit
-      expect @note_displaced(1).is_empty() == (excess <= 0)
-    } else {
-      expect @used() - @surely_spare() > limit
+    :limit(limit) => {
+      is_made = @make_room(limit, 1, takes_extras: true)
+      expect (shrink(edit @state.shelf, limit, utmost) is :made) == is_made
+      if is_made { (@state.shelf.limit, @limit) = (limit, limit) }
     }
   }
 }
@@ -174,9 +204,9 @@ fn World.take_step(edit self, step: Step) {
 fn World.expect_to_agree(self) {
   shelf = @state.shelf
   expect shelf.used == @used() and @used() <= @limit
-  expect shelf.dumps.all().keys() == @held.filter(it => it.is_stored).map(it => it.id).sorted()
+  expect shelf.dumps.all().keys() == @held.filter(it => it.is_stored()).map(it => it.id).sorted()
   expect shelf.invitations.all().keys()
-    == @held.filter(it => not it.is_stored).map(it => it.id).sorted()
+    == @held.filter(it => not it.is_stored()).map(it => it.id).sorted()
   expect @state.tally.groups.all().values().sum(group => group.reports) == @reports.size
   for site in 0..4 {
     group = @real_group(site) else continue
