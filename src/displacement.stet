@@ -1,5 +1,5 @@
 // Chooses the dumps that make way when the shelf is full.
-import ./shelf { DumpId, Sample, Shelf }
+import ./shelf { DumpId, Holding, Sample, Shelf, counts_are_of_rows, max_count }
 import ./tally { GroupId }
 import ./variety { Need }
 
@@ -29,11 +29,13 @@ pub type Room = made | too_few_spare | too_many_steps
 // A dump that's chosen to make way, though it may yet stay.
 data Candidate { id: DumpId, sample: Sample }
 
-// Each dump is either as it was, or gone from a group that still has its share.
+// Each dump is either as it was, or gone from a group that still has its share. An extra only goes
+// if the pressure allows that.
 pub spec fn is_fair(before: Shelf, after: Shelf, pressure: Pressure) -> Bool {
   every id: DumpId {
     if before.dumps.row(id) is some(dump) and after.dumps.row(id) is none {
       after.dumps_in(dump.sample.group) >= pressure.leave
+        and (dump.sample.request is none or pressure.takes_extras)
     } else {
       identical(after.dumps.row(id), before.dumps.row(id))
     }
@@ -52,6 +54,7 @@ pub spec fn none_gone_fits(before: Shelf, after: Shelf, room: Int) -> Bool {
 spec fn can_spare(shelf: Shelf, chosen: [Candidate], pressure: Pressure) -> Bool {
   every each in chosen {
     shelf.dumps.row(each.id)?.sample == each.sample
+      and (each.sample.request is none or pressure.takes_extras)
       and shelf.dumps_in(each.sample.group) - count_in(chosen, each.sample.group) >= pressure.leave
   }
 }
@@ -60,11 +63,36 @@ spec fn count_in(chosen: [Candidate], group: GroupId) -> Int {
   chosen.count(it => it.sample.group == group)
 }
 
+// Whether any dump may be displaced under this pressure. Only the utmost counts on taking an extra.
+pub spec fn has_spare(shelf: Shelf, pressure: Pressure) -> Bool {
+  any id: DumpId {
+    shelf.dumps.row(id) is some(dump)
+      and min(shelf.dumps_in(dump.sample.group), max_count) > pressure.leave
+      and (dump.sample.request is none or pressure == utmost)
+  }
+}
+
+// More than `target` bytes are still in use after some fair choice of dumps that goes as far as it
+// may: it leaves none to spare, or takes a thousand.
+pub spec fn can_fall_short(shelf: Shelf, target: Int, pressure: Pressure) -> Bool {
+  target < 0 or any rest: Shelf { falls_short(shelf, rest, target, pressure) }
+}
+
+spec fn falls_short(shelf: Shelf, rest: Shelf, target: Int, pressure: Pressure) -> Bool {
+  is_fair(shelf, rest, pressure)
+    and shelf.used - shelf.stored_bytes() + rest.stored_bytes() > target
+    and (not has_spare(rest, pressure) or rest.dumps.size() == shelf.dumps.size() - 1_000)
+}
+
 // Displaces dumps until at most `target` bytes are in use. If it can't get there, it displaces
 // none.
 pub fn shrink(edit shelf: Shelf, target: Int, pressure: Pressure) -> Room {
   claim if result is :made { shelf.used <= target } else { identical(shelf, old shelf) }
   claim if old shelf.used <= target { result is :made and identical(shelf, old shelf) }
+  claim if (old shelf).has_true_holdings() {
+    shelf.has_true_holdings() and (result is :made or can_fall_short(old shelf, target, pressure))
+  }
+
   claim is_fair(old shelf, shelf, pressure)
   claim none_gone_fits(old shelf, shelf, target - shelf.used)
   claim if (old shelf).is_within_limit() { shelf.is_within_limit() }
@@ -91,6 +119,7 @@ pub fn shrink(edit shelf: Shelf, target: Int, pressure: Pressure) -> Room {
 
     invariant is_fair(old shelf, shelf, pressure) and none_gone_fits(old shelf, shelf, left_over)
     invariant if (old shelf).is_within_limit() { shelf.is_within_limit() }
+    invariant if (old shelf).has_true_holdings() { shelf.has_true_holdings() }
     invariant shelf.limit == old shelf.limit and shelf.deletions == old shelf.deletions
 
     if each.sample.bytes <= left_over {
@@ -113,6 +142,10 @@ fn choose(shelf: Shelf, target: Int, pressure: Pressure) -> Choice {
     shelf.used - dumps.sum(it => it.sample.bytes) <= target and can_spare(shelf, dumps, pressure)
   }
 
+  claim if shelf.has_true_holdings() {
+    result is :enough(_) or can_fall_short(shelf, target, pressure)
+  }
+
   var trial = copy shelf, chosen = List<Candidate>()
   while trial.used > target {
     invariant trial.used == shelf.used - chosen.sum(it => it.sample.bytes)
@@ -121,6 +154,13 @@ fn choose(shelf: Shelf, target: Int, pressure: Pressure) -> Choice {
     }
 
     invariant is_fair(shelf, trial, pressure) and can_spare(shelf, chosen, pressure)
+    invariant trial.used - trial.stored_bytes() == shelf.used - shelf.stored_bytes()
+    invariant trial.dumps.size() == shelf.dumps.size() - chosen.size
+    invariant if shelf.has_true_holdings() { trial.has_true_holdings() }
+
+    prove if chosen.size == max_chosen or not has_spare(trial, pressure) {
+      falls_short(shelf, trial, target, pressure)
+    }
 
     if chosen.size == max_chosen { return :too_many_steps }
     next = next_to_choose(trial, pressure) else return :too_few_spare
@@ -138,12 +178,47 @@ fn choose(shelf: Shelf, target: Int, pressure: Pressure) -> Choice {
 fn next_to_choose(shelf: Shelf, pressure: Pressure) -> Candidate? {
   claim if result is some(next) {
     shelf.dumps.row(next.id)?.sample == next.sample
+      and (next.sample.request is none or pressure.takes_extras)
       and shelf.dumps_in(next.sample.group) > pressure.leave
   }
 
-  group = try shelf.holdings.all_by(it => it.crowding).reversed().limit(1).keys().first()
+  claim if shelf.has_true_holdings() and has_spare(shelf, pressure) { result is not none }
+
+  crowded = shelf.holdings.all_by(it => it.crowding).reversed().limit(1).keys()
+  prove every other: GroupId {
+    if shelf.holdings.row(other) is some(holding) and holding.dumps > 1 { crowded.size == 1 }
+  }
+
+  group = try crowded.first()
+  spec top = shelf.holdings.row(group) else Holding {}
+  prove top.dumps > 1
+  prove every other: GroupId {
+    if shelf.holdings.row(other) is some(holding)
+        and holding.dumps > 1
+        and holding.extras < holding.dumps {
+      top.extras < top.dumps and top.dumps >= holding.dumps
+    }
+  }
+
   oldest = shelf.dumps.all_by(it => it.turn).under(group).limit(oldest_considered).to_list()
+  prove every (_, each) in oldest { each.sample.group == group }
+  prove every other: DumpId {
+    if shelf.dumps.row(other) is some(held) and held.sample.group == group {
+      oldest.size > 0 and (held.sample.request is not none or oldest[0].1.sample.request is none)
+    }
+  }
+
+  proof counts_are_of_rows(shelf, group)
+  prove every other: DumpId {
+    if shelf.dumps.row(other) is some(held) and held.sample.request is none {
+      shelf.ordinary_in(held.sample.group) > 0
+    }
+  } by {
+    if shelf.dumps.row(other) is some(held) { counts_are_of_rows(shelf, held.sample.group) }
+  }
+
   (id, dump) = try oldest.min_by(((_, each)) => worth(shelf, each.sample))
+  prove if oldest[0].1.sample.request is none { dump.sample.request is none }
   if shelf.dump_count(dump.sample.group) <= pressure.leave { return none }
   if dump.sample.is_extra() and not pressure.takes_extras { return none }
   Candidate { id, sample: dump.sample }

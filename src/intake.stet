@@ -2,7 +2,9 @@
 import error
 import server/attachments
 import server/saved_state { Tx }
-import ./displacement { is_fair, none_gone_fits, pressure_for, shrink, utmost }
+import ./displacement {
+  Pressure, can_fall_short, is_fair, none_gone_fits, pressure_for, shrink, utmost,
+}
 import ./extras { RequestId }
 import ./report { Fingerprint, Report }
 import ./signature { GenericCalls, Signature, SignatureId, signature_of }
@@ -57,6 +59,18 @@ pub fn record(edit state: State, edit tx: Tx, crash: Crash) -> Outcome {
     }
   }
 
+  // In a full store it takes no more than its due, and gets `no_room` only if that can be too
+  // little.
+  claim if succeeds and not is_known {
+    was = old state
+    is_requested = any id: RequestId { would_answer(was, id, result.group, crash.report) }
+    due = due_pressure(was.shelf, result.group, is_requested)
+    is_fair(was.shelf, state.shelf, due)
+      and if result.decision is :declined(:no_room) and was.shelf.has_true_holdings() {
+        can_fall_short(was.shelf, was.shelf.limit - crash.report.dump_bytes, due)
+      }
+  }
+
   // The invitation is for this laptop and this dump, and is an extra just if a request needs it.
   claim if succeeds and not is_known and result.decision is :invited(id) {
     (was, offered) = (old state, crash.report)
@@ -87,6 +101,7 @@ pub fn record(edit state: State, edit tx: Tx, crash: Crash) -> Outcome {
   }
 
   claim if (old state).tally.adds_up() { state.tally.adds_up() }
+  claim if (old state).shelf.has_true_holdings() { state.shelf.has_true_holdings() }
   claim is_fair((old state).shelf, state.shelf, utmost)
   claim none_gone_fits((old state).shelf, state.shelf, state.shelf.limit - state.shelf.used)
   claim if (old state).shelf.is_within_limit() { state.shelf.is_within_limit() }
@@ -116,6 +131,13 @@ pub fn record(edit state: State, edit tx: Tx, crash: Crash) -> Outcome {
   receipt = Receipt { fingerprint: crash.fingerprint, signature: crash.signature_id, decision }
   state.receipts.insert(key, receipt)
   Outcome { group, decision, is_repeat: false }
+}
+
+// What NOTES.md lets a wanted dump displace. Only a group's first may take extras, and one that
+// nobody requested has to leave other groups with as many as its own will have.
+spec fn due_pressure(shelf: Shelf, group: GroupId, is_requested: Bool) -> Pressure {
+  held = shelf.samples_in(group)
+  Pressure { leave: if is_requested { 1 } else { held + 1 }, takes_extras: held == 0 }
 }
 
 // Whether this report's dump matches the request, which needs more than it has been promised.
@@ -152,6 +174,12 @@ fn decide(edit state: State, edit tx: Tx, sample: Sample) -> Decision {
   claim if result is :invited(_) { is_wanted } else { identical(state.shelf, old state.shelf) }
   claim if is_wanted and fits {
     result is :invited(_) and identical(state.shelf.dumps, old state.shelf.dumps)
+  }
+
+  spec due = due_pressure((old state).shelf, sample.group, sample.is_extra())
+  claim is_fair((old state).shelf, state.shelf, due)
+  claim if result is :declined(:no_room) and (old state).shelf.has_true_holdings() {
+    can_fall_short((old state).shelf, (old state).shelf.limit - sample.bytes, due)
   }
 
   coverage = state.shelf.coverage(sample)

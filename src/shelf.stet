@@ -1,4 +1,6 @@
 // The room that dumps and invitations take up under the storage limit.
+part proofs/shelf_counts
+
 import server/attachments
 import server/store
 import ./extras { RequestId }
@@ -110,16 +112,49 @@ pub fn Shelf.deleted_since(self, before: Shelf) -> DumpId? {
   if @deletions == before.deletions { none } else { @last_deleted }
 }
 
+pub spec fn Shelf.stored_bytes(self) -> Int { @dumps.sum(it => it.sample.bytes) }
+
 // The sizes of the rows themselves fit in the limit, and not just the running total.
 pub spec fn Shelf.is_within_limit(self) -> Bool {
   @dumps.sum(it => it.sample.bytes) + @invitations.sum(it => it.sample.bytes) == @used
     and @used <= @limit
 }
 
-pub fn Shelf.dump_count(self, group: GroupId) -> Int { @dumps.count_by(it => it.group, group) }
+// The store counts rows no further than this.
+pub const max_count = 1 << 50
+
+pub fn Shelf.dump_count(self, group: GroupId) -> Int {
+  claim result == min(@dumps_in(group), max_count)
+
+  count = @dumps.count_by(it => it.group, group)
+  spec indexed = @dumps.rows_with(it => it.group, group)
+  prove every id: DumpId { indexed.has(id) == (@dumps.row(id)?.sample.group == group) }
+  proof index_counts_rows(indexed, @dumps.contents(), group)
+  proof counts_are_of_rows(self, group)
+  count
+}
 
 pub spec fn Shelf.dumps_in(self, group: GroupId) -> Int {
-  @dumps.rows_with(it => it.group, group).size()
+  @dumps.sum(it => if it.sample.group == group { 1 } else { 0 })
+}
+
+// The group's dumps that aren't extras.
+pub spec fn Shelf.ordinary_in(self, group: GroupId) -> Int {
+  @dumps.sum(it => if it.sample.group == group and it.sample.request is none { 1 } else { 0 })
+}
+
+// The counts that lead to a spare dump agree with the dumps themselves.
+pub spec fn Shelf.has_true_holdings(self) -> Bool {
+  every group: GroupId {
+    holding = @holdings.row(group) else Holding {}
+    holding.dumps == @dumps_in(group) and holding.dumps - holding.extras == @ordinary_in(group)
+  }
+}
+
+// The group's dumps and invitations.
+pub spec fn Shelf.samples_in(self, group: GroupId) -> Int {
+  min(@dumps_in(group), max_count)
+    + min(@invitations.rows_with(it => it.group, group).size(), max_count)
 }
 
 // These two say what's held in terms of the rows alone, so that a slip in an index can't fool them.
@@ -149,6 +184,7 @@ pub spec fn Shelf.lacks(self, group: GroupId, model: Label, build: Label) -> Boo
 pub fn Shelf.coverage(self, sample: Sample) -> Coverage {
   claim result.has_model == @holds_model(sample.group, sample.model)
   claim result.has_build == @holds_build(sample.group, sample.build)
+  claim result.samples == @samples_in(sample.group)
   claim if result.samples == 0 { not result.has_model }
 
   group = sample.group
@@ -174,6 +210,8 @@ pub fn Shelf.invite(edit self, id: DumpId, take invitation: Invitation) {
 // Puts a dump in the room that its invitation reserved. Returns false, and changes nothing, if it's
 // of another size.
 pub fn Shelf.store(edit self, id: DumpId, take file: attachments.File, now: Moment) -> Bool {
+  claim if (old self).has_true_holdings() { @has_true_holdings() }
+
   invitation = @invitations.get(id) else panic("the invitation is outstanding")
   if file.blob.size != invitation.sample.bytes { return false }
   @invitations.remove(id)
@@ -191,9 +229,12 @@ pub fn Shelf.withdraw(edit self, id: DumpId) {
 
 // Removes a stored dump. Its file goes once the change is saved.
 pub fn Shelf.discard(edit self, id: DumpId) {
+  claim if (old self).has_true_holdings() { @has_true_holdings() }
+
   dump = @dumps.get(id) else panic("the dump is stored")
   @used -= dump.sample.bytes
   @dumps.remove(id)
+  proof counts_are_of_rows(self, dump.sample.group)
   @add_to_holding(dump.sample, -1)
 }
 
@@ -207,9 +248,11 @@ pub fn Shelf.delete(edit self, id: DumpId) {
 // Moves a group's dumps and invitations to another group. They're all kept, even if some are now
 // alike, until their room is needed.
 pub fn Shelf.merge(edit self, source: GroupId, target: GroupId) {
+  require source != target
   claim @has_merged_dumps(old self, source, target)
   claim @has_merged_invitations(old self, source, target)
   claim @limit == old @limit and @used == old @used and @deletions == old @deletions
+  claim if (old self).has_true_holdings() { @has_true_holdings() }
 
   @move_invitations(source, target)
   @move_dumps(source, target)
@@ -264,7 +307,9 @@ fn Shelf.move_invitations(edit self, source: GroupId, target: GroupId) {
 }
 
 fn Shelf.move_dumps(edit self, source: GroupId, target: GroupId) {
+  require source != target
   claim @has_merged_dumps(old self, source, target)
+  claim if (old self).has_true_holdings() { @has_true_holdings() }
 
   ids = @dumps.all_with_key(it => it.group, source).keys()
   prove every key: DumpId { ids.has(key) == (@dumps.row(key)?.sample.group == source) }
@@ -277,12 +322,20 @@ fn Shelf.move_dumps(edit self, source: GroupId, target: GroupId) {
       }
     }
 
-    var dump = @dumps.get(id) else panic("an indexed dump is stored")
-    @add_to_holding(dump.sample, -1)
-    dump.sample.group = target
-    @add_to_holding(dump.sample, 1)
-    @dumps.put(id, dump)
+    invariant @has_moved_counts(old self, source, target)
+
+    _ = @dumps.update(id, dump => { dump.sample.group = target })
   }
+
+  prove every key: DumpId { @dumps.row(key)?.sample.group != source }
+  proof counts_are_of_rows(self, source)
+  moved = @holdings.get(source) else return
+  kept = @holdings.get(target) else Holding {}
+  @holdings.remove(source)
+  @holdings.put(target, Holding {
+    dumps: kept.dumps + moved.dumps,
+    extras: kept.extras + moved.extras,
+  })
 }
 
 fn Shelf.add_to_holding(edit self, sample: Sample, change: Int) {

@@ -73,6 +73,9 @@ pub State is saved_state.Stored {
     kept_dump = tx.keeps_rule("a group's only dump is never displaced", one_is_left)
     proved require kept_dump
     tx.guard_rule("a holding counts its group's dumps", holdings_add_up(before.shelf, shelf))
+    if not tx.skips_proof {
+      proved require if before.shelf.has_true_holdings() { shelf.has_true_holdings() }
+    }
 
     // A dump is what its invited laptop sent, and stays in its group.
     kept_dumps = tx.keeps_rule(
@@ -126,6 +129,7 @@ pub State is saved_state.Stored {
 
 pub proof fn new_state_is_within_limit() { claim State {}.shelf.is_within_limit() }
 pub proof fn new_state_adds_up() { claim State {}.tally.adds_up() }
+pub proof fn new_state_has_true_holdings() { claim State {}.shelf.has_true_holdings() }
 
 fn buckets_add_up(before: State, after: State) -> Bool {
   after.receipts.totals_match(
