@@ -10,6 +10,7 @@ import server/config
 import server/http
 import server/saved_state
 import server/saved_state_disk
+import server/store
 import ./routes/dumps
 import ./routes/groups
 import ./routes/reports
@@ -27,6 +28,14 @@ const store_options = saved_state.Options {
 }
 
 fn add_routes(edit router: http.Router<Text>) {
+  // Apart from the store's own rows, a download is the only way for a route to read a file.
+  claim never uses files except [
+    dumps.download,
+    attachments.receive,
+    saved_state.Store,
+    store.DiskReads,
+  ]
+
   reports.add_routes(edit router)
   groups.add_routes(edit router)
   dumps.add_routes(edit router)

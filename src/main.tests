@@ -1,8 +1,10 @@
 // These tests find every route by themselves, including any that's added later.
+import json
 import server/access_test { Customer }
 import server/request_search
-import server/scenarios
-import ./scenes { admin, crash, engineer, invited, laptop, put_dump, send, with_limit }
+import server/scenarios { anonymous }
+import server/two_worlds
+import ./scenes { admin, client, crash, engineer, invited, laptop, put_dump, send, with_limit }
 
 with scenarios
 
@@ -36,4 +38,25 @@ test "each route refuses strangers, and the roles that may not use it" {
 // This fails if a generated request breaks a rule in state.stet, causes a panic or gets a 500.
 test "no sequence of requests breaks a rule" (seed: request_search.Seed) {
   request_search.run(with_small_store, seed, set_up_team)
+}
+
+// The engineer stands as the secret's owner, since no laptop can read a dump, not even its own.
+test "nothing that a laptop or a stranger is told depends on what's in a dump" {
+  set_time_limit(5m)
+  two_worlds.run(with_small_store, worlds => {
+    path = invited(crash("1", "draw"))
+    _ = worlds.secretly_either(
+      owner: engineer(),
+      outsiders: [laptop(), client("lap2"), anonymous()],
+      () => put_dump(path, "password-1"),
+      () => put_dump(path, "password-2"),
+    )
+
+    for sender in [laptop(), client("lap2")] {
+      _ = sender.put(path, "password-1", :text)
+      _ = sender.post("/reports", json.encode(crash("1", "draw")))
+    }
+
+    worlds.also_get([path])
+  })
 }

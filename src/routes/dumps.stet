@@ -5,7 +5,7 @@ import server/attachments
 import server/http { Request, Response, SignedIn }
 import server/rules
 import server/verbs { Verbs }
-import ../access { Administrator, Engineer }
+import ../access { Administrator, Engineer, engineer_role }
 import ../intake { invitation_lifetime, open_invitation }
 import ../report { max_bytes }
 import ../shelf { Dump, DumpId }
@@ -47,7 +47,12 @@ fn upload(laptop: SignedIn<Text>, edit out: http.Stream, id: Str, request: Reque
   )
 }
 
-fn download(_: Engineer, edit out: http.Stream, id: Str, request: Request) {
+fn download(engineer: Engineer, edit out: http.Stream, id: Str, request: Request) {
+  claim before attachments.send(_, _, _, _, _, _) { engineer.caller.role >= engineer_role }
+  claim never uses files except [attachments.send]
+
+  // The router has already refused a lower role, but a proof can't see that.
+  if engineer.caller.role < engineer_role { fail error.forbidden() }
   file = database.read(request, state => error.found(state.shelf.dumps.get(id)).file)
   attachments.send(
     request,
