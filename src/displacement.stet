@@ -63,7 +63,8 @@ spec fn count_in(chosen: [Candidate], group: GroupId) -> Int {
   chosen.count(it => it.sample.group == group)
 }
 
-// Whether any dump may be displaced under this pressure. Only the utmost counts on taking an extra.
+// Whether any dump may be displaced under this pressure. An extra only counts under the utmost,
+// since the code uses no other that takes extras.
 pub spec fn has_spare(shelf: Shelf, pressure: Pressure) -> Bool {
   any id: DumpId {
     shelf.dumps.row(id) is some(dump)
@@ -158,6 +159,7 @@ fn choose(shelf: Shelf, target: Int, pressure: Pressure) -> Choice {
     invariant trial.dumps.size() == shelf.dumps.size() - chosen.size
     invariant if shelf.has_true_holdings() { trial.has_true_holdings() }
 
+    // Where it gives up, the dumps that are left show that a fair choice can fall short.
     prove if chosen.size == max_chosen or not has_spare(trial, pressure) {
       falls_short(shelf, trial, target, pressure)
     }
@@ -190,6 +192,8 @@ fn next_to_choose(shelf: Shelf, pressure: Pressure) -> Candidate? {
   }
 
   group = try crowded.first()
+
+  // If any group has an ordinary dump to spare, so has this one.
   spec top = shelf.holdings.row(group) else Holding {}
   prove top.dumps > 1
   prove every other: GroupId {
@@ -201,6 +205,8 @@ fn next_to_choose(shelf: Shelf, pressure: Pressure) -> Candidate? {
   }
 
   oldest = shelf.dumps.all_by(it => it.turn).under(group).limit(oldest_considered).to_list()
+
+  // If the group has an ordinary dump, one of those comes first.
   prove every (_, each) in oldest { each.sample.group == group }
   prove every other: DumpId {
     if shelf.dumps.row(other) is some(held) and held.sample.group == group {

@@ -64,10 +64,10 @@ pub fn record(edit state: State, edit tx: Tx, crash: Crash) -> Outcome {
   claim if succeeds and not is_known {
     was = old state
     is_requested = any id: RequestId { would_answer(was, id, result.group, crash.report) }
-    due = due_pressure(was.shelf, result.group, is_requested)
-    is_fair(was.shelf, state.shelf, due)
+    pressure = due_pressure(was.shelf, result.group, is_requested)
+    is_fair(was.shelf, state.shelf, pressure)
       and if result.decision is :declined(:no_room) and was.shelf.has_true_holdings() {
-        can_fall_short(was.shelf, was.shelf.limit - crash.report.dump_bytes, due)
+        can_fall_short(was.shelf, was.shelf.limit - crash.report.dump_bytes, pressure)
       }
   }
 

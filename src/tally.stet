@@ -107,6 +107,7 @@ pub fn Tally.merge(edit self, source: GroupId, target: GroupId) {
     _ = @buckets.update(id, bucket => { bucket.group = target })
   }
 
+  // No bucket is left in `source`, so all of its sum has reached `target`.
   prove every key: SignatureId { @buckets.row(key)?.group != source }
   spec rows = @buckets.contents().entry_list()
   prove every row in rows { row.value.group != source }

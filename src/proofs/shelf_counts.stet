@@ -42,6 +42,7 @@ proof fn index_counts_rows(
   if dumps.entry_list().first() is some(first) {
     index_counts_rows(indexed.without(first.key), dumps.without(first.key), group)
   } else if indexed.entry_list().first() is some(stray) {
+    // With no dumps left, an entry in the index would break the `require`.
     prove indexed.has(stray.key)
   }
 }
