@@ -26,7 +26,11 @@
 5. No dump is displaced for nothing. After a report or a new limit, every dump that it displaced is
    larger than the room left free. A declined report or a refused limit leaves them all in place.
 6. Only engineers and the administrator can download a dump, and they get the bytes that the
-   invited laptop sent. Only the administrator can set the limit or delete a dump.
+   invited laptop sent. Only the administrator can set the limit or delete a dump, and a deletion
+   excuses no other dump from rules 3 and 5.
+7. A stored dump or an invitation is never rewritten. A merge moves all that a group has to the group
+   that it joins, and changes nothing else about it.
+8. A request brings only dumps that match it, and no more than it asked for.
 
 ## Other rules
 

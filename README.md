@@ -68,24 +68,51 @@ that still fit then stay, and the rest are displaced. NOTES.md has the details.
 
 ## What's proved, and what isn't
 
-These are proved, taking the store's word for how its tables work:
+The proofs take the store's word for how its tables work. Those marked † rest on a total that's right
+in a new store and that every change keeps right, so they don't cover data that was already damaged.
+
+These are proved of every route and job, including any that's added later:
+
+- No report is forgotten. A signature's count rises by one with each of its reports, and a group's
+  count is the sum over its signatures, also after a merge.†
+- The total size of the dumps and invitations never passes the limit.†
+- No group's last dump is removed, and no dump that would fit in the room left free. The only
+  exception is the one dump that a `DELETE` removes.
+- A dump is only stored by its invited laptop, in time and at the size that was reported. After that
+  its file and details never change, except that it follows its group in a merge.
+- An invitation stands until it's used or lapses, and likewise changes only in a merge.
+- A dump is invited only if its group lacks its model or its build, or it matches the group, model and
+  build of an open request.
+- A request never brings more dumps than it asked for. An invitation for it only goes out while it
+  needs more than it has been promised, each upload takes one off, and nothing raises or widens it.
+- A dump's file is only read out by a download, which sends nothing to a role below an engineer's. The
+  role is checked on every call. Finding a token's role is only tested.
+
+These are proved of the functions that do the work. That the routes pass them what was sent, and
+answer with what they return, is only tested.
 
 - A report with a new id adds exactly one to its group's count, whatever is decided about its dump.
-  A repeat changes nothing, and no route can make the service forget a report.
-- No route or job can take the total size of the dumps and invitations past the limit.
-- No route or job removes a group's last dump, apart from the administrator's `DELETE`. A merge keeps
-  every dump.
-- A dump is invited only if its group lacks its model or its build, or it was matched to a request.
-  One that adds variety is always invited if there's free room. Matching requests is only tested.
-- A report displaces nothing if it's declined, or if there's free room for its dump.
-- Every dump that a report or a new limit displaces is larger than the room that it leaves free. No
-  other route or job removes a dump that would fit, apart from the administrator's `DELETE`.
+  A repeat changes nothing.
+- A dump that adds variety, or that a request still needs, is always invited if there's free room.
+  One that does neither is declined as `nothing_new`.
+- A report displaces nothing if it's declined, or if there's free room for its dump, and nor does a
+  refused limit. Only a group's first dump or a lower limit displaces an extra. A dump that nobody
+  requested leaves each group that gives way with at least as many as its own will have.
+- A report only gets `no_room`, and a limit is only refused, if there is some way to choose the dumps
+  that it may displace, until none is spare or 1,000 are chosen, that frees too little.† A dump that's
+  larger than the whole limit is refused too. Where sizes differ, another choice might have freed
+  enough, and that the service chooses in the order that NOTES.md gives is only tested.
+- The invited laptop's upload is accepted if it's in time, of the right size and not already stored.
+- A merge moves all of a group's signatures, dumps, invitations and requests to the target, otherwise
+  unchanged, and adds its count to the target's. Other groups' stay as they were.
 
-These are checked on every change, which isn't saved if one fails: a group's count is the sum over its
-signatures, even after a merge, and only the administrator sets the limit or deletes a dump.
+These are checked on every change, which isn't saved if one fails: only the administrator sets the
+limit or deletes a dump, and only an engineer or the administrator adds a request.
 
 The rest is only tested: which reports share a group, the order in which spare dumps are chosen and
-then allowed to stay, that a refused limit displaces none, expiry, who may call each route, and that a
-download has the uploaded bytes. The tests compare generated steps with a plain model, race callers
-against each other, and simulate crashes and disk faults. test/large.py runs the built server with the
-largest reports and a large dump.
+then allowed to stay, that the oldest request is served first, that a lapsed invitation's room is
+freed, who may call the other routes, that a download has the uploaded bytes, and that no reply to a
+laptop or a stranger depends on those bytes. The tests compare generated steps with a plain model,
+which works out each decision and each displaced dump for itself. They also break each stored rule on
+purpose, race callers against each other, and simulate crashes and disk faults. test/large.py runs the
+built server with the largest reports and a large dump.
