@@ -1,6 +1,6 @@
 // Helpers for the tests that run the real server on a simulated network, disk and clock.
 import json
-import server/scenarios { Reply, TestClient, as_user, wait }
+import server/scenarios { Reply, TestClient, as_user, main_host, wait }
 import ./main
 import ./report { Report }
 
@@ -50,6 +50,17 @@ pub fn invited(report: Report) -> Text { "/dumps/{send(report).text_at("dump_id"
 
 pub fn put_dump(path: Str, contents: Str = "0123456789") -> Reply {
   laptop().put(path, contents, :text)
+}
+
+pub fn put_slowly(path: Str, over: Duration) -> Reply {
+  laptop().with_slow_body(over).put(path, "0123456789", :text)
+}
+
+// How many dumps are on the disk, whether whole or still arriving.
+pub fn dump_files() -> Int {
+  main_host().edit_disk(disk => disk.files.count((path, _) => {
+    path.contains("/blobs/") and not path.contains("/blobs/-")  // Those are the store's own.
+  }))
 }
 
 pub fn dump_count() -> Int { engineer().get("/storage").int_at("dumps") }

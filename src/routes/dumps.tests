@@ -4,7 +4,7 @@ import server/scenarios {
 }
 import ../scenes {
   admin, client, crash, dump_count, engineer, invited, is_held, send, stored, laptop, put_dump,
-  reason_for, used_bytes, with_limit,
+  dump_files, put_slowly, reason_for, used_bytes, with_limit,
 }
 
 with scenarios
@@ -79,6 +79,40 @@ test "of two uploads at once, one is kept whole" {
     expect statuses.sorted() == [204, 409]
     expect engineer().get(path).body == "{statuses.find(204) else panic("one won")}".repeat(10)
     expect used_bytes() == 10
+  })
+}
+
+test "a dump that's sent several times at once takes its room on the disk only once" {
+  with_limit(10, () => {
+    path = invited(crash("1", "draw"))
+    (statuses, files) = tasks.all(
+      () => tasks.map_index(3, _ => put_slowly(path, 30s).status()),
+      () => {
+        wait(20s)
+        dump_files()
+      },
+    )
+
+    expect files == 1
+    expect statuses.sorted() == [204, 409, 409]
+  })
+}
+
+test "an upload gives up its room on the disk when its invitation lapses" {
+  with_limit(10, () => {
+    path = invited(crash("1", "draw"))
+    move_clock(6h - 10s)
+    (late, files) = tasks.all(
+      () => put_slowly(path, 50s),
+      () => {
+        wait(20s)
+        _ = stored(crash("2", "paint"))
+        dump_files()
+      },
+    )
+
+    expect files == 1
+    expect late.text_at("error") == "invitation_closed"
   })
 }
 
