@@ -5,6 +5,7 @@ import http.client
 import json
 import os
 import subprocess
+import threading
 import time
 from concurrent.futures import ThreadPoolExecutor
 from contextlib import closing, contextmanager
@@ -97,6 +98,38 @@ def crowded_groups():
         assert report("wide", ["wide"], 1_000)["reason"] == "first_dump"
 
 
+def one_dump_many_times():
+    """Sends one dump on many connections, which reach different cores, and counts its files."""
+    copies = 16
+    begun = threading.Barrier(copies + 1)
+    counted = threading.Event()
+    files = lambda: sum(not name.startswith("-") for name in os.listdir("data/blobs"))
+
+    def chunks():
+        yield b"x"
+        begun.wait(60)
+        counted.wait(60)
+        yield b"y"
+
+    def send(_):
+        with request("laptop", "PUT", path, chunks(), {"Content-Length": 2}) as reply:
+            return reply.status
+
+    set_limit(2)
+    path = f"/dumps/{report('often', ['often'], 2)['dump_id']}"
+    with ThreadPoolExecutor(copies) as pool:
+        statuses = pool.map(send, range(copies))
+        begun.wait(60)
+        time.sleep(1)
+        arriving = files()
+        counted.set()
+    assert arriving <= 1, arriving
+    assert sorted(statuses) == [204] + [409] * (copies - 1)
+    with request("admin", "DELETE", path) as reply:
+        assert reply.status == 204
+    set_limit(0)
+
+
 def large_dump():
     block = os.urandom(MIB)
     chunks = lambda: (i.to_bytes(8, "big") + block[8:] for i in range(DUMP_MIB))
@@ -119,6 +152,7 @@ with open("tokens", "w") as file:
 
 with server():
     longest_reports()
+    one_dump_many_times()
     crowded_groups()
     dump_id, sent = large_dump()
 

@@ -116,6 +116,45 @@ test "an upload gives up its room on the disk when its invitation lapses" {
   })
 }
 
+type Tens = Int where 0 <= it <= 5
+
+// An upload of one of two dumps. Its times are in tens of seconds.
+data Attempt { is_second: Bool, starts: Tens, takes: Tens }
+
+// The invitations lapse after 47 s. Nothing starts, ends or lapses just as the disk is looked at.
+test "however uploads overlap, each file on the disk has room under the limit" (
+  attempts: [Attempt; 4],
+) {
+  with_limit(20, () => {
+    paths = [invited(crash("1", "draw")), invited(crash("2", "paint"))]
+    move_clock(6h - 47s)
+    (statuses, _) = tasks.all(
+      () => tasks.map(attempts, attempt => {
+        wait(10s * attempt.starts)
+        put_slowly(paths[if attempt.is_second { 1 } else { 0 }], 10s * attempt.takes).status()
+      }),
+      () => for _ in 0..10 {
+        wait(4s)
+        expect dump_files() * 10 <= used_bytes()
+        wait(6s)
+      },
+    )
+
+    // A dump is stored once if all its uploads could end in time, and never if none could.
+    for at, path in paths {
+      own = attempts.filter(it => it.is_second == (at == 1))
+      if own.all(it => it.starts + it.takes > 4) {
+        expect not is_held(path)
+      } else if own.all(it => it.starts + it.takes <= 4) {
+        expect engineer().get(path).body == "0123456789"
+      }
+    }
+
+    expect statuses.count(it => it == 204) == dump_count()
+    expect statuses.all(status => [204, 404, 409].has(status))
+  })
+}
+
 test "whatever fails, an acknowledged dump is kept, and any other can be sent again" {
   with_limit(10, () => {
     path = invited(crash("1", "draw"))
