@@ -20,7 +20,8 @@
 
 1. Every distinct report is counted once, whether or not its dump is wanted, however often it's
    sent and however groups are merged.
-2. Stored dumps and outstanding invitations together never exceed the limit.
+2. Stored dumps and outstanding invitations together never exceed the limit, and an upload takes no
+   more of the disk than its invitation reserves.
 3. A group's only dump is never displaced, whether for another group's second or for anything else.
 4. A dump is only asked for if it adds variety to its group, or an engineer requested it.
 5. No dump is displaced for nothing. After a report or a new limit, every dump that it displaced is
@@ -67,8 +68,15 @@ Making room:
   only one of a build, and otherwise the oldest is chosen.
 - One report or one new limit chooses at most 1,000 dumps, counting those that then stay. Past that,
   the report gets `no_room`, and the limit gets 409 `step_too_large`.
-- The limit counts dumps' bytes. The disk also needs room for the reports, for removed dumps until
-  their files are deleted, and for a second copy if a laptop sends one dump twice at once.
+- The limit counts dumps' bytes. The disk also needs room for the reports, and for removed dumps
+  until their files are deleted.
+
+Uploads:
+
+- A dump has one upload at a time. Another waits until that one ends, or has been silent for a
+  minute, and then either takes over or gets 409 `already_uploaded`.
+- An upload that's still arriving or waiting when its invitation lapses is cut off, with 404
+  `invitation_closed`.
 
 Extras:
 

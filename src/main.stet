@@ -10,6 +10,7 @@ import server/config
 import server/http
 import server/saved_state
 import server/saved_state_disk
+import server/slots
 import server/store
 import ./routes/dumps
 import ./routes/groups
@@ -58,7 +59,8 @@ pub fn main() {
 
   // Check the settings first, since opening the data may upgrade it, and that can't be undone.
   http_config.validate(host)
-  with saved_state.Store = saved_state_disk.open(database, store_options),
+  with slots.Slots = slots.SlotTable.new(),
+      saved_state.Store = saved_state_disk.open(database, store_options),
       settings.Given = settings.give(generic) {
     cores.each(config.core_count(port), _ => {
       http.serve(

@@ -1,9 +1,11 @@
 // The routes by which laptops upload dumps, and engineers download them.
 import error
 import json { Json }
+import tasks
 import server/attachments
 import server/http { Request, Response, SignedIn }
 import server/rules
+import server/slots
 import server/verbs { Verbs }
 import ../access { Administrator, Engineer, engineer_role }
 import ../intake { invitation_lifetime, open_invitation }
@@ -27,10 +29,32 @@ pub fn add_routes(edit router: http.Router<Text>) {
   router.read("GET /groups/:id/dumps", list)
 }
 
+// An invitation reserves room for one copy, until it lapses. So its uploads take turns, and are cut
+// off then.
 fn upload(laptop: SignedIn<Text>, edit out: http.Stream, id: Str, request: Request) {
   now = Clock.now()
-  reserved =
-    database.read(request, state => open_invitation(state.shelf, id, laptop.id, now).sample.bytes)
+  invitation = database.read(request, state => open_invitation(state.shelf, id, laptop.id, now))
+  tasks.limit_waits(invitation.expires_at - now, () => {
+    slots.run_when_free("upload of {id}", () => 1, forever, () => {
+      receive(laptop, edit out, id, request, invitation.sample.bytes)
+    }) else fail error.unavailable("the wait for another upload of this dump was cut short")
+  }) catch e {
+    // If the invitation has closed meanwhile, a retry won't help.
+    if e.had_no_effect() {
+      _ = open_invitation(database.state().shelf, id, laptop.id, Clock.now())
+    }
+
+    fail e
+  }
+}
+
+fn receive(
+  laptop: SignedIn<Text>,
+  edit out: http.Stream,
+  id: Str,
+  request: Request,
+  reserved: Int,
+) {
   attachments.receive(
     request,
     rules.caller(laptop),
@@ -38,7 +62,7 @@ fn upload(laptop: SignedIn<Text>, edit out: http.Stream, id: Str, request: Reque
     reserved,
     edit out,
     database,
-    // This runs again once the body has arrived, by when the invitation may have lapsed.
+    // This runs before the body is read and again after it, since the invitation may have closed.
     (state, tx) => open_invitation(state.shelf, id, tx.user_id, tx.now).sample.laptop,
     (state, tx, file) => {
       intake.store_dump(edit state, tx, id, file)

@@ -1,6 +1,6 @@
 import tasks
 import server/scenarios {
-  becomes_true, count_files_containing, move_clock, power_loss, start, wait,
+  becomes_true, connect_to, write, count_files_containing, move_clock, power_loss, start, wait,
 }
 import ../scenes {
   admin, client, crash, dump_count, engineer, invited, is_held, send, stored, laptop, put_dump,
@@ -66,7 +66,8 @@ test "an upload that outlasts its invitation is refused, since the room may be a
   with_limit(10, () => {
     path = invited(crash("1", "draw"))
     move_clock(6h - 10s)
-    expect laptop().with_slow_body(30s).put(path, "0123456789", :text).status() == 404
+    expect put_slowly(path, 30s).status() == 404
+    wait(2s)  // for the job that frees the room
     expect used_bytes() == 0 and dump_count() == 0
   })
 }
@@ -113,6 +114,32 @@ test "an upload gives up its room on the disk when its invitation lapses" {
 
     expect files == 1
     expect late.text_at("error") == "invitation_closed"
+  })
+}
+
+test "a retry takes over from an upload that has gone silent" {
+  with_limit(10, () => {
+    path = invited(crash("1", "draw"))
+    connect_to("dropped", scenarios.port)
+    head = "PUT {path} HTTP/1.1\r\nhost: localhost\r\ncontent-length: 10\r\n"
+    _ = write("dropped", "{head}authorization: Bearer [REDACTED]\r\n\r\n987", 1s)
+    expect dump_files() == 1
+    expect laptop().with_timeout(2m).put(path, "0123456789", :text).status() == 204
+    expect engineer().get(path).body == "0123456789" and dump_files() == 1
+  })
+}
+
+test "an upload waits for no other dump's, nor for another laptop's try at its own" {
+  with_limit(20, () => {
+    (slow, quick) = (invited(crash("1", "draw")), invited(crash("2", "paint")))
+    _ = tasks.all(
+      () => put_slowly(slow, 30s),
+      () => client("lap2").with_slow_body(30s).put(quick, "0123456789", :text),
+      () => {
+        wait(1s)
+        expect laptop().with_timeout(1s).put(quick, "0123456789", :text).status() == 204
+      },
+    )
   })
 }
 
