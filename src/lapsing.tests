@@ -1,6 +1,7 @@
 // What callers are told once an invitation has lapsed, but before the job has withdrawn it.
 import server/scenarios { kill, move_clock, start }
-import ./scenes { crash, reason_for, send, set_limit, with_limit }
+import ./report { Report }
+import ./scenes { crash, engineer, reason_for, send, set_limit, used_bytes, with_limit }
 
 with scenarios
 
@@ -25,4 +26,37 @@ test "a lapsed invitation doesn't count as a group's sample" {
 
 test "a lapsed invitation doesn't stand in the way of a lower limit" {
   with_lapsed_invitations(() => { expect set_limit(0).status() == 200 })
+}
+
+type Few = Int where 0 <= it < 3
+type Limit = Int where 0 <= it <= 40
+
+data Offer { site: Few, model: Few }
+type Step = report(Offer) | limit(Limit)
+
+// Takes the steps, and returns what each was told.
+fn answers(steps: [Step], round: Str) -> List<Text> {
+  var told = List<Text>()
+  for at, step in steps {
+    told.push(match step {
+      :report(offer) => reason_for(crash("{round}-{at}", "f{offer.site}", "m{offer.model}"))
+      :limit(bytes) => set_limit(bytes).body
+    })
+  }
+
+  told
+}
+
+// Setting the clock forward leaves the job up to 2 s behind.
+test "once every invitation has lapsed, callers are told what they were before there was any" (
+  steps: [Step; 6],
+) {
+  with_limit(40, () => {
+    group = send(Report { ..crash("too large", "f0"), dump_bytes: 41 }).text_at("group")
+    expect engineer().post("/groups/{group}/requests", `{"count":2}`).status() == 201
+    (first, used) = (answers(steps, "first"), used_bytes())
+    expect set_limit(40).status() == 200
+    move_clock(6h)
+    expect answers(steps, "second") == first and used_bytes() == used
+  })
 }
