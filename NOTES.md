@@ -51,6 +51,8 @@ Reports and groups:
 
 Making room:
 
+- An invitation that has lapsed counts for nothing toward a report or a limit that arrives later,
+  even just after a restart. `GET /storage` may show it for a moment longer.
 - Dumps are displaced when the invitation goes out, and don't come back if it lapses. An invitation
   is never displaced, and doesn't make its group's only dump a spare one.
 - For a report and a lower limit alike, dumps are chosen one at a time, in the order below, until

@@ -1,4 +1,5 @@
 // What callers are told once an invitation has lapsed, but before the job has withdrawn it.
+import tasks
 import server/scenarios { kill, move_clock, start }
 import ./report { Report }
 import ./scenes { crash, engineer, reason_for, send, set_limit, used_bytes, with_limit }
@@ -26,6 +27,16 @@ test "a lapsed invitation doesn't count as a group's sample" {
 
 test "a lapsed invitation doesn't stand in the way of a lower limit" {
   with_lapsed_invitations(() => { expect set_limit(0).status() == 200 })
+}
+
+test "callers who all find the same lapsed invitation free its room once" {
+  with_limit(10, () => {
+    _ = send(crash("first", "draw"))
+    move_clock(6h)
+    reasons = simulate(only: [], () => tasks.map_index(3, i => reason_for(crash("{i}", "draw"))))
+    expect reasons.sorted() == ["first_dump", "nothing_new", "nothing_new"]
+    expect used_bytes() == 10
+  })
 }
 
 type Few = Int where 0 <= it < 3

@@ -12,6 +12,7 @@ import server/saved_state
 import server/saved_state_disk
 import server/slots
 import server/store
+import ./lapsing
 import ./routes/dumps
 import ./routes/groups
 import ./routes/reports
@@ -42,6 +43,7 @@ fn add_routes(edit router: http.Router<Text>) {
   dumps.add_routes(edit router)
   requests.add_routes(edit router)
   storage.add_routes(edit router)
+  lapsing.add_job(edit router)
   router.health("/healthz", () => true)
 }
 

@@ -2,10 +2,9 @@
 import json { Json }
 import settings
 import server/http { Request, Response, SignedIn }
-import server/jobs
-import server/saved_state { Tx }
 import server/verbs { Verbs }
 import ../intake { Crash, Outcome }
+import ../lapsing
 import ../report { Report }
 import ../signature { GenericCalls }
 import ../state { database, Refusal, State }
@@ -15,13 +14,11 @@ const report_limits = http.Options { max_body: 1 << 20, cpu: 2s }
 
 pub fn add_routes(edit router: http.Router<Text>) {
   router.with(report_limits, group => group.write("POST /reports", receive))
-  router.background(() => {
-    jobs.when_due(database, state => state.shelf.invitations.times(it => it.expires), expire)
-  })
 }
 
 fn receive(laptop: SignedIn<Text>, request: Request, report: Report) -> Response {
   crash = Crash(report, settings.Given<GenericCalls>.get())
+  lapsing.catch_up()
   database.write(request, laptop, (state, tx) => {
     outcome = intake.record(edit state, edit tx, crash)
     http.json_of(if outcome.is_repeat { 200 } else { 201 }, answer(state, outcome, tx.now))
@@ -60,11 +57,4 @@ fn answer(state: State, outcome: Outcome, now: Moment) -> Answer {
 
 fn declined(group: Str, refusal: Refusal) -> Answer {
   Answer { group, dump_wanted: false, reason: refusal.name }
-}
-
-// If the clock has just been set back, the invitation is open again, and this is tried later.
-fn expire(edit state: State, edit tx: Tx, id: Str) {
-  if state.shelf.invitations.get(id) is some(invitation) and not invitation.is_open(tx.now) {
-    state.shelf.withdraw(id)
-  }
 }

@@ -5,6 +5,7 @@ import server/http { Request, Response }
 import server/verbs { Verbs }
 import ../access { Administrator, Engineer }
 import ../displacement { max_chosen, shrink, utmost }
+import ../lapsing
 import ../shelf { ByteCount, Shelf }
 import ../state { database }
 
@@ -31,6 +32,7 @@ fn show(_: Engineer, request: Request) -> Storage {
 data NewLimit is Json { limit_bytes: ByteCount }
 
 fn change_limit(admin: Administrator, request: Request, new: NewLimit) -> Response {
+  lapsing.catch_up()
   database.write(request, admin.caller, (state, _) => {
     match shrink(edit state.shelf, new.limit_bytes, utmost) {
       :made => state.shelf.limit = new.limit_bytes
