@@ -77,6 +77,12 @@ test "at most a thousand dumps are displaced at once" {
   expect shrink(edit shelf, 2, utmost) == :made and shelf.used == 2
 }
 
+test "if the thousand are all that can be spared, smaller steps wouldn't help" {
+  set_time_limit(120s)
+  ids = List.filled_by(1_001, i => "a air {i}")
+  expect left_after(ids.map(id => id[..]), 0).0 == :too_few_spare
+}
+
 test "the thousand are the dumps that are chosen, even if most of them then stay" {
   set_time_limit(120s)
   var shelf = Shelf(limit: 3_001)
