@@ -85,6 +85,17 @@ spec fn falls_short(shelf: Shelf, rest: Shelf, target: Int, pressure: Pressure) 
     and (not has_spare(rest, pressure) or rest.dumps.size() == shelf.dumps.size() - 1_000)
 }
 
+// A fair choice of a thousand dumps can leave another to spare.
+spec fn can_go_further(shelf: Shelf) -> Bool {
+  any rest: Shelf { stops_early(shelf, rest) }
+}
+
+spec fn stops_early(shelf: Shelf, rest: Shelf) -> Bool {
+  is_fair(shelf, rest, utmost)
+    and rest.dumps.size() == shelf.dumps.size() - 1_000
+    and has_spare(rest, utmost)
+}
+
 // Displaces dumps until at most `target` bytes are in use. If it can't get there, it displaces
 // none.
 pub fn shrink(edit shelf: Shelf, target: Int, pressure: Pressure) -> Room {
@@ -93,6 +104,9 @@ pub fn shrink(edit shelf: Shelf, target: Int, pressure: Pressure) -> Room {
   claim if (old shelf).has_true_holdings() {
     shelf.has_true_holdings() and (result is :made or can_fall_short(old shelf, target, pressure))
   }
+
+  // The administrator is only told to take smaller steps if more than one step's worth is spare.
+  claim if result is :too_many_steps and pressure == utmost { can_go_further(old shelf) }
 
   claim is_fair(old shelf, shelf, pressure)
   claim none_gone_fits(old shelf, shelf, target - shelf.used)
@@ -146,6 +160,8 @@ fn choose(shelf: Shelf, target: Int, pressure: Pressure) -> Choice {
   claim if shelf.has_true_holdings() {
     result is :enough(_) or can_fall_short(shelf, target, pressure)
   }
+
+  claim if result is :too_many_steps and pressure == utmost { can_go_further(shelf) }
 
   var trial = copy shelf, chosen = List<Candidate>()
   while trial.used > target {
