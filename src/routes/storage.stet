@@ -37,11 +37,11 @@ fn change_limit(admin: Administrator, request: Request, new: NewLimit) -> Respon
     match shrink(edit state.shelf, new.limit_bytes, utmost) {
       :made => state.shelf.limit = new.limit_bytes
       :too_few_spare => fail error.conflict(
-        "The invitations and each group's last dump don't fit in that limit.",
+        "The invitations and the one dump that each group would keep don't fit in that limit.",
         code: "limit_too_low",
       )
       :too_many_steps => fail error.conflict(
-        "That would displace over {max_chosen} dumps. Lower the limit in smaller steps.",
+        "The first {max_chosen} spare dumps don't free enough. Smaller steps may get there.",
         code: "step_too_large",
       )
     }
