@@ -21,7 +21,15 @@ pub fn catch_up() {
   while not lapsed(database.state().shelf, Clock.now()).is_empty() {
     withdrawn = database.change(rules.no_caller(), (state, tx) => {
       ids = lapsed(state.shelf, tx.now)
-      for id in ids { expire(edit state, edit tx, id) }
+      spec was = copy state.shelf.invitations
+      for id in ids {
+        invariant every key: DumpId {
+          if was.row(key) is none { state.shelf.invitations.row(key) is none }
+        }
+
+        expire(edit state, edit tx, id)
+      }
+
       ids.size
     })
 
