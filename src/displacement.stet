@@ -181,10 +181,7 @@ fn choose(shelf: Shelf, target: Int, pressure: Pressure) -> Choice {
     }
 
     next = next_to_choose(trial, pressure) else return :too_few_spare
-    if chosen.size == max_chosen {
-      prove if pressure == utmost { stops_early(shelf, trial) }
-      return :too_many_steps
-    }
+    if chosen.size == max_chosen { return :too_many_steps }
 
     // allow(lost-edit): this is a dry run, so that a dump that stays is never touched.
     trial.discard(next.id)
