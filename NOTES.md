@@ -15,6 +15,18 @@
 - **What if the limit is set below what's held?** Spare dumps are displaced to fit. If that isn't
   enough, the new limit is refused and nothing is displaced.
 - **Which calls are generic?** There's a built-in list, which the operator can replace.
+- **How far are laptops trusted?** We believe the size that a report gives. So one report that claims
+  a huge dump can displace up to 1,000 spare ones for good, and hold their room for six hours without
+  uploading. Nobody can withdraw its invitation, or lower the limit past it. The alternatives are a
+  largest size that the administrator sets, or displacing only once the dump has arrived.
+- **Should size affect which dump a group keeps?** It doesn't. If a group's older dump has 1 byte and
+  its newer has 99, under a limit of 100, it would keep the newer. So another group's first dump of 10
+  bytes gets `no_room`, and a limit of 50 is refused, though both would fit if it kept the older.
+- **Can a dump be a thousand times the size of those held?** We assume that's rare. Such a report
+  gets `no_room` after 1,000 choices, which hold up other writers for about 0.1 s. So 200 of them at
+  once delay everyone's reports by some 20 s. A largest size would prevent that too.
+- **Does a crash with no dump count?** A report has to give a size of at least 1 byte, or it gets 400
+  and isn't counted.
 
 ## Rules that must always hold
 
@@ -43,11 +55,13 @@ Reports and groups:
 - Reports share a group if all their remaining calls are the same, in order. Names are compared
   exactly, so laptops should leave out addresses and offsets.
 - Reports with no calls left share one group.
-- A change to `GENERIC_CALLS` applies to new reports only.
+- A change to `GENERIC_CALLS` applies to new reports only. It's split at commas, so give a name that
+  has one by its start and a `*`.
+- A group whose count rises while `GET /groups` is being paged through may be missed.
 - A merged group's id goes on working, and stands for the group that it joined. But merging it into
   a third gets 409 `already_merged`.
 - A merge is one change, and the store stops a change after about a second, with 422. That allows
-  some 30,000 dumps in the group that's moved.
+  some 30,000 dumps in the group that's moved, so merge the smaller group into the larger.
 
 Making room:
 

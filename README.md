@@ -60,7 +60,7 @@ A list takes `?limit=` (up to 200) and `?from=`, which is the last page's `next`
 A new report gets 201, and a repeat gets 200. The answer has its `group`, `dump_wanted` and a `reason`:
 
 - **Wanted:** `first_dump`, `requested`, `new_model` or `new_build`. The laptop then has until
-  `expires_at`, six hours later, to upload to `dump_id`.
+  `expires_at`, six hours later, to finish uploading to `dump_id`.
 - **Not wanted:** `nothing_new` or `no_room`, or for a repeat, `already_uploaded` or `invitation_closed`.
 
 When the store is full, dumps are chosen from the groups that have the most, until there is room. Those
@@ -75,7 +75,8 @@ These are proved of every route and job, including any that's added later:
 
 - No report is forgotten. A signature's count rises by one with each of its reports, and a group's
   count is the sum over its signatures, also after a merge.†
-- The total size of the dumps and invitations never passes the limit.†
+- The total size of the dumps and invitations never passes the limit.† That the files on the disk keep
+  to it, including uploads that are still arriving, is only tested.
 - No group's last dump is removed, and no dump that would fit in the room left free. The only
   exception is the one dump that a `DELETE` removes.
 - A dump is only stored by its invited laptop, in time and at the size that was reported. After that
@@ -89,10 +90,11 @@ These are proved of every route and job, including any that's added later:
   role is checked on every call. Finding a token's role is only tested.
 
 These are proved of the functions that do the work. That the routes pass them what was sent, and
-answer with what they return, is only tested.
+answer with what they return, is only tested. So is that lapsed invitations are withdrawn first, since
+these functions count one until it has been.
 
 - A report with a new id adds exactly one to its group's count, whatever is decided about its dump.
-  A repeat changes nothing.
+  A repeat changes nothing. Telling a repeat from another crash with the same id is only tested.
 - A dump that adds variety, or that a request still needs, is always invited if there's free room.
   One that does neither is declined as `nothing_new`.
 - A report displaces nothing if it's declined, or if there's free room for its dump, and nor does a
@@ -102,7 +104,9 @@ answer with what they return, is only tested.
   that it may displace, until none is spare or 1,000 are chosen, that frees too little.† A dump that's
   larger than the whole limit is refused too. Where sizes differ, another choice might have freed
   enough, and that the service chooses in the order that NOTES.md gives is only tested.
-- The invited laptop's upload is accepted if it's in time, of the right size and not already stored.
+- A limit only gets `step_too_large` if more than 1,000 dumps are spare.
+- Once the invited laptop's dump has arrived, it's accepted if it's in time, of the right size and not
+  already stored.
 - A merge moves all of a group's signatures, dumps, invitations and requests to the target, otherwise
   unchanged, and adds its count to the target's. Other groups' stay as they were.
 
@@ -110,8 +114,8 @@ These are checked on every change, which isn't saved if one fails: only the admi
 limit or deletes a dump, and only an engineer or the administrator adds a request.
 
 The rest is only tested: which reports share a group, the order in which spare dumps are chosen and
-then allowed to stay, that the oldest request is served first, that a lapsed invitation's room is
-freed, who may call the other routes, that a download has the uploaded bytes, and that no reply to a
+then allowed to stay, that the oldest request is served first, that an invitation lasts six hours,
+who may call the other routes, that a download has the uploaded bytes, and that no reply to a
 laptop or a stranger depends on those bytes. The tests compare generated steps with a plain model,
 which works out each decision and each displaced dump for itself. They also break each stored rule on
 purpose, race callers against each other, and simulate crashes and disk faults. test/large.py runs the
