@@ -29,11 +29,15 @@ pub fn crash(id: Str, call: Str, model: Str = "air", build: Str = "1") -> Report
   Report { id, model, build, calls: [call, "main"], dump_bytes: 10 }
 }
 
+pub fn sized(report: Report, dump_bytes: Int) -> Report { Report { ..report, dump_bytes } }
+
 pub fn send(report: Report) -> Reply { laptop().post("/reports", json.encode(report)) }
 
 pub fn reason_for(report: Report) -> Text { send(report).text_at("reason") }
 
 pub fn set_limit(bytes: Int) -> Reply { admin().put("/storage", "\{\"limit_bytes\":{bytes}}") }
+
+pub fn set_largest(bytes: Int) -> Reply { admin().put("/storage", "\{\"max_dump_bytes\":{bytes}}") }
 
 pub fn used_bytes() -> Int { engineer().get("/storage").int_at("used_bytes") }
 
@@ -77,4 +81,28 @@ pub fn is_held(path: Str) -> Bool { engineer().get(path).status() == 200 }
 
 pub fn merge_groups(source: Str, target: Str) -> Reply {
   engineer().post("/groups/{source}/merge", json.object().put("into", target).finish())
+}
+
+pub fn reports_in(group: Str) -> Int { engineer().get("/groups/{group}").int_at("reports") }
+
+pub fn request_one_more(group: Str) {
+  expect engineer().post("/groups/{group}/requests", `{"count":1}`).status() == 201
+}
+
+// How many dumps the group's oldest request still needs.
+pub fn remaining_for(group: Str) -> Int {
+  engineer().get("/groups/{group}/requests").int_at("requests.0.remaining")
+}
+
+// `dumps` has their paths, with the oldest first.
+pub data FullGroup { id: Text, dumps: List<Text> }
+
+pub fn FullGroup.held(self) -> List<Text> { @dumps.filter(path => is_held(path)) }
+
+// Runs a scene on a limit of 100, which the group of "a" fills with dumps of the models m0 to m9.
+pub fn with_full_group(scene: fn(FullGroup)) {
+  with_limit(100, () => {
+    dumps = List.filled_by(10, i => stored(crash("a{i}", "a", "m{i}")))
+    scene(FullGroup { id: engineer().get("/groups").text_at("groups.0.id"), dumps })
+  })
 }

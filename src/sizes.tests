@@ -1,0 +1,87 @@
+// What the size that a report offers does to its answer.
+import server/scenarios { Reply, power_loss, start }
+import ./scenes {
+  admin, crash, engineer, invited, put_dump, reason_for, remaining_for, reports_in,
+  request_one_more, send, set_largest, set_limit, sized, used_bytes, with_full_group,
+}
+
+with scenarios
+
+// The limit and the largest size.
+fn settings_in(reply: Reply) -> (Int, Int) {
+  (reply.int_at("limit_bytes"), reply.int_at("max_dump_bytes"))
+}
+
+fn is_declined(reply: Reply, status: Int, reason: Str) -> Bool {
+  reply.status() == status
+    and reply.json_at("dump_wanted") == "false"
+    and reply.text_at("reason") == reason
+}
+
+test "a dump over the largest size is counted, but displaces nothing" {
+  with_full_group(a => {
+    expect settings_in(set_largest(40)) == (100, 40)
+    for bytes in [90, 41] {
+      expect is_declined(send(sized(crash("{bytes}", "b"), bytes)), 201, "too_large")
+    }
+
+    expect a.held() == a.dumps
+    answer = send(sized(crash("40", "b"), 40))
+    expect answer.text_at("reason") == "first_dump" and a.held() == a.dumps[4..]
+    expect reports_in(answer.text_at("group")) == 3 and used_bytes() == 100
+  })
+}
+
+test "a new largest size changes no earlier answer, dump or invitation, and is saved" {
+  with_full_group(a => {
+    _ = set_largest(40)
+    large = sized(crash("90", "b"), 90)
+    b = send(large).text_at("group")
+    _ = send(sized(crash("41", "b"), 41))
+    path = invited(sized(crash("40", "b"), 40))
+
+    expect settings_in(set_largest(90)) == (100, 90)
+    expect is_declined(send(large), 200, "too_large") and reports_in(b) == 3
+    expect settings_in(set_largest(5)) == (100, 5) and a.held() == a.dumps[4..]
+    expect reason_for(sized(crash("40", "b"), 40)) == "first_dump"
+    expect put_dump(path, "x".repeat(40)).status() == 204
+    expect settings_in(set_limit(200)) == (200, 5)
+    power_loss()
+    start([])
+    expect settings_in(engineer().get("/storage")) == (200, 5)
+  })
+}
+
+test "the limit and the largest size change together, or not at all" {
+  with_full_group(a => {
+    refused = admin().put("/storage", `{"limit_bytes":5,"max_dump_bytes":5}`)
+    expect refused.status() == 409 and refused.text_at("error") == "limit_too_low"
+    for bad in [
+      `{}`,
+      `{"max_dump_bytes":0}`,
+      `{"max_dump_bytes":1125899906842625}`,
+      `{"limit_bytes":50,"max_dump_bytes":0}`,
+      `{"limit_bytes":null,"max_dump_bytes":5}`,
+      `{"limit_bytes":50,"max_dump_bytes":null}`,
+    ] {
+      expect admin().put("/storage", bad).status() == 400
+    }
+
+    expect engineer().put("/storage", `{"max_dump_bytes":5}`).status() == 403
+    expect settings_in(engineer().get("/storage")) == (100, 1125899906842624)
+    expect a.held() == a.dumps
+
+    expect settings_in(admin().put("/storage", `{"limit_bytes":50,"max_dump_bytes":1}`)) == (50, 1)
+    expect a.held() == a.dumps[5..]
+    expect settings_in(set_largest(1125899906842624)) == (50, 1125899906842624)
+  })
+}
+
+test "a request doesn't bring a dump over the largest size" {
+  with_full_group(a => {
+    _ = set_largest(10)
+    request_one_more(a.id)
+    expect reason_for(sized(crash("11", "a"), 11)) == "too_large"
+    expect reports_in(a.id) == 11 and a.held() == a.dumps and remaining_for(a.id) == 1
+  })
+}
