@@ -44,8 +44,17 @@ pub fn record(edit state: State, edit tx: Tx, crash: Crash) -> Outcome {
       and state.tally.reports_in(result.group) == (old state).tally.reports_in(result.group) + 1
   }
 
-  // Its dump is invited if it's wanted and fits, and only if it's wanted.
-  claim if succeeds and not is_known {
+  // A dump that's too large is declined whatever its group needs, with no search for room.
+  spec is_too_large = crash.report.dump_bytes > (old state).shelf.largest_dump
+  claim if is_too_large { shrink never called }
+  claim if succeeds and not is_known and is_too_large {
+    result.decision == :declined(:too_large)
+      and identical(state.shelf, (old state).shelf)
+      and identical(state.extras, (old state).extras)
+  }
+
+  // Any other is invited if it's wanted and fits, and only if it's wanted.
+  claim if succeeds and not is_known and not is_too_large {
     (was, offered) = (old state, crash.report)
     is_requested = any id: RequestId { would_answer(was, id, result.group, offered) }
     is_wanted = is_requested or was.shelf.lacks(result.group, offered.model, offered.build)

@@ -28,6 +28,7 @@ type Step =
   | cancel(Pick)
   | merge(Site, Site)
   | limit(Limit)
+  | largest(Kind)
 
 fn Offer.bytes(self) -> Int { @size + 1 }
 
@@ -42,6 +43,7 @@ type World {
   state: State = State {},
   tx: saved_state.Tx,
   limit: Int = 0,
+  largest: Int = 1 << 50,
   uploads: Int = 0,
   reports: List<Offer> = [],
   held: List<Held> = [],
@@ -133,7 +135,9 @@ fn World.report(edit self, offer: Offer) {
   adds_variety =
     held.all(it => it.offer.model != offer.model) or held.all(it => it.offer.build != offer.build)
   leave = if wish is none { held.size + 1 } else { 1 }
-  if not adds_variety and wish is none {
+  if offer.bytes() > @largest {
+    expect outcome.decision == :declined(:too_large)
+  } else if not adds_variety and wish is none {
     expect outcome.decision == :declined(:nothing_new)
   } else if not @make_room(@limit - offer.bytes(), leave, takes_extras: held.is_empty()) {
     expect outcome.decision == :declined(:no_room)
@@ -198,6 +202,7 @@ fn World.take_step(edit self, step: Step) {
       expect (shrink(edit @state.shelf, limit, utmost) is :made) == is_made
       if is_made { (@state.shelf.limit, @limit) = (limit, limit) }
     }
+    :largest(size) => (@state.shelf.largest_dump, @largest) = (size + 1, size + 1)
   }
 }
 

@@ -89,10 +89,11 @@ pub HoldingIndexes is store.Indexes<GroupId, Holding> {
 }
 
 // `used` is the size of all the dumps and invitations. The limit is 0 until it's been set.
-// `deletions` and `last_deleted` let the rules tell a dump that's deleted from one that's
-// displaced.
+// `largest_dump` only bounds new invitations, so a dump that's held may be larger. `deletions` and
+// `last_deleted` let the rules tell a dump that's deleted from one that's displaced.
 pub type Shelf {
   pub limit: ByteCount = 0,
+  pub largest_dump: DumpSize = max_bytes,
   pub used: ByteCount = 0,
   pub readonly deletions: Int = 0,
   pub readonly last_deleted: DumpId? = none,

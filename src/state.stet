@@ -9,7 +9,7 @@ import ./signature { SignatureId }
 import ./tally { GroupId, Tally }
 
 // Why a report's dump isn't wanted.
-pub type Refusal = nothing_new | no_room | already_uploaded | invitation_closed
+pub type Refusal = nothing_new | no_room | already_uploaded | invitation_closed | too_large
 
 pub type Decision = invited(DumpId) | declined(Refusal)
 
@@ -104,6 +104,11 @@ pub State is saved_state.Stored {
     )
     proved require kept_requests
 
+    // No invitation goes out for a dump that's too large.
+    none_too_large = invitations_are_small_enough(before.shelf, shelf)
+    kept_sizes = tx.keeps_rule("no dump over the largest size is invited", none_too_large)
+    proved require kept_sizes
+
     // No dump is displaced for nothing.
     none_would_fit = displaced_dumps_are_too_large(before.shelf, shelf)
     kept_fitting = tx.keeps_rule("a dump that fits is never displaced", none_would_fit)
@@ -117,8 +122,9 @@ pub State is saved_state.Stored {
 
     is_administrator = tx.role >= administrator_role
     tx.guard_rule(
-      "only the administrator sets the limit",
-      is_administrator or shelf.limit == before.shelf.limit,
+      "only the administrator sets the limit or the largest size",
+      is_administrator
+        or (shelf.limit == before.shelf.limit and shelf.largest_dump == before.shelf.largest_dump),
     )
     tx.guard_rule(
       "only the administrator deletes a dump",
@@ -223,6 +229,13 @@ fn invitations_are_wanted(before: State, after: State) -> Bool {
       and (request.model else sample.model) == sample.model
       and (request.build else sample.build) == sample.build
       and after.shelf.invitations.count_by(it => it.request, id) <= request.remaining
+  })
+}
+
+fn invitations_are_small_enough(before: Shelf, after: Shelf) -> Bool {
+  after.invitations.all_changes(before.invitations, (_, was, new_invitation) => {
+    invitation = new_invitation else return true
+    was is not none or invitation.sample.bytes <= after.largest_dump
   })
 }
 

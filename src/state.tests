@@ -88,6 +88,21 @@ test "room can't be taken past the limit, or without being counted" {
   }).contains("never exceeded")
 }
 
+test "only the administrator sets the largest size, which only holds back new invitations" {
+  var change = Change { before: one_invited(), role: engineer_role }
+  expect change.rule_broken_by(state => state.shelf.largest_dump = 2).contains("the administrator")
+  (change.before.shelf.limit, change.before.shelf.largest_dump) = (9, 2)
+  (largest, larger) = (
+    Sample { ..first_sample, build: "4", bytes: 2 },
+    Sample { ..first_sample, build: "4", bytes: 3 },
+  )
+
+  expect change.rule_broken_by(state => offer(edit state, "4", largest)) == ""
+  expect change.rule_broken_by(state => offer(edit state, "4", larger)).contains("largest size")
+  offer(edit change.before, "4", larger)
+  expect change.rule_broken_by(state => state.merge("a", "b")) == ""
+}
+
 fn displace_for(edit state: State, ids: [Str]) {
   state.shelf.discard("1")
   for id in ids { invite(edit state, id) }
