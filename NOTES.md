@@ -39,11 +39,12 @@
 5. No dump is displaced for nothing. After a report or a new limit, every dump that it displaced is
    larger than the room left free. A declined report or a refused limit leaves them all in place.
 6. Only engineers and the administrator can download a dump, and they get the bytes that the
-   invited laptop sent. Only the administrator can set the limit or delete a dump, and a deletion
-   excuses no other dump from rules 3 and 5.
+   invited laptop sent. Only the administrator can set the limit or the largest size, or delete a
+   dump, and a deletion excuses no other dump from rules 3 and 5.
 7. A stored dump or an invitation is never rewritten. A merge moves all that a group has to the group
    that it joins, and changes nothing else about it.
 8. A request brings only dumps that match it, and no more than it asked for.
+9. No invitation goes out for a dump over the largest size, and nothing is displaced for it.
 
 ## Other rules
 
@@ -62,6 +63,16 @@ Reports and groups:
   a third gets 409 `already_merged`.
 - A merge is one change, and the store stops a change after about a second, with 422. That allows
   some 30,000 dumps in the group that's moved, so merge the smaller group into the larger.
+
+Sizes:
+
+- The largest size runs from 1 to 1125899906842624 bytes, and starts at that bound, also in data
+  from before there was one.
+- `PUT /storage` keeps a value that's left out. Giving neither, or a null, gets 400. If the limit is
+  refused, the largest size doesn't change either.
+- A new report that offers more than the largest size gets `too_large`, whatever its group lacks or
+  has requested, and as quickly as it would get `nothing_new`.
+- Lowering the largest size leaves stored dumps and invitations as they are.
 
 Making room:
 

@@ -49,8 +49,8 @@ upload its dump and download it:
 | `GET /groups/:id/requests` | Engineer | Lists its open requests |
 | `DELETE /requests/:id` | Engineer | Cancels a request |
 | `POST /groups/:id/merge` | Engineer | Merges it `{into}` another group, for good |
-| `GET /storage` | Engineer | Shows the limit and what's in use |
-| `PUT /storage` | Administrator | Sets `{limit_bytes}` |
+| `GET /storage` | Engineer | Shows the limit, the largest size and what's in use |
+| `PUT /storage` | Administrator | Sets `{limit_bytes, max_dump_bytes}`. Give either or both |
 | `DELETE /dumps/:id` | Administrator | Deletes a dump, even a group's only one |
 | `GET /healthz` | Anyone | Says whether the server is ready |
 
@@ -61,7 +61,8 @@ A new report gets 201, and a repeat gets 200. The answer has its `group`, `dump_
 
 - **Wanted:** `first_dump`, `requested`, `new_model` or `new_build`. The laptop then has until
   `expires_at`, six hours later, to finish uploading to `dump_id`.
-- **Not wanted:** `nothing_new` or `no_room`, or for a repeat, `already_uploaded` or `invitation_closed`.
+- **Not wanted:** `too_large` if it's over `max_dump_bytes`, `nothing_new` or `no_room`, or for a
+  repeat, `already_uploaded` or `invitation_closed`.
 
 When the store is full, dumps are chosen from the groups that have the most, until there is room. Those
 that still fit then stay, and the rest are displaced. NOTES.md has the details.

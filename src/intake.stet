@@ -127,16 +127,21 @@ pub fn record(edit state: State, edit tx: Tx, crash: Crash) -> Outcome {
   }
 
   group = state.tally.count(crash.signature_id, crash.signature, tx.now)
-  sample = Sample {
-    group,
-    laptop: tx.user_id,
-    model: report.model,
-    build: report.build,
-    bytes: report.dump_bytes,
-    request: request_for(state, group, report),
+  decision: Decision = if report.dump_bytes > state.shelf.largest_dump {
+    :declined(:too_large)
+  } else {
+    sample = Sample {
+      group,
+      laptop: tx.user_id,
+      model: report.model,
+      build: report.build,
+      bytes: report.dump_bytes,
+      request: request_for(state, group, report),
+    }
+
+    decide(edit state, edit tx, sample)
   }
 
-  decision = decide(edit state, edit tx, sample)
   receipt = Receipt { fingerprint: crash.fingerprint, signature: crash.signature_id, decision }
   state.receipts.insert(key, receipt)
   Outcome { group, decision, is_repeat: false }

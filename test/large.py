@@ -11,6 +11,7 @@ from concurrent.futures import ThreadPoolExecutor
 from contextlib import closing, contextmanager
 
 MIB = 1 << 20
+MAX_BYTES = 1 << 50
 DUMP_MIB = int(os.environ.get("DUMP_MIB", 256))
 SMALL_DUMPS = int(os.environ.get("SMALL_DUMPS", 2_000))
 ROLES = {"laptop": 0, "engineer": 1, "admin": 2}
@@ -94,8 +95,24 @@ def crowded_groups():
     assert merged["reports"] == merged["dumps"] == SMALL_DUMPS
     with timed("refusing to displace 1001"):
         assert set_limit(SMALL_DUMPS - 1_001, status=409)["error"] == "step_too_large"
+    oversized_reports()
     with timed("displacing 1000"):
         assert report("wide", ["wide"], 1_000)["reason"] == "first_dump"
+
+
+def oversized_reports():
+    """In a full store, a dump that's too large is declined as quickly as one that adds nothing."""
+    def seconds_for(reason, calls, size):
+        began = time.monotonic()
+        with timed(f"60 reports at once ({reason})"), ThreadPoolExecutor(60) as pool:
+            assert set(pool.map(lambda i: report(f"{reason}-{i}", calls, size)["reason"], range(60))) == {reason}
+        return time.monotonic() - began
+
+    call("admin", "PUT", "/storage", {"max_dump_bytes": 1_000})
+    usual = seconds_for("nothing_new", ["crowded_0"], 1)
+    # The margin is for a busy machine. A search for room would take some 6 s in all.
+    assert seconds_for("too_large", ["oversized"], 1_500) < 2 * usual + 2
+    call("admin", "PUT", "/storage", {"max_dump_bytes": MAX_BYTES})
 
 
 def one_dump_many_times():
@@ -158,7 +175,13 @@ with server():
 
 with server():
     size = SMALL_DUMPS + DUMP_MIB * MIB
-    expected = {"limit_bytes": size, "used_bytes": size, "dumps": SMALL_DUMPS - 999, "invitations": 1}
+    expected = {
+        "limit_bytes": size,
+        "max_dump_bytes": MAX_BYTES,
+        "used_bytes": size,
+        "dumps": SMALL_DUMPS - 999,
+        "invitations": 1,
+    }
     assert call("engineer", "GET", "/storage") == expected
     with timed("downloading it"), request("engineer", "GET", f"/dumps/{dump_id}") as reply:
         assert digest(iter(lambda: reply.read(MIB), b"")) == sent
