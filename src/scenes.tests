@@ -106,3 +106,8 @@ pub fn with_full_group(scene: fn(FullGroup)) {
     scene(FullGroup { id: engineer().get("/groups").text_at("groups.0.id"), dumps })
   })
 }
+
+// Withdraws the invitation for the dump at this path.
+pub fn withdraw(by: TestClient, path: Str) -> Reply {
+  by.delete(path.replace("/dumps/", "/invitations/"))
+}

@@ -1,0 +1,118 @@
+import json
+import server/scenarios { connect_to, move_clock, power_loss, start, write_bytes }
+import ../scenes {
+  admin, client, crash, dump_files, engineer, invited, is_held, laptop, merge_groups, put_dump,
+  reason_for, remaining_for, reports_in, request_one_more, send, set_limit, sized, used_bytes,
+  with_full_group, with_limit, withdraw,
+}
+
+with scenarios
+
+// The path of each dump on a page of the list.
+fn paths_in(page: scenarios.Reply) -> List<Text> {
+  List.filled_by(page.int_at("invitations.size"), at => {
+    "/dumps/{page.text_at("invitations.{at}.id")}"
+  })
+}
+
+fn is_closed(reply: scenarios.Reply) -> Bool {
+  reply.status() == 404 and reply.text_at("error") == "invitation_closed"
+}
+
+test "engineers see whose invitations are open, and which group each is for now" {
+  with_full_group(a => {
+    answer = send(sized(crash("90", "b"), 90))
+    expect a.held().size == 1
+    expected = json.object()
+      .put("id", answer.text_at("dump_id"))
+      .put("group", answer.text_at("group"))
+      .put("laptop", "lap1")
+      .put("model", "air")
+      .put("build", "1")
+      .put("bytes", 90)
+      .put("expires_at", answer.text_at("expires_at"))
+      .finish()
+    expect engineer().get("/invitations").json_at("invitations") == "[{expected}]"
+    expect laptop().get("/invitations").status() == 403
+
+    expect merge_groups(answer.text_at("group"), a.id).status() == 200
+    expect engineer().get("/invitations").text_at("invitations.0.group") == a.id
+  })
+}
+
+test "invitations are paged with the soonest to lapse first, and leave the list as they lapse" {
+  with_limit(100, () => {
+    // The clock is set back, so each lapses an hour before the one before it.
+    paths = List
+      .filled_by(5, i => {
+        move_clock(-1h)
+        invited(crash("{i}", "f{i}"))
+      })
+      .reversed()
+
+    first = engineer().get("/invitations?limit=2")
+    second = "/invitations?limit=2&from={first.text_at("next")}"
+    expect paths_in(first) == paths[..2] and paths_in(engineer().get(second)) == paths[2..4]
+
+    move_clock(8h)  // The job hasn't yet withdrawn the three that this lapses.
+    expect paths_in(engineer().get("/invitations")) == paths[3..]
+    expect paths_in(engineer().get(second)) == paths[3..]
+    expect withdraw(admin(), paths[2]).status() == 404
+  })
+}
+
+test "the administrator withdraws an invitation, which frees its room and its group for good" {
+  with_full_group(a => {
+    wrong = sized(crash("90", "b"), 90)
+    path = invited(wrong)
+    for other in [client("lap2"), engineer()] { expect withdraw(other, path).status() == 404 }
+    expect withdraw(admin(), "/dumps/unknown").status() == 404 and used_bytes() == 100
+
+    expect withdraw(admin(), path).status() == 204 and used_bytes() == 10
+    power_loss()
+    start([])
+    expect used_bytes() == 10 and a.held() == a.dumps[9..]
+    expect paths_in(engineer().get("/invitations")).is_empty()
+    expect withdraw(admin(), path).status() == 404
+    expect is_closed(put_dump(path, "x".repeat(90)))
+    repeat = send(wrong)
+    expect repeat.status() == 200 and repeat.text_at("reason") == "invitation_closed"
+    expect reason_for(crash("10", "b")) == "first_dump"
+    expect reports_in(repeat.text_at("group")) == 2
+  })
+}
+
+test "a laptop withdraws its own invitation, which doesn't use up a request" {
+  with_full_group(a => {
+    _ = set_limit(200)
+    request_one_more(a.id)
+    expect reason_for(crash("lost", "a")) == "requested"
+    expect withdraw(laptop(), invited(crash("lost", "a"))).status() == 204
+    expect remaining_for(a.id) == 1
+
+    expect reason_for(crash("kept", "a")) == "requested"
+    path = invited(crash("kept", "a"))
+    expect put_dump(path).status() == 204
+    for by in [laptop(), admin()] { expect withdraw(by, path).status() == 404 }
+    expect engineer().get(path).body == "0123456789" and used_bytes() == 110
+  })
+}
+
+test "an upload that's still arriving is cut off when its invitation is withdrawn" {
+  with_limit(100, () => {
+    path = invited(sized(crash("1", "b"), 100))
+    connect_to("slow", scenarios.port)
+    head = "PUT {path} HTTP/1.1\r\nhost: localhost\r\ncontent-length: 100\r\n"
+    _ = write_bytes("slow", "{head}authorization: Bearer [REDACTED]\r\n\r\n", 1s)
+    for size in [60, 1, 1] {
+      expect write_bytes("slow", "x".repeat(size), 10s).end is :gave_up
+    }
+
+    expect dump_files() == 1
+
+    expect withdraw(admin(), path).status() == 204
+    reply = write_bytes("slow", "", 100ms)
+    expect reply.body.starts_with("HTTP/1.1 404") and reply.contains("invitation_closed")
+    expect dump_files() == 0 and used_bytes() == 0
+  })
+}
