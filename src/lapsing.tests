@@ -1,8 +1,12 @@
-// What callers are told once an invitation has lapsed, but before the job has withdrawn it.
+// What callers are told once an invitation has lapsed, but before the job has withdrawn it, and
+// that it's the same if a caller has withdrawn it.
 import tasks
 import server/scenarios { kill, move_clock, start }
 import ./report { Report }
-import ./scenes { crash, engineer, reason_for, send, set_limit, used_bytes, with_limit }
+import ./scenes {
+  admin, crash, engineer, laptop, paths_in, reason_for, send, set_limit, used_bytes, with_limit,
+  withdraw,
+}
 
 with scenarios
 
@@ -58,16 +62,33 @@ fn answers(steps: [Step], round: Str) -> List<Text> {
   told
 }
 
-// Setting the clock forward leaves the job up to 2 s behind.
-test "once every invitation has lapsed, callers are told what they were before there was any" (
-  steps: [Step; 6],
-) {
+// Takes the steps twice, and ends all the invitations in between.
+fn expect_same_answers(steps: [Step], end_invitations: fn()) {
   with_limit(40, () => {
     group = send(Report { ..crash("too large", "f0"), dump_bytes: 41 }).text_at("group")
     expect engineer().post("/groups/{group}/requests", `{"count":2}`).status() == 201
     (first, used) = (answers(steps, "first"), used_bytes())
     expect set_limit(40).status() == 200
-    move_clock(6h)
+    end_invitations()
     expect answers(steps, "second") == first and used_bytes() == used
   })
+}
+
+// Setting the clock forward leaves the job up to 2 s behind.
+test "once every invitation has lapsed, callers are told what they were before there was any" (
+  steps: [Step; 6],
+) {
+  expect_same_answers(steps, () => move_clock(6h))
+}
+
+test "once every invitation is withdrawn, callers are told what they were before there was any" (
+  steps: [Step; 6],
+  is_by_laptop: Bool,
+) {
+  expect_same_answers(
+    steps,
+    () => for path in paths_in(engineer().get("/invitations")) {
+      expect withdraw(if is_by_laptop { laptop() } else { admin() }, path).status() == 204
+    },
+  )
 }

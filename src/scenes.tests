@@ -111,3 +111,10 @@ pub fn with_full_group(scene: fn(FullGroup)) {
 pub fn withdraw(by: TestClient, path: Str) -> Reply {
   by.delete(path.replace("/dumps/", "/invitations/"))
 }
+
+// The path of each dump on a page of GET /invitations.
+pub fn paths_in(page: Reply) -> List<Text> {
+  List.filled_by(page.int_at("invitations.size"), at => {
+    "/dumps/{page.text_at("invitations.{at}.id")}"
+  })
+}

@@ -83,11 +83,17 @@ pub State is saved_state.Stored {
       dumps_are_as_sent(before.shelf, after, tx.user_id, tx.now),
     )
     proved require kept_dumps
+
+    // Only its laptop or the administrator ends an invitation early, and that costs no dump.
+    is_administrator = tx.role >= administrator_role
     kept_invitations = tx.keeps_rule(
-      "an invitation stands until it's used or lapses, and only a merge changes it",
-      invitations_stand(before.shelf, after, tx.now),
+      "an invitation stands until it's used, lapses or is withdrawn, and only a merge changes it",
+      invitations_stand(before.shelf, after, tx.user_id, is_administrator, tx.now),
     )
     proved require kept_invitations
+    all_stay = withdrawals_spare_dumps(before.shelf, shelf)
+    kept_stored = tx.keeps_rule("withdrawing an invitation touches no dump", all_stay)
+    proved require kept_stored
 
     // A dump is only asked for if it adds variety, or an engineer requested it.
     kept_wanted = tx.keeps_rule(
@@ -120,7 +126,6 @@ pub State is saved_state.Stored {
         or extras.requests.all_changes(before.extras.requests, (_, was, _) => was is not none),
     )
 
-    is_administrator = tx.role >= administrator_role
     tx.guard_rule(
       "only the administrator sets the limit or the largest size",
       is_administrator
@@ -204,14 +209,32 @@ fn dumps_are_as_sent(before: Shelf, after: State, sender: Str, now: Moment) -> B
   })
 }
 
-fn invitations_stand(before: Shelf, after: State, now: Moment) -> Bool {
+fn invitations_stand(
+  before: Shelf,
+  after: State,
+  caller: Str,
+  is_administrator: Bool,
+  now: Moment,
+) -> Bool {
   after.shelf.invitations.all_changes(before.invitations, (id, old_invitation, new_invitation) => {
     was = old_invitation else return true
-    invitation = new_invitation else return after.shelf.dumps.has(id) or now >= was.expires_at
+    invitation = new_invitation else {
+      may_withdraw = is_administrator or caller == was.sample.laptop or now >= was.expires_at
+      return after.shelf.dumps.has(id) or may_withdraw
+    }
+
     group = invitation.sample.group
     invitation == Invitation { ..was, sample: Sample { ..was.sample, group } }
       and may_move(after.tally, was.sample.group, group)
   })
+}
+
+fn withdrawals_spare_dumps(before: Shelf, after: Shelf) -> Bool {
+  none_withdrawn = after.invitations.all_changes(before.invitations, (id, was, invitation) => {
+    was is none or invitation is not none or after.dumps.has(id)
+  })
+
+  none_withdrawn or after.dumps.all_old_rows(before.dumps, _ => false)
 }
 
 fn invitations_are_wanted(before: State, after: State) -> Bool {

@@ -183,18 +183,40 @@ test "a dump is only stored by its invited laptop, in time" {
   }).contains("invited laptop")
 }
 
-test "an invitation can't be rewritten, or withdrawn before it lapses" {
-  (open, lapsed) = (
-    Change { before: one_invited(), now: epoch + 1h - 1ms },
-    Change { before: one_invited(), now: epoch + 1h },
-  )
-  expect lapsed.rule_broken_by(state => state.shelf.withdraw("3")) == ""
-  expect open.rule_broken_by(state => state.shelf.withdraw("3")).contains("an invitation stands")
-  expect open
+test "only its laptop or the administrator withdraws an invitation before it lapses" {
+  open = Change { before: one_invited(), now: epoch + 1h - 1ms }
+  for change in [
+    copy open,
+    Change { ..copy open, by: "ada", role: administrator_role },
+    Change { ..copy open, by: "", now: epoch + 1h },
+  ] {
+    expect change.rule_broken_by(state => state.shelf.withdraw("3")) == ""
+  }
+
+  for change in [
+    Change { ..copy open, by: "lap2" },
+    Change { ..copy open, by: "erin", role: engineer_role },
+    Change { ..copy open, by: "" },
+  ] {
+    expect change.rule_broken_by(state => state.shelf.withdraw("3")).contains("invitation stands")
+  }
+}
+
+test "an invitation can't be rewritten, even by its laptop" {
+  expect Change { before: one_invited() }
     .rule_broken_by(state => {
       _ = state.shelf.invitations.update("3", invitation => { invitation.sample.laptop = "lap2" })
     })
     .contains("an invitation stands")
+}
+
+test "not even the administrator can remove a dump along with an invitation" {
+  expect Change { before: one_invited(), role: administrator_role }
+    .rule_broken_by(state => {
+      state.shelf.withdraw("3")
+      state.shelf.delete("1")
+    })
+    .contains("touches no dump")
 }
 
 test "a dump that nobody requested has to bring a new model or build" {

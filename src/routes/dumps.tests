@@ -4,7 +4,7 @@ import server/scenarios {
 }
 import ../scenes {
   admin, client, crash, dump_count, engineer, invited, is_held, send, stored, laptop, put_dump,
-  dump_files, put_slowly, reason_for, used_bytes, with_limit,
+  dump_files, put_slowly, reason_for, used_bytes, with_limit, withdraw,
 }
 
 with scenarios
@@ -148,14 +148,13 @@ type Tens = Int where 0 <= it <= 5
 // An upload of one of two dumps. Its times are in tens of seconds.
 data Attempt { is_second: Bool, starts: Tens, takes: Tens }
 
-// The invitations lapse after 47 s. Nothing starts, ends or lapses just as the disk is looked at.
-test "however uploads overlap, each file on the disk has room under the limit" (
-  attempts: [Attempt; 4],
-) {
+// The invitations lapse or are withdrawn after 47 s. Nothing starts, ends or closes just as the
+// disk is looked at.
+fn expect_room_for_each_file(attempts: [Attempt], is_withdrawn: Bool) {
   with_limit(20, () => {
     paths = [invited(crash("1", "draw")), invited(crash("2", "paint"))]
-    move_clock(6h - 47s)
-    (statuses, _) = tasks.all(
+    if not is_withdrawn { move_clock(6h - 47s) }
+    (statuses, _, _) = tasks.all(
       () => tasks.map(attempts, attempt => {
         wait(10s * attempt.starts)
         put_slowly(paths[if attempt.is_second { 1 } else { 0 }], 10s * attempt.takes).status()
@@ -164,6 +163,12 @@ test "however uploads overlap, each file on the disk has room under the limit" (
         wait(4s)
         expect dump_files() * 10 <= used_bytes()
         wait(6s)
+      },
+      () => if is_withdrawn {
+        wait(47s)
+        for path in paths {
+          expect withdraw(admin(), path).status() == if is_held(path) { 404 } else { 204 }
+        }
       },
     )
 
@@ -180,6 +185,18 @@ test "however uploads overlap, each file on the disk has room under the limit" (
     expect statuses.count(it => it == 204) == dump_count()
     expect statuses.all(status => [204, 404, 409].has(status))
   })
+}
+
+test "however uploads overlap, each file on the disk has room under the limit" (
+  attempts: [Attempt; 4],
+) {
+  expect_room_for_each_file(attempts, is_withdrawn: false)
+}
+
+test "however uploads overlap, none keeps its file once its invitation is withdrawn" (
+  attempts: [Attempt; 4],
+) {
+  expect_room_for_each_file(attempts, is_withdrawn: true)
 }
 
 test "whatever fails, an acknowledged dump is kept, and any other can be sent again" {

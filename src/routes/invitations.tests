@@ -1,19 +1,13 @@
 import json
+import tasks
 import server/scenarios { connect_to, move_clock, power_loss, start, write_bytes }
 import ../scenes {
-  admin, client, crash, dump_files, engineer, invited, is_held, laptop, merge_groups, put_dump,
-  reason_for, remaining_for, reports_in, request_one_more, send, set_limit, sized, used_bytes,
-  with_full_group, with_limit, withdraw,
+  admin, client, crash, dump_files, engineer, invited, is_held, laptop, merge_groups, paths_in,
+  put_dump, reason_for, remaining_for, reports_in, request_one_more, send, set_limit, sized,
+  used_bytes, with_full_group, with_limit, withdraw,
 }
 
 with scenarios
-
-// The path of each dump on a page of the list.
-fn paths_in(page: scenarios.Reply) -> List<Text> {
-  List.filled_by(page.int_at("invitations.size"), at => {
-    "/dumps/{page.text_at("invitations.{at}.id")}"
-  })
-}
 
 fn is_closed(reply: scenarios.Reply) -> Bool {
   reply.status() == 404 and reply.text_at("error") == "invitation_closed"
@@ -114,5 +108,40 @@ test "an upload that's still arriving is cut off when its invitation is withdraw
     reply = write_bytes("slow", "", 100ms)
     expect reply.body.starts_with("HTTP/1.1 404") and reply.contains("invitation_closed")
     expect dump_files() == 0 and used_bytes() == 0
+  })
+}
+
+test "of an upload and a withdrawal at once, exactly one succeeds" {
+  with_limit(10, () => {
+    path = invited(crash("1", "draw"))
+    (upload, withdrawal) =
+      simulate(only: [], () => tasks.all(() => put_dump(path), () => withdraw(admin(), path)))
+    if withdrawal.status() == 204 {
+      expect is_closed(upload) and not is_held(path) and used_bytes() == 0 and dump_files() == 0
+    } else {
+      expect withdrawal.status() == 404 and upload.status() == 204
+      expect engineer().get(path).body == "0123456789" and used_bytes() == 10
+    }
+  })
+}
+
+test "of two withdrawals at once, one frees the room" {
+  with_limit(20, () => {
+    (path, _) = (invited(crash("1", "draw")), invited(crash("2", "paint")))
+    statuses = simulate(only: [], () => {
+      tasks.map([laptop(), admin()], by => withdraw(by, path).status())
+    })
+
+    expect statuses.sorted() == [204, 404] and used_bytes() == 10
+  })
+}
+
+test "whatever fails, an acknowledged withdrawal stands, and any other can be sent again" {
+  with_limit(10, () => {
+    path = invited(crash("1", "draw"))
+    first = simulate(() => withdraw(laptop(), path))
+    status = withdraw(laptop(), path).status()
+    expect status == 404 or (status == 204 and first.end is not :status(204))
+    expect is_closed(put_dump(path)) and used_bytes() == 0
   })
 }
