@@ -45,6 +45,8 @@
    that it joins, and changes nothing else about it.
 8. A request brings only dumps that match it, and no more than it asked for.
 9. No invitation goes out for a dump over the largest size, and nothing is displaced for it.
+10. Only its own laptop or the administrator can end an invitation early, and doing so never removes
+    a stored dump or a count.
 
 ## Other rules
 
@@ -97,6 +99,15 @@ Making room:
   the report gets `no_room`, and the limit gets 409 `step_too_large`.
 - The limit counts dumps' bytes. The disk also needs room for the reports, and for removed dumps
   until their files are deleted.
+
+Invitations:
+
+- `GET /invitations` gives each open one's `id` (its `dump_id`), `group`, `laptop`, `model`, `build`,
+  `bytes` and `expires_at`.
+- A withdrawn invitation is just like one that has lapsed, for its room, its group, its request and a
+  repeat of its report.
+- Withdrawing someone else's, or an id that has no open invitation, gets 404 and changes nothing.
+  Of an upload and a withdrawal that race, exactly one succeeds.
 
 Uploads:
 

@@ -40,6 +40,8 @@ upload its dump and download it:
 |-|-|-|
 | `POST /reports` | Laptop | Takes `{id, model, build, calls, dump_bytes}`, with the innermost call first |
 | `PUT /dumps/:id` | The invited laptop | Uploads exactly `dump_bytes` bytes |
+| `GET /invitations` | Engineer | Lists the open invitations, with the soonest to lapse first |
+| `DELETE /invitations/:id` | Its laptop, or the administrator | Withdraws one, as if it had lapsed |
 | `GET /groups` | Engineer | Lists the groups, with the most reported first |
 | `GET /groups/:id` | Engineer | Shows one group |
 | `GET /groups/:id/signatures` | Engineer | Lists its stacks, without their generic calls |

@@ -1,7 +1,8 @@
-// What happens to a report or a dump when it arrives.
+// What happens to a report, a dump or a withdrawal when it arrives.
 import error
 import server/attachments
 import server/saved_state { Tx }
+import ./access { administrator_role }
 import ./displacement {
   Pressure, can_fall_short, is_fair, none_gone_fits, pressure_for, shrink, utmost,
 }
@@ -242,4 +243,31 @@ pub fn store_dump(edit state: State, tx: Tx, id: DumpId, take file: attachments.
   }
 
   if request is some(request_id) { state.extras.count_upload(request_id) }
+}
+
+// Ends an open invitation as if it had lapsed. Someone else's is refused just as an unknown id is.
+pub fn withdraw_invitation(edit state: State, tx: Tx, id: DumpId) {
+  claim succeeds
+    == ((old state).shelf.invitations.row(id) is some(due)
+      and tx.now < due.expires_at
+      and (due.sample.laptop == tx.user_id or tx.role >= administrator_role))
+
+  // Just that invitation goes, and just its room is freed.
+  claim if succeeds {
+    was = (old state).shelf
+    state.shelf.invitations.row(id) is none
+      and state.shelf.invitations.differs_only_at(was.invitations, id)
+      and was.invitations.row(id)?.sample.bytes == was.used - state.shelf.used
+  }
+
+  claim identical(state.shelf.dumps, old state.shelf.dumps)
+  claim identical(state.tally, old state.tally) and identical(state.extras, old state.extras)
+
+  if state.shelf.invitations.get(id) is some(invitation)
+      and invitation.is_open(tx.now)
+      and (invitation.sample.laptop == tx.user_id or tx.role >= administrator_role) {
+    state.shelf.withdraw(id)
+  } else {
+    fail error.not_found()
+  }
 }

@@ -15,6 +15,7 @@ import server/store
 import ./lapsing
 import ./routes/dumps
 import ./routes/groups
+import ./routes/invitations
 import ./routes/reports
 import ./routes/requests
 import ./routes/storage
@@ -41,6 +42,7 @@ fn add_routes(edit router: http.Router<Text>) {
   reports.add_routes(edit router)
   groups.add_routes(edit router)
   dumps.add_routes(edit router)
+  invitations.add_routes(edit router)
   requests.add_routes(edit router)
   storage.add_routes(edit router)
   lapsing.add_job(edit router)

@@ -22,7 +22,8 @@ fn set_up_team(name: Str) -> Customer {
   Customer {
     people: [admin(), engineer(), laptop()],
     refused: [
-      (laptop(), "GET DELETE /*"),
+      (laptop(), "GET /*"),
+      (laptop(), "DELETE /* except /invitations/:id"),
       (laptop(), "POST PUT /* except /reports /dumps/:id"),
       (engineer(), "PUT /storage"),
       (engineer(), "DELETE /dumps/:id"),
