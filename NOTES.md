@@ -33,7 +33,7 @@
 1. Every distinct report is counted once, whether or not its dump is wanted, however often it's
    sent and however groups are merged.
 2. Stored dumps and outstanding invitations together never exceed the limit, and an upload takes no
-   more of the disk than its invitation reserves.
+   more of the disk than its invitation reserves, and none once that has lapsed or been withdrawn.
 3. A group's only dump is never displaced, whether for another group's second or for anything else.
 4. A dump is only asked for if it adds variety to its group, or an engineer requested it.
 5. No dump is displaced for nothing. After a report or a new limit, every dump that it displaced is
@@ -98,7 +98,7 @@ Making room:
 - One report or one new limit chooses at most 1,000 dumps, counting those that then stay. Past that,
   the report gets `no_room`, and the limit gets 409 `step_too_large`.
 - The limit counts dumps' bytes. The disk also needs room for the reports, and for removed dumps
-  until their files are deleted.
+  until their files are deleted. A power cut during an upload can leave its unfinished file behind.
 
 Invitations:
 
@@ -113,8 +113,8 @@ Uploads:
 
 - A dump has one upload at a time. Another waits until that one ends, or has been silent for a
   minute, and then either takes over or gets 409 `already_uploaded`.
-- An upload that's still arriving or waiting when its invitation lapses is cut off, with 404
-  `invitation_closed`.
+- An upload that's still arriving or waiting when its invitation lapses or is withdrawn is cut off,
+  with 404 `invitation_closed`, and its file is deleted.
 
 Extras:
 

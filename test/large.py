@@ -4,6 +4,8 @@ import hashlib
 import http.client
 import json
 import os
+import select
+import socket
 import subprocess
 import threading
 import time
@@ -72,6 +74,17 @@ def timed(what):
     print(f"{what}: {time.monotonic() - began:.2f} s", flush=True)
 
 
+def dump_files():
+    return sum(not name.startswith("-") for name in os.listdir("data/blobs"))
+
+
+def wait_for(condition):
+    deadline = time.monotonic() + 60
+    while not condition():
+        assert time.monotonic() < deadline
+        time.sleep(0.01)
+
+
 def longest_reports():
     for id, calls in [("many", ["f"] * 262_000), ("most", [""] * 349_000), ("long", ["é" * 174_000])]:
         with timed(f"a report of 1 MiB ({id})"):
@@ -120,7 +133,6 @@ def one_dump_many_times():
     copies = 16
     begun = threading.Barrier(copies + 1)
     counted = threading.Event()
-    files = lambda: sum(not name.startswith("-") for name in os.listdir("data/blobs"))
 
     def chunks():
         yield b"x"
@@ -138,12 +150,47 @@ def one_dump_many_times():
         statuses = pool.map(send, range(copies))
         begun.wait(60)
         time.sleep(1)
-        arriving = files()
+        arriving = dump_files()
         counted.set()
     assert arriving <= 1, arriving
     assert sorted(statuses) == [204] + [409] * (copies - 1)
     with request("admin", "DELETE", path) as reply:
         assert reply.status == 204
+    set_limit(0)
+
+
+def withdrawn_uploads():
+    """Withdraws an invitation while one upload of it runs at full speed, and others wait."""
+    copies = 8
+    size = 2 * DUMP_MIB * MIB
+    head = lambda id: (
+        f"PUT /dumps/{id} HTTP/1.1\r\nHost: localhost\r\nContent-Length: {size}\r\n"
+        f"Authorization: Bearer {token('laptop')}\r\n\r\n"
+    ).encode()
+
+    def send(id):
+        with socket.create_connection(("127.0.0.1", int(os.environ["PORT"])), timeout=60) as connection:
+            connection.sendall(head(id))
+            for _ in range(4 * DUMP_MIB):
+                readable, writable, _ = select.select([connection], [connection], [], 60)
+                if readable or not writable:
+                    break
+                connection.send(bytes(MIB // 4))
+                sent.append(1)
+            reply = http.client.HTTPResponse(connection)
+            reply.begin()
+            return reply.status, json.loads(reply.read())["error"]
+
+    set_limit(size)
+    id, sent = report("withdrawn", ["withdrawn"], size)["dump_id"], []
+    with ThreadPoolExecutor(copies) as pool:
+        replies = pool.map(send, [id] * copies)
+        wait_for(lambda: dump_files() == 1 and len(sent) > DUMP_MIB)
+        with timed("cutting off its uploads"):
+            with request("admin", "DELETE", f"/invitations/{id}") as reply:
+                assert reply.status == 204
+            assert list(replies) == [(404, "invitation_closed")] * copies
+    wait_for(lambda: dump_files() == 0)
     set_limit(0)
 
 
@@ -170,6 +217,7 @@ with open("tokens", "w") as file:
 with server():
     longest_reports()
     one_dump_many_times()
+    withdrawn_uploads()
     crowded_groups()
     dump_id, sent = large_dump()
 

@@ -13,6 +13,7 @@ import ../report { max_bytes }
 import ../shelf { Dump, DumpId }
 import ../state { database }
 import ./groups { find_group }
+import ./invitations { wait_until_withdrawn }
 import ./paging { WantedPage }
 
 // Each upload is also held to the size that its report gave.
@@ -29,15 +30,18 @@ pub fn add_routes(edit router: http.Router<Text>) {
   router.read("GET /groups/:id/dumps", list)
 }
 
-// An invitation reserves room for one copy, until it lapses. So its uploads take turns, and are cut
-// off then.
+// An invitation reserves room for one copy, until it lapses or is withdrawn. So its uploads take
+// turns, and are cut off then.
 fn upload(laptop: SignedIn<Text>, edit out: http.Stream, id: Str, request: Request) {
   now = Clock.now()
   invitation = database.read(request, state => open_invitation(state.shelf, id, laptop.id, now))
   tasks.limit_waits(invitation.expires_at - now, () => {
-    slots.run_when_free("upload of {id}", () => 1, forever, () => {
-      receive(laptop, edit out, id, request, invitation.sample.bytes)
-    }) else fail error.unavailable("the wait for another upload of this dump was cut short")
+    tasks.cancel_when(
+      () => slots.run_when_free("upload of {id}", () => 1, forever, () => {
+        receive(laptop, edit out, id, request, invitation.sample.bytes)
+      }) else fail error.unavailable("the wait for another upload of this dump was cut short"),
+      () => wait_until_withdrawn(id),
+    )
   }) catch e {
     // If the invitation has closed meanwhile, a retry won't help.
     if e.had_no_effect() {

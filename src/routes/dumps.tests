@@ -199,6 +199,21 @@ test "however uploads overlap, none keeps its file once its invitation is withdr
   expect_room_for_each_file(attempts, is_withdrawn: true)
 }
 
+test "an upload that was stored is acknowledged, even if its dump is deleted at once" {
+  with_limit(10, () => {
+    path = invited(crash("1", "draw"))
+    (upload, deletions) = simulate(
+      only: [],
+      () => tasks.all(
+        () => put_dump(path),
+        () => List.filled_by(10, _ => admin().delete(path).status()),
+      ),
+    )
+
+    expect upload.status() == 204 and deletions.has(204)
+  })
+}
+
 test "whatever fails, an acknowledged dump is kept, and any other can be sent again" {
   with_limit(10, () => {
     path = invited(crash("1", "draw"))

@@ -1,5 +1,6 @@
 // The routes by which invitations are listed, and taken back before they lapse.
 import json { Json }
+import tasks
 import server/http { Request, Response, SignedIn }
 import server/verbs { Verbs }
 import ../access { Engineer }
@@ -48,9 +49,29 @@ fn list(_: Engineer, request: Request, wanted: WantedPage) -> Invitations {
   })
 }
 
+// Wakes an invitation's uploads. With `database.watch`, every upload would wake whenever the room
+// in use changed, and a thousand of them would slow down reports.
+const withdrawals = tasks.Notify.new()
+
 fn delete(caller: SignedIn<Text>, request: Request, id: Str) -> Response {
-  database.write(request, caller, (state, tx) => {
+  response = database.write(request, caller, (state, tx) => {
     withdraw_invitation(edit state, tx, id)
     http.empty(204)
   })
+
+  withdrawals.derive_from_text(id).wake_all()
+  response
+}
+
+// Returns once the invitation is gone and has left no dump, or the task is canceled. It also looks
+// each second, since a withdrawal whose request was cut short may be saved and wake nobody.
+pub fn wait_until_withdrawn(id: Str) {
+  while tasks.may_wait() {
+    is_withdrawn = withdrawals.derive_from_text(id).wait_until(1s, () => {
+      state = database.state()
+      not state.shelf.invitations.has(id) and not state.shelf.dumps.has(id)
+    })
+
+    if is_withdrawn { return }
+  }
 }

@@ -1,10 +1,10 @@
 import json
 import tasks
-import server/scenarios { connect_to, move_clock, power_loss, start, write_bytes }
+import server/scenarios { connect_to, kill, move_clock, power_loss, start, wait, write_bytes }
 import ../scenes {
   admin, client, crash, dump_files, engineer, invited, is_held, laptop, merge_groups, paths_in,
-  put_dump, reason_for, remaining_for, reports_in, request_one_more, send, set_limit, sized,
-  used_bytes, with_full_group, with_limit, withdraw,
+  put_dump, put_slowly, reason_for, remaining_for, reports_in, request_one_more, send, set_limit,
+  sized, used_bytes, with_full_group, with_limit, withdraw,
 }
 
 with scenarios
@@ -111,11 +111,21 @@ test "an upload that's still arriving is cut off when its invitation is withdraw
   })
 }
 
-test "of an upload and a withdrawal at once, exactly one succeeds" {
+type Lag = Int where 0 <= it <= 12
+
+test "of an upload and a withdrawal at once, exactly one succeeds" (lag: Lag) {
   with_limit(10, () => {
     path = invited(crash("1", "draw"))
-    (upload, withdrawal) =
-      simulate(only: [], () => tasks.all(() => put_dump(path), () => withdraw(admin(), path)))
+    (upload, withdrawal) = simulate(
+      only: [],
+      () => tasks.all(
+        () => put_dump(path),
+        () => {
+          wait(1ms * lag)
+          withdraw(admin(), path)
+        },
+      ),
+    )
     if withdrawal.status() == 204 {
       expect is_closed(upload) and not is_held(path) and used_bytes() == 0 and dump_files() == 0
     } else {
@@ -143,5 +153,45 @@ test "whatever fails, an acknowledged withdrawal stands, and any other can be se
     status = withdraw(laptop(), path).status()
     expect status == 404 or (status == 204 and first.end is not :status(204))
     expect is_closed(put_dump(path)) and used_bytes() == 0
+  })
+}
+
+test "an upload that's waiting for its turn is cut off too" {
+  with_limit(10, () => {
+    path = invited(crash("1", "draw"))
+    began = Clock.now()
+    (replies, _) = tasks.all(
+      () => tasks.map([50s, 50s, 50s], over => put_slowly(path, over)),
+      () => {
+        wait(20s)
+        expect withdraw(laptop(), path).status() == 204
+      },
+    )
+
+    expect replies.all(reply => is_closed(reply)) and dump_files() == 0
+    expect Clock.now() - began < 21s
+  })
+}
+
+// A torn power loss can lose the store's own mark on an unfinished file, which it then never
+// deletes. That's so of any upload, withdrawn or not.
+test "whatever fails, an upload doesn't go on once its invitation is withdrawn" {
+  with_limit(10, () => {
+    path = invited(crash("1", "draw"))
+    ((_, ended), (is_withdrawn, settled)) = tasks.all(
+      () => (put_slowly(path, 5m), Clock.now()),
+      () => {
+        wait(1s)
+        _ = simulate(except: [:torn_power_loss], () => withdraw(admin(), path))
+        (used_bytes() == 0, Clock.now())
+      },
+    )
+
+    expect not is_withdrawn or ended < settled + 2s
+
+    // If the disk refused to delete its file, the store does so when it next starts.
+    kill()
+    start([])
+    expect dump_files() * 10 <= used_bytes()
   })
 }
