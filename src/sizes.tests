@@ -1,7 +1,9 @@
 // What the size that a report offers does to its answer.
+import json
 import server/scenarios { Reply, power_loss, start }
+import ./report { Report }
 import ./scenes {
-  admin, crash, engineer, invited, put_dump, reason_for, remaining_for, reports_in,
+  admin, crash, engineer, invited, laptop, put_dump, reason_for, remaining_for, reports_in,
   request_one_more, send, set_largest, set_limit, sized, used_bytes, with_full_group,
 }
 
@@ -16,6 +18,12 @@ fn is_declined(reply: Reply, status: Int, reason: Str) -> Bool {
   reply.status() == status
     and reply.json_at("dump_wanted") == "false"
     and reply.text_at("reason") == reason
+}
+
+// Sends a report with this in place of its size, which a Report might not hold.
+fn offer(report: Report, size: Int?) -> Reply {
+  field = if size is some(bytes) { ",\"dump_bytes\":{bytes}" } else { "" }
+  laptop().post("/reports", json.encode(report).replace(",\"dump_bytes\":10", field))
 }
 
 test "a dump over the largest size is counted, but displaces nothing" {
@@ -77,11 +85,30 @@ test "the limit and the largest size change together, or not at all" {
   })
 }
 
-test "a request doesn't bring a dump over the largest size" {
+test "a crash that left no dump is counted once, and takes nothing" {
+  with_full_group(a => {
+    answer = offer(crash("0", "b"), 0)
+    expect is_declined(answer, 201, "no_dump")
+    b = answer.text_at("group")
+    listed = engineer().get("/groups")
+    expect listed.text_at("groups.1.id") == b and a.held() == a.dumps
+    expect listed.int_at("groups.1.reports") == 1 and listed.int_at("groups.1.dumps") == 0
+
+    expect is_declined(offer(crash("0", "b"), 0), 200, "no_dump")
+    reused = offer(crash("0", "b"), 10)
+    expect reused.status() == 409 and reused.text_at("error") == "id_reused"
+    for size in [some(-1), none] { expect offer(crash("bad", "b"), size).status() == 400 }
+    expect reports_in(b) == 1
+    expect reason_for(crash("10", "b")) == "first_dump"
+  })
+}
+
+test "a request brings neither a dump over the largest size nor an empty one" {
   with_full_group(a => {
     _ = set_largest(10)
     request_one_more(a.id)
     expect reason_for(sized(crash("11", "a"), 11)) == "too_large"
-    expect reports_in(a.id) == 11 and a.held() == a.dumps and remaining_for(a.id) == 1
+    expect is_declined(offer(crash("0", "a"), 0), 201, "no_dump")
+    expect reports_in(a.id) == 12 and a.held() == a.dumps and remaining_for(a.id) == 1
   })
 }
