@@ -4,7 +4,7 @@ import server/scenarios { Reply, power_loss, start }
 import ./report { Report }
 import ./scenes {
   admin, crash, engineer, invited, laptop, put_dump, reason_for, remaining_for, reports_in,
-  request_one_more, send, set_largest, set_limit, sized, used_bytes, with_full_group,
+  request_one_more, send, set_largest, set_limit, sized, used_bytes, with_full_group, with_limit,
 }
 
 with scenarios
@@ -110,5 +110,36 @@ test "a request brings neither a dump over the largest size nor an empty one" {
     expect reason_for(sized(crash("11", "a"), 11)) == "too_large"
     expect is_declined(offer(crash("0", "a"), 0), 201, "no_dump")
     expect reports_in(a.id) == 12 and a.held() == a.dumps and remaining_for(a.id) == 1
+  })
+}
+
+type Small = Int where -2 <= it <= 4
+type Largest = Int where 1 <= it <= 3
+
+// A size near 0, or near the bound on a report.
+data Offered { is_near_bound: Bool, by: Small }
+
+fn Offered.bytes(self) -> Int {
+  if @is_near_bound { 1125899906842624 - @by } else { @by }
+}
+
+// Each report has a new model and there's room for all, so only its size can count against it.
+test "every size from 0 to the bound is counted once, and only one in range takes room" (
+  largest: Largest,
+  offers: [Offered; 6],
+) {
+  with_limit(100, () => {
+    _ = set_largest(largest)
+    group = send(sized(crash("first", "a"), 1)).text_at("group")
+    var counted = 1, used = 1
+    for at, offered in offers {
+      bytes = offered.bytes()
+      replies = List.filled_by(2, _ => offer(crash("{at}", "a", "m{at}"), bytes))
+      is_valid = 0 <= bytes <= 1125899906842624
+      expect replies.map(it => it.status()) == if is_valid { [201, 200] } else { [400, 400] }
+      if is_valid { counted += 1 }
+      if 1 <= bytes <= largest { used += bytes }
+      expect reports_in(group) == counted and used_bytes() == used
+    }
   })
 }
