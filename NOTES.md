@@ -25,13 +25,11 @@
 - **Can a dump be a thousand times the size of those held?** We assume that's rare. Such a report
   gets `no_room` after 1,000 choices, which hold up other writers for about 0.1 s. So 200 of them at
   once delay everyone's reports by some 20 s. A largest size would prevent that too.
-- **Does a crash with no dump count?** A report has to give a size of at least 1 byte, or it gets 400
-  and isn't counted.
 
 ## Rules that must always hold
 
-1. Every distinct report is counted once, whether or not its dump is wanted, however often it's
-   sent and however groups are merged.
+1. Every distinct report is counted once, even if its dump is empty, too large or not wanted, however
+   often it's sent and however groups are merged.
 2. Stored dumps and outstanding invitations together never exceed the limit, and an upload takes no
    more of the disk than its invitation reserves, and none once that has lapsed or been withdrawn.
 3. A group's only dump is never displaced, whether for another group's second or for anything else.
@@ -44,7 +42,8 @@
 7. A stored dump or an invitation is never rewritten. A merge moves all that a group has to the group
    that it joins, and changes nothing else about it.
 8. A request brings only dumps that match it, and no more than it asked for.
-9. No invitation goes out for a dump over the largest size, and nothing is displaced for it.
+9. No invitation goes out for a dump that's empty or over the largest size, and nothing is displaced
+   for it.
 10. Only its own laptop or the administrator can end an invitation early, and doing so never removes
     a stored dump or a count.
 
@@ -74,6 +73,8 @@ Sizes:
   refused, the largest size doesn't change either.
 - A new report that offers more than the largest size gets `too_large`, whatever its group lacks or
   has requested, and as quickly as it would get `nothing_new`.
+- A new report that offers 0 gets `no_dump`, likewise whatever its group lacks or has requested. A
+  size that's missing, negative or past the bound gets 400.
 - Lowering the largest size leaves stored dumps and invitations as they are.
 
 Making room:

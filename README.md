@@ -63,8 +63,8 @@ A new report gets 201, and a repeat gets 200. The answer has its `group`, `dump_
 
 - **Wanted:** `first_dump`, `requested`, `new_model` or `new_build`. The laptop then has until
   `expires_at`, six hours later, to finish uploading to `dump_id`.
-- **Not wanted:** `too_large` if it's over `max_dump_bytes`, `nothing_new` or `no_room`, or for a
-  repeat, `already_uploaded` or `invitation_closed`.
+- **Not wanted:** `no_dump` if `dump_bytes` is 0, `too_large` if it's over `max_dump_bytes`,
+  `nothing_new` or `no_room`, or for a repeat, `already_uploaded` or `invitation_closed`.
 
 When the store is full, dumps are chosen from the groups that have the most, until there is room. Those
 that still fit then stay, and the rest are displaced. NOTES.md has the details.

@@ -45,17 +45,17 @@ pub fn record(edit state: State, edit tx: Tx, crash: Crash) -> Outcome {
       and state.tally.reports_in(result.group) == (old state).tally.reports_in(result.group) + 1
   }
 
-  // A dump that's too large is declined whatever its group needs, with no search for room.
-  spec is_too_large = crash.report.dump_bytes > (old state).shelf.largest_dump
-  claim if is_too_large { shrink never called }
-  claim if succeeds and not is_known and is_too_large {
-    result.decision == :declined(:too_large)
+  // A dump that's empty or too large is declined whatever its group needs, with no search for room.
+  spec is_in_range = 0 < crash.report.dump_bytes <= (old state).shelf.largest_dump
+  claim if not is_in_range { shrink never called }
+  claim if succeeds and not is_known and not is_in_range {
+    result.decision == :declined(if crash.report.dump_bytes == 0 { :no_dump } else { :too_large })
       and identical(state.shelf, (old state).shelf)
       and identical(state.extras, (old state).extras)
   }
 
   // Any other is invited if it's wanted and fits, and only if it's wanted.
-  claim if succeeds and not is_known and not is_too_large {
+  claim if succeeds and not is_known and is_in_range {
     (was, offered) = (old state, crash.report)
     is_requested = any id: RequestId { would_answer(was, id, result.group, offered) }
     is_wanted = is_requested or was.shelf.lacks(result.group, offered.model, offered.build)
@@ -128,7 +128,9 @@ pub fn record(edit state: State, edit tx: Tx, crash: Crash) -> Outcome {
   }
 
   group = state.tally.count(crash.signature_id, crash.signature, tx.now)
-  decision: Decision = if report.dump_bytes > state.shelf.largest_dump {
+  decision: Decision = if report.dump_bytes == 0 {
+    :declined(:no_dump)
+  } else if report.dump_bytes > state.shelf.largest_dump {
     :declined(:too_large)
   } else {
     sample = Sample {

@@ -11,10 +11,11 @@ import ./state { State }
 
 type Site = Int where 0 <= it < 4
 type Kind = Int where 0 <= it < 3
+type OfferedSize = Int where 0 <= it <= 3
 type Pick = Int where 0 <= it < 8
 type Limit = Int where 0 <= it <= 16
 
-data Offer { site: Site, model: Kind, build: Kind, size: Kind }
+data Offer { site: Site, model: Kind, build: Kind, bytes: OfferedSize }
 data Ask { site: Site, model: Kind?, build: Kind?, count: Kind }
 
 type Step =
@@ -29,8 +30,6 @@ type Step =
   | merge(Site, Site)
   | limit(Limit)
   | largest(Kind)
-
-fn Offer.bytes(self) -> Int { @size + 1 }
 
 // A dump or an invitation. `request` is a position in the model's requests, and `upload` is how
 // many uploads came before its own.
@@ -57,14 +56,14 @@ fn crash_of(number: Int, offer: Offer) -> Crash {
     model: "m{offer.model}",
     build: "b{offer.build}",
     calls: if number % 2 == 0 { ["abort", "f{offer.site}"] } else { ["f{offer.site}"] },
-    dump_bytes: offer.bytes(),
+    dump_bytes: offer.bytes,
   }
 
   Crash(report, GenericCalls { patterns: ["abort"] })
 }
 
 fn World.real_group(self, site: Site) -> Text? {
-  @state.tally.group_of(crash_of(0, Offer { site, model: 0, build: 0, size: 0 }).signature_id)
+  @state.tally.group_of(crash_of(0, Offer { site, model: 0, build: 0, bytes: 0 }).signature_id)
 }
 
 fn World.together(self, a: Site, b: Site) -> Bool { @leaders[a] == @leaders[b] }
@@ -74,7 +73,7 @@ fn World.held_by(self, site: Site) -> List<Held> {
 }
 
 fn World.dumps_of(self, site: Site) -> List<Held> { @held_by(site).filter(it => it.is_stored()) }
-fn World.used(self) -> Int { @held.sum(it => it.offer.bytes()) }
+fn World.used(self) -> Int { @held.sum(it => it.offer.bytes) }
 
 // The dump that's chosen next, from a group that has more than `leave` still unchosen.
 fn World.next_choice(self, unchosen: [Held], leave: Int, takes_extras: Bool) -> Held? {
@@ -101,13 +100,13 @@ fn World.make_room(edit self, target: Int, leave: Int, takes_extras: Bool) -> Bo
   while used > target {
     next = @next_choice(unchosen, leave, takes_extras) else return false
     unchosen.retain(it => it != next)
-    used -= next.offer.bytes()
+    used -= next.offer.bytes
     chosen.push(next)
   }
 
   for dump in reverse chosen {
-    if used + dump.offer.bytes() <= target {
-      used += dump.offer.bytes()
+    if used + dump.offer.bytes <= target {
+      used += dump.offer.bytes
     } else {
       @held.retain(it => it != dump)
     }
@@ -135,11 +134,13 @@ fn World.report(edit self, offer: Offer) {
   adds_variety =
     held.all(it => it.offer.model != offer.model) or held.all(it => it.offer.build != offer.build)
   leave = if wish is none { held.size + 1 } else { 1 }
-  if offer.bytes() > @largest {
+  if offer.bytes == 0 {
+    expect outcome.decision == :declined(:no_dump)
+  } else if offer.bytes > @largest {
     expect outcome.decision == :declined(:too_large)
   } else if not adds_variety and wish is none {
     expect outcome.decision == :declined(:nothing_new)
-  } else if not @make_room(@limit - offer.bytes(), leave, takes_extras: held.is_empty()) {
+  } else if not @make_room(@limit - offer.bytes, leave, takes_extras: held.is_empty()) {
     expect outcome.decision == :declined(:no_room)
   } else {
     :invited(id) = outcome.decision else panic("the dump should have been invited")
@@ -151,7 +152,7 @@ fn World.upload(edit self, at: Int) {
   held = @held.get(at) else return
   if held.is_stored() { return }
   tx = saved_state.fake_tx("lap1", Moment.from_ms(@uploads))
-  intake.store_dump(edit @state, tx, held.id, fake_file("x".repeat(held.offer.bytes())))
+  intake.store_dump(edit @state, tx, held.id, fake_file("x".repeat(held.offer.bytes)))
   if held.request is some(wish) and @wishes[wish].remaining > 0 { @wishes[wish].remaining -= 1 }
   @held[at].upload = @uploads
   @uploads += 1
@@ -228,7 +229,7 @@ fn World.expect_to_agree(self) {
 
 // `first` is there to fill the shelf, so that the steps after it have something to displace.
 test "the service agrees with a plain model" (
-  first: [Offer; 12],
+  first: [Offer; 16],
   steps: List<Step>,
   more: [Step; 30],
 ) {

@@ -4,11 +4,9 @@ part proofs/shelf_counts
 import server/attachments
 import server/store
 import ./extras { RequestId }
-import ./report { DumpSize, Label, max_bytes }
+import ./report { ByteCount, DumpSize, Label, max_bytes }
 import ./tally { GroupId, after_merge }
 import ./variety { Coverage, Need }
-
-pub type ByteCount = Int where 0 <= it <= max_bytes
 
 // An invitation's id, which its dump keeps.
 pub type DumpId = Text

@@ -9,7 +9,13 @@ import ./signature { SignatureId }
 import ./tally { GroupId, Tally }
 
 // Why a report's dump isn't wanted.
-pub type Refusal = nothing_new | no_room | already_uploaded | invitation_closed | too_large
+pub type Refusal =
+  | nothing_new
+  | no_room
+  | already_uploaded
+  | invitation_closed
+  | too_large
+  | no_dump
 
 pub type Decision = invited(DumpId) | declined(Refusal)
 

@@ -41,7 +41,7 @@ test "an id can't be used for another crash" {
 test "a malformed report is refused, and doesn't use up its id" {
   with_server(() => {
     good = json.encode(crash("1", "draw"))
-    for bad in ["\{}", good.replace("air", ""), good.replace("10", "0"), good.replace("10", "-1")] {
+    for bad in ["\{}", good.replace("air", ""), good.replace("10", "-1")] {
       expect laptop().post("/reports", bad).status() == 400
     }
 

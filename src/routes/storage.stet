@@ -6,8 +6,8 @@ import server/verbs { Verbs }
 import ../access { Administrator, Engineer }
 import ../displacement { max_chosen, shrink, utmost }
 import ../lapsing
-import ../report { DumpSize }
-import ../shelf { ByteCount, Shelf }
+import ../report { ByteCount, DumpSize }
+import ../shelf { Shelf }
 import ../state { database }
 
 pub fn add_routes(edit router: http.Router<Text>) {
