@@ -9,7 +9,7 @@ import ./displacement {
 import ./extras { RequestId }
 import ./report { Fingerprint, Report }
 import ./signature { GenericCalls, Signature, SignatureId, signature_of }
-import ./shelf { DumpId, Invitation, Sample, Shelf }
+import ./shelf { DumpId, Invitation, Sample, Shelf, counts_are_of_rows }
 import ./state { Decision, Receipt, State }
 import ./tally { GroupId }
 import ./variety { need_for }
@@ -128,6 +128,7 @@ pub fn record(edit state: State, edit tx: Tx, crash: Crash) -> Outcome {
   }
 
   group = state.tally.count(crash.signature_id, crash.signature, tx.now)
+  proof counts_are_of_rows(state.shelf, group)
   decision: Decision = if report.dump_bytes == 0 {
     :declined(:no_dump)
   } else if report.dump_bytes > state.shelf.largest_dump {

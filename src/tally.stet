@@ -49,6 +49,7 @@ pub spec fn Tally.adds_up(self) -> Bool {
 
 // Counts one report, and returns its group.
 pub fn Tally.count(edit self, id: SignatureId, signature: Signature, now: Moment) -> GroupId {
+  claim if succeeds { @reports_in(result) == (old self).reports_in(result) + 1 }
   claim if (old self).adds_up() { @adds_up() }
 
   if not @buckets.has(id) {
