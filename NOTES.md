@@ -2,29 +2,7 @@
 
 ## Open questions about the spec
 
-- **What is the limit measured in?** We chose bytes. So a report also gives its dump's size, and
-  an invitation reserves exactly that much.
-- **What makes a report distinct?** Two crashes can look exactly alike, so the laptop gives each an
-  id. A report is the same as another if both the laptop's name and the id are.
-- **What adds variety?** A model or a build that the group has neither a dump nor an invitation
-  for. A new pairing of a model and a build that it already has doesn't.
-- **May a group's only dump make room for another group's first?** The spec leaves that open, and
-  we never do it. An invitation may go unanswered, and both groups would then have nothing. So a
-  store that is full of only dumps takes no more until the administrator raises the limit or
-  deletes some.
-- **What if the limit is set below what's held?** Spare dumps are displaced to fit. If that isn't
-  enough, the new limit is refused and nothing is displaced.
-- **Which calls are generic?** There's a built-in list, which the operator can replace.
-- **How far are laptops trusted?** We believe the size that a report gives. So one report that claims
-  a huge dump can displace up to 1,000 spare ones for good, and hold their room for six hours without
-  uploading. Nobody can withdraw its invitation, or lower the limit past it. The alternatives are a
-  largest size that the administrator sets, or displacing only once the dump has arrived.
-- **Should size affect which dump a group keeps?** It doesn't. If a group's older dump has 1 byte and
-  its newer has 99, under a limit of 100, it would keep the newer. So another group's first dump of 10
-  bytes gets `no_room`, and a limit of 50 is refused, though both would fit if it kept the older.
-- **Can a dump be a thousand times the size of those held?** We assume that's rare. Such a report
-  gets `no_room` after 1,000 choices, which hold up other writers for about 0.1 s. So 200 of them at
-  once delay everyone's reports by some 20 s. A largest size would prevent that too.
+None.
 
 ## Rules that must always hold
 
@@ -51,14 +29,16 @@
 
 Reports and groups:
 
+- The laptop gives each report an id, since two crashes can look exactly alike. A report is the same
+  as another if both the laptop's name and the id are.
 - A report's body may be 1 MiB, and its id, model and build 200 bytes each.
 - An id that comes again with other contents gets 409 `id_reused`, and isn't counted.
 - A repeat of a declined report is declined again, even if there's room now.
 - Reports share a group if all their remaining calls are the same, in order. Names are compared
   exactly, so laptops should leave out addresses and offsets.
 - Reports with no calls left share one group.
-- A change to `GENERIC_CALLS` applies to new reports only. It's split at commas, so give a name that
-  has one by its start and a `*`.
+- The generic calls are a built-in list, which the operator can replace with `GENERIC_CALLS`. A change
+  applies to new reports only. It's split at commas, so give a name that has one by its start and a `*`.
 - A group whose count rises while `GET /groups` is being paged through may be missed.
 - A merged group's id goes on working, and stands for the group that it joined. But merging it into
   a third gets 409 `already_merged`.
@@ -67,6 +47,9 @@ Reports and groups:
 
 Sizes:
 
+- The limit is in bytes. A report gives its dump's size, and an invitation reserves exactly that much.
+- A size is believed, up to the largest size. So a wrong one below that can still displace spare dumps
+  for good, and hold their room until its invitation lapses or is withdrawn.
 - The largest size runs from 1 to 1125899906842624 bytes, and starts at that bound, also in data
   from before there was one.
 - `PUT /storage` keeps a value that's left out. Giving neither, or a null, gets 400. If the limit is
@@ -81,8 +64,12 @@ Making room:
 
 - An invitation that has lapsed counts for nothing toward a report or a limit that arrives later,
   even just after a restart. `GET /storage` may show it for a moment longer.
-- Dumps are displaced when the invitation goes out, and don't come back if it lapses. An invitation
-  is never displaced, and doesn't make its group's only dump a spare one.
+- Dumps are displaced when the invitation goes out, and don't come back if it lapses or is withdrawn.
+  An invitation is never displaced, and doesn't make its group's only dump a spare one.
+- A group's only dump doesn't make room even for another group's first. So a store that is full of
+  only dumps takes no more until the administrator raises the limit or deletes some.
+- If the limit is set below what's held, spare dumps are displaced to fit. If that isn't enough, the
+  limit gets 409 `limit_too_low`.
 - For a report and a lower limit alike, dumps are chosen one at a time, in the order below, until
   there is room. Then, from the last chosen back to the first, each one stays if it fits in the room
   that is still left over, even exactly. Only the rest are displaced.
@@ -96,13 +83,19 @@ Making room:
 - Each choice is from the group with the most dumps that aren't yet chosen, or in a tie the one with
   the greatest id. Among the 32 oldest of those, its only dump of a model is spared longest, then its
   only one of a build, and otherwise the oldest is chosen.
+- Size doesn't affect which dump a group keeps. If its older dump has 1 byte and its newer has 99,
+  under a limit of 100, it would keep the newer. So another group's first dump of 10 bytes gets
+  `no_room`, and a limit of 50 is refused.
 - One report or one new limit chooses at most 1,000 dumps, counting those that then stay. Past that,
-  the report gets `no_room`, and the limit gets 409 `step_too_large`.
+  the report gets `no_room`, and the limit gets 409 `step_too_large`. So many choices hold up other
+  writers for about 0.1 s.
 - The limit counts dumps' bytes. The disk also needs room for the reports, and for removed dumps
   until their files are deleted. A power cut during an upload can leave its unfinished file behind.
 
 Invitations:
 
+- A dump adds variety if its group has neither a dump nor an invitation for its model, or for its
+  build. A new pairing of a model and a build that it already has doesn't.
 - `GET /invitations` gives each open one's `id` (its `dump_id`), `group`, `laptop`, `model`, `build`,
   `bytes` and `expires_at`.
 - A withdrawn invitation is just like one that has lapsed, for its room, its group, its request and a

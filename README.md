@@ -2,7 +2,7 @@
 
 An HTTP service that groups laptop crash reports, and asks for a full memory dump only when it would
 add variety to the samples already held. Engineers download dumps, request extras and merge groups,
-and an administrator sets the storage limit.
+and an administrator sets the storage limit and the largest size of a dump.
 
 ## Running it
 
@@ -14,11 +14,12 @@ engineer and 2 for the administrator, and each may do all that the lower ones ma
     printf 'lab-1 0 %s\nerin 1 %s\nada 2 %s\n' $LAPTOP $ENGINEER $ADMIN > tokens
     TOKENS=tokens tmp/main &
 
-Once it's listening, set a limit, since no dump is invited until there is one. Then report a crash,
-upload its dump and download it:
+Once it's listening, set a limit, since no dump is invited until there is one. Set a largest size too,
+or one report with a wrong size can displace most of the dumps. Then report a crash, upload its dump
+and download it:
 
     api() { token=$1 path=$2; shift 2; curl -s -H "Authorization: Bearer $token" "127.0.0.1:8080$path" "$@"; }
-    api $ADMIN /storage -X PUT --json '{"limit_bytes": 1000000000}'
+    api $ADMIN /storage -X PUT --json '{"limit_bytes": 1000000000, "max_dump_bytes": 50000000}'
     answer=$(api $LAPTOP /reports --json '{"id": "crash-1", "model": "air", "build": "24A1",
       "calls": ["abort", "draw_window", "main"], "dump_bytes": 5}')
     dump=$(echo "$answer" | grep -o '"dump_id":"[^"]*' | cut -d'"' -f4)
@@ -84,7 +85,9 @@ These are proved of every route and job, including any that's added later:
   exception is the one dump that a `DELETE` removes.
 - A dump is only stored by its invited laptop, in time and at the size that was reported. After that
   its file and details never change, except that it follows its group in a merge.
-- An invitation stands until it's used or lapses, and likewise changes only in a merge.
+- An invitation stands until it's used, lapses, or is withdrawn by its own laptop or the administrator,
+  and likewise changes only in a merge. A change that withdraws one touches no stored dump.
+- No invitation goes out for a dump that's empty, or over the largest size.
 - A dump is invited only if its group lacks its model or its build, or it matches the group, model and
   build of an open request.
 - A request never brings more dumps than it asked for. An invitation for it only goes out while it
@@ -98,8 +101,10 @@ these functions count one until it has been.
 
 - A report with a new id adds exactly one to its group's count, whatever is decided about its dump.
   A repeat changes nothing. Telling a repeat from another crash with the same id is only tested.
-- A dump that adds variety, or that a request still needs, is always invited if there's free room.
-  One that does neither is declined as `nothing_new`.
+- A new report gets `no_dump` if its size is 0, and `too_large` if that's over the largest size, with
+  no search for room and no change to a dump, an invitation or a request.
+- Any other dump that adds variety, or that a request still needs, is always invited if there's free
+  room. One that does neither is declined as `nothing_new`.
 - A report displaces nothing if it's declined, or if there's free room for its dump, and nor does a
   refused limit. Only a group's first dump or a lower limit displaces an extra. A dump that nobody
   requested leaves each group that gives way with at least as many as its own will have.
@@ -110,16 +115,20 @@ these functions count one until it has been.
 - A limit only gets `step_too_large` if more than 1,000 dumps are spare.
 - Once the invited laptop's dump has arrived, it's accepted if it's in time, of the right size and not
   already stored.
+- A withdrawal succeeds just if the invitation is open, and the caller is its laptop or the
+  administrator. It frees exactly that invitation's room, and changes no other invitation, and no
+  dump, count or request.
 - A merge moves all of a group's signatures, dumps, invitations and requests to the target, otherwise
   unchanged, and adds its count to the target's. Other groups' stay as they were.
 
 These are checked on every change, which isn't saved if one fails: only the administrator sets the
-limit or deletes a dump, and only an engineer or the administrator adds a request.
+limit or the largest size or deletes a dump, and only an engineer or the administrator adds a request.
 
 The rest is only tested: which reports share a group, the order in which spare dumps are chosen and
 then allowed to stay, that the oldest request is served first, that an invitation lasts six hours,
+that its uploads are cut off when it lapses or is withdrawn, what the lists show, which sizes get 400,
 who may call the other routes, that a download has the uploaded bytes, and that no reply to a
 laptop or a stranger depends on those bytes. The tests compare generated steps with a plain model,
 which works out each decision and each displaced dump for itself. They also break each stored rule on
 purpose, race callers against each other, and simulate crashes and disk faults. test/large.py runs the
-built server with the largest reports and a large dump.
+built server with the largest reports, a large dump and a withdrawal during an upload.
