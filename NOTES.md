@@ -2,12 +2,14 @@
 
 ## Open questions about the spec
 
-None.
+- In `GET /groups?build=`, are "ties ordered as in the whole list" the tied groups in the order that
+  the whole list has them? It's taken so: the most reports of all builds first, and then the greatest
+  id. The other reading would go by the id alone.
 
 ## Rules that must always hold
 
 1. Every distinct report is counted once, even if its dump is empty, too large or not wanted, however
-   often it's sent and however groups are merged.
+   often it's sent and however groups are merged. Every new one also counts once under its build.
 2. Stored dumps and outstanding invitations together never exceed the limit, and an upload takes no
    more of the disk than its invitation reserves, and none once that has lapsed or been withdrawn.
 3. A group's only dump is never displaced, whether for another group's second or for anything else.
@@ -15,15 +17,19 @@ None.
 5. No dump is displaced for nothing. After a report or a new limit, every dump that it displaced is
    larger than the room left free. A declined report or a refused limit leaves them all in place.
 6. Only engineers and the administrator can download a dump, and they get the bytes that the
-   invited laptop sent. Only the administrator can set the limit or the largest size, or delete a
-   dump, and a deletion excuses no other dump from rules 3 and 5.
+   invited laptop sent. Only the administrator can set the limit or the largest size, delete a dump,
+   or retire or restore a build. A deletion, by its id or by retiring, excuses no other dump from
+   rules 3 and 5.
 7. A stored dump or an invitation is never rewritten. A merge moves all that a group has to the group
    that it joins, and changes nothing else about it.
 8. A request brings only dumps that match it, and no more than it asked for.
-9. No invitation goes out for a dump that's empty or over the largest size, and nothing is displaced
-   for it.
+9. No invitation goes out for a dump that's empty, over the largest size or of a retired build, and
+   nothing is displaced for it.
 10. Only its own laptop or the administrator can end an invitation early, and doing so never removes
     a stored dump or a count.
+11. Retiring deletes only dumps of retired builds, never a live group's last dump, and never a count
+    or an invitation. A group is live if it has an open request, or a report counted under a build
+    that isn't retired.
 
 ## Other rules
 
@@ -67,7 +73,8 @@ Making room:
 - Dumps are displaced when the invitation goes out, and don't come back if it lapses or is withdrawn.
   An invitation is never displaced, and doesn't make its group's only dump a spare one.
 - A group's only dump doesn't make room even for another group's first. So a store that is full of
-  only dumps takes no more until the administrator raises the limit or deletes some.
+  only dumps takes no more until the administrator raises the limit or deletes some, as
+  by retiring a build.
 - If the limit is set below what's held, spare dumps are displaced to fit. If that isn't enough, the
   limit gets 409 `limit_too_low`.
 - For a report and a lower limit alike, dumps are chosen one at a time, in the order below, until
@@ -91,6 +98,34 @@ Making room:
   writers for about 0.1 s.
 - The limit counts dumps' bytes. The disk also needs room for the reports, and for removed dumps
   until their files are deleted. A power cut during an upload can leave its unfinished file behind.
+
+Builds:
+
+- A report counts under its build whatever is decided about its dump, and a merge adds the counts.
+- Reports from before there were counts by build count under no build, even if they're repeated.
+- `GET /builds` lists a build while it has a counted report, a dump or an open invitation, or is
+  retired. It and a group's builds are in byte order of the name.
+- In `GET /groups?build=`, a name that no report could have, even an empty one, gives an empty list.
+
+Retiring:
+
+- Retiring saves the mark first, and then deletes the dumps of every retired build, extras included.
+  It may take a group's only dump, and dumps that would fit.
+- A live group that would lose all its dumps keeps its newest, or in a tie the one with the greatest
+  id. An invitation doesn't count as a dump here.
+- The dumps go in batches, with the oldest first. Each batch goes by the builds, reports and requests
+  as they are then, so restoring a build stops the deletion of its dumps.
+- Nothing goes on deleting by itself. A retirement that was cut short, a dump that's uploaded later
+  and a kept dump that's no longer needed all wait for the next retirement of any build.
+- Each call's reply counts only what that call deleted. It runs again even if it repeats an
+  `idempotency-key`.
+- A retired build's dump that's still held is like any other, for variety, displacement and downloads.
+- A new report of a retired build gets `retired_build`, whatever its group lacks or has requested.
+  Only `no_dump` and `too_large` come before that.
+- Invitations that have gone out still stand, and requests stay, even those that name the build.
+- Restoring brings no dump back, and gets 204 even if the build wasn't retired.
+- Retiring and restoring give 400 for a name that a report couldn't have, and 404 for one that
+  `GET /builds` doesn't list.
 
 Invitations:
 
