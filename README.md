@@ -46,6 +46,7 @@ and download it:
 | `GET /groups` | Engineer | Lists the groups, with the most reported first |
 | `GET /groups/:id` | Engineer | Shows one group |
 | `GET /groups/:id/signatures` | Engineer | Lists its stacks, without their generic calls |
+| `GET /groups/:id/builds` | Engineer | Lists each `build` that it has `reports` of |
 | `GET /groups/:id/dumps` | Engineer | Lists its dumps |
 | `GET /dumps/:id` | Engineer | Downloads a dump |
 | `POST /groups/:id/requests` | Engineer | Asks for `{count}` more dumps, optionally of one `model` or `build` |

@@ -127,7 +127,7 @@ pub fn record(edit state: State, edit tx: Tx, crash: Crash) -> Outcome {
     return Outcome { group, decision: receipt.decision, is_repeat: true }
   }
 
-  group = state.tally.count(crash.signature_id, crash.signature, tx.now)
+  group = state.tally.count(crash.signature_id, crash.signature, report.build, tx.now)
   proof counts_are_of_rows(state.shelf, group)
   decision: Decision = if report.dump_bytes == 0 {
     :declined(:no_dump)

@@ -13,6 +13,7 @@ import server/saved_state_disk
 import server/slots
 import server/store
 import ./lapsing
+import ./routes/builds
 import ./routes/dumps
 import ./routes/groups
 import ./routes/invitations
@@ -41,6 +42,7 @@ fn add_routes(edit router: http.Router<Text>) {
 
   reports.add_routes(edit router)
   groups.add_routes(edit router)
+  builds.add_routes(edit router)
   dumps.add_routes(edit router)
   invitations.add_routes(edit router)
   requests.add_routes(edit router)

@@ -214,12 +214,17 @@ fn World.expect_to_agree(self) {
   expect shelf.invitations.all().keys()
     == @held.filter(it => not it.is_stored()).map(it => it.id).sorted()
   expect @state.tally.groups.all().values().sum(group => group.reports) == @reports.size
+  expect @state.tally.by_build.all().values().sum(count => count.reports) == @reports.size
   for site in 0..4 {
     group = @real_group(site) else continue
     expect @state.tally.groups.get(group)?.reports == @reports.count(it => @together(it.site, site))
     expect shelf.dump_count(group) == @dumps_of(site).size
     expect (shelf.holdings.get(group)?.extras else 0)
       == @dumps_of(site).count(it => it.request is not none)
+    for build in 0..3 {
+      expect (@state.tally.by_build.get((group, "b{build}"))?.reports else 0)
+        == @reports.count(it => @together(it.site, site) and it.build == build)
+    }
   }
 
   for wish in @wishes {

@@ -118,3 +118,55 @@ pub fn paths_in(page: Reply) -> List<Text> {
     "/dumps/{page.text_at("invitations.{at}.id")}"
   })
 }
+
+// The groups' ids, and the paths of their dumps with the oldest first.
+pub data ThreeGroups { a: FullGroup, b: FullGroup, c: FullGroup }
+
+fn group_with(reports: [Report]) -> FullGroup {
+  dumps = reports.map(report => stored(report))
+  FullGroup { id: send(reports[0]).text_at("group"), dumps }
+}
+
+// Runs a scene on a limit of 100, with 70 in use. Each group has dumps of an air and a pro on b1.
+// "a" also has a dump of b2, "b" two reports of b2 with no dump, and "c" three more reports of b1.
+pub fn with_three_groups(scene: fn(ThreeGroups)) {
+  with_limit(100, () => {
+    a = group_with([
+      crash("a1", "a", "air", "b1"),
+      crash("a2", "a", "pro", "b1"),
+      crash("a3", "a", "air", "b2"),
+    ])
+    b = group_with([crash("b1", "b", "air", "b1"), crash("b2", "b", "pro", "b1")])
+    for id in ["b3", "b4"] {
+      expect reason_for(sized(crash(id, "b", "air", "b2"), 0)) == "no_dump"
+    }
+
+    c = group_with([crash("c1", "c", "air", "b1"), crash("c2", "c", "pro", "b1")])
+    for id in ["c3", "c4", "c5"] {
+      expect reason_for(crash(id, "c", "air", "b1")) == "nothing_new"
+    }
+
+    expect used_bytes() == 70
+    scene(ThreeGroups { a, b, c })
+  })
+}
+
+// Follows a list to its end in pages of this size, and gives these fields of each item, with spaces
+// between them. `path` ends in `?` or `&`.
+pub fn all_pages(path: Str, list: Str, fields: [Str], limit: Int = 50) -> List<Text> {
+  var items = List<Text>(), from = ""
+  loop {
+    page = engineer().get("{path}limit={limit}&from={from}")
+    size = page.int_at("{list}.size")
+    for at in 0..size {
+      items.push(fields.map(field => page.text_at("{list}.{at}.{field}")).join(" "))
+    }
+
+    from = json.parse(page.body).at("next").opt_text() else return items
+    expect size == limit
+  }
+}
+
+pub fn builds_of(group: Str, limit: Int = 50) -> List<Text> {
+  all_pages("/groups/{group}/builds?", "builds", ["build", "reports"], limit)
+}

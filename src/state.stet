@@ -67,6 +67,13 @@ pub State is saved_state.Stored {
       proved require if before.tally.adds_up() { tally.adds_up() }
     }
 
+    // Every new report counts once under its build.
+    tx.guard_rule("each new report counts under one build", builds_add_up(before, after))
+    tx.guard_rule(
+      "a count by build never falls, and only a merge moves it",
+      build_counts_stand(before.tally, tally),
+    )
+
     // Stored dumps and outstanding invitations together never exceed the limit.
     tx.guard_rule("the room in use adds up", room_adds_up(before.shelf, shelf))
     tx.guard_rule("the limit is never exceeded", shelf.used <= shelf.limit)
@@ -168,6 +175,24 @@ fn groups_add_up(before: Tally, after: Tally) -> Bool {
     totals_before: before.groups,
     total: group => group.reports,
   )
+}
+
+fn builds_add_up(before: State, after: State) -> Bool {
+  after.tally.by_build.total_change(before.tally.by_build, count => count.reports)
+    == after.receipts.total_change(before.receipts, _ => 1)
+}
+
+fn build_counts_stand(before: Tally, after: Tally) -> Bool {
+  after.by_build.all_changes(before.by_build, (key, old_count, new_count) => {
+    was = old_count else return true
+    if new_count is some(count) { return count.reports >= was.reports }
+
+    (source, build) = key
+    target = after.group_of(source) else return false
+    had = before.by_build.get((target, build))?.reports else 0
+    has = after.by_build.get((target, build))?.reports else 0
+    may_move(after, source, target) and has - had >= was.reports
+  })
 }
 
 fn room_adds_up(before: Shelf, after: Shelf) -> Bool {

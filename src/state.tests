@@ -3,6 +3,7 @@
 import server/attachments { fake_file }
 import ./shelf { Holding, Invitation }
 import ./signature { Signature }
+import ./tally { BuildCount }
 
 const epoch = Moment.epoch()
 
@@ -11,7 +12,7 @@ fn receipt(signature: Str = "a") -> Receipt {
 }
 
 fn count(edit state: State, signature: Str = "a") {
-  _ = state.tally.count(signature, Signature { calls: [] }, epoch)
+  _ = state.tally.count(signature, Signature { calls: [] }, "1", epoch)
 }
 
 const first_sample = Sample { group: "a", laptop: "lap1", model: "air", build: "1", bytes: 1 }
@@ -75,6 +76,33 @@ test "a report is counted with its receipt, and not without" {
     .contains("each of its reports once")
   expect rule_broken_by(state => state.receipts.remove(("lap1", "a"))).contains("never forgotten")
   expect rule_broken_by(state => state.tally.groups.remove("a")).contains("sum of its buckets")
+}
+
+fn move_count(edit state: State, from: (Text, Text), to: (Text, Text)) {
+  reports = state.tally.by_build.get(from)?.reports else 0
+  state.tally.by_build.remove(from)
+  had = state.tally.by_build.get(to)?.reports else 0
+  state.tally.by_build.put(to, BuildCount { reports: had + reports })
+}
+
+test "a count by build only rises with a report, and only moves in a merge" {
+  expect rule_broken_by(state => state.tally.by_build.put(("a", "2"), BuildCount { reports: 1 }))
+    .contains("under one build")
+  expect rule_broken_by(state => {
+    count(edit state)
+    state.receipts.insert(("lap1", "2"), receipt())
+    state.tally.by_build.put(("a", "1"), BuildCount { reports: 1 })
+  }).contains("under one build")
+
+  for to in [("a", "2"), ("b", "1")] {
+    expect rule_broken_by(state => move_count(edit state, ("a", "1"), to)).contains("never falls")
+  }
+
+  expect rule_broken_by(state => {
+    state.merge("a", "b")
+    state.tally.by_build.put(("b", "1"), BuildCount { reports: 1 })
+    state.tally.by_build.put(("b", "2"), BuildCount { reports: 1 })
+  }).contains("never falls")
 }
 
 test "room can't be taken past the limit, or without being counted" {

@@ -1,5 +1,6 @@
 // The groups, and how many reports each has had.
 import server/store
+import ./report { Label }
 import ./signature { Signature, SignatureId }
 
 // A group has the id of the signature that it began with.
@@ -23,10 +24,15 @@ pub BucketIndexes is store.Indexes<SignatureId, Bucket> {
   fn add_keys(edit self, _id: SignatureId, bucket: Bucket) { @group.add(bucket.group) }
 }
 
+// How many reports of one build a group has had.
+pub data BuildCount { reports: Int } where reports >= 1
+
+// Reports from before there was `by_build` are only in `groups` and `buckets`.
 pub data Tally {
   groups: store.Table<GroupId, Group, store.InMemory, GroupIndexes> = store.Table(),
   buckets: store.Table<SignatureId, Bucket, store.InMemory, BucketIndexes> = store.Table(),
   signatures: store.Table<SignatureId, Signature, store.OnDisk> = store.Table(),
+  by_build: store.Table<(GroupId, Text), BuildCount> = store.Table(),
 }
 
 pub Tally is store.Tables
@@ -38,6 +44,10 @@ pub fn Tally.group_of(self, id: SignatureId) -> GroupId? { @buckets.get(id)?.gro
 
 pub spec fn Tally.reports_in(self, group: GroupId) -> Int { @groups.row(group)?.reports else 0 }
 
+pub spec fn Tally.reports_of(self, group: GroupId, build: Text) -> Int {
+  @by_build.row((group, build))?.reports else 0
+}
+
 spec fn Tally.in_buckets_of(self, group: GroupId) -> Int {
   @buckets.sum(it => if it.group == group { it.reports } else { 0 })
 }
@@ -48,7 +58,13 @@ pub spec fn Tally.adds_up(self) -> Bool {
 }
 
 // Counts one report, and returns its group.
-pub fn Tally.count(edit self, id: SignatureId, signature: Signature, now: Moment) -> GroupId {
+pub fn Tally.count(
+  edit self,
+  id: SignatureId,
+  signature: Signature,
+  build: Label,
+  now: Moment,
+) -> GroupId {
   claim if succeeds { @reports_in(result) == (old self).reports_in(result) + 1 }
   claim if (old self).adds_up() { @adds_up() }
 
@@ -66,7 +82,13 @@ pub fn Tally.count(edit self, id: SignatureId, signature: Signature, now: Moment
   group.last_seen = now
   @buckets.put(id, bucket)
   @groups.put(bucket.group, group)
+  @add_to_build(bucket.group, build, 1)
   bucket.group
+}
+
+fn Tally.add_to_build(edit self, group: GroupId, build: Str, reports: Int) {
+  counted = @by_build.get((group, build))?.reports else 0
+  @by_build.put((group, build), BuildCount { reports: counted + reports })
 }
 
 // Where something that was in `group` belongs, once `source` has been merged into `target`.
@@ -88,6 +110,7 @@ pub fn Tally.merge(edit self, source: GroupId, target: GroupId) {
   group.last_seen = max(group.last_seen, merged.last_seen)
   @groups.put(target, group)
   @groups.remove(source)
+  @move_build_counts(source, target)
   ids = @buckets.all_with_key(it => it.group, source).keys()
   prove every key: SignatureId { ids.has(key) == (@buckets.row(key)?.group == source) }
   for done, id in ids {
@@ -115,6 +138,14 @@ pub fn Tally.merge(edit self, source: GroupId, target: GroupId) {
   prove @in_buckets_of(source)
     == rows.sum(it => if it.value.group == source { it.value.reports } else { 0 })
   prove @in_buckets_of(source) == 0
+}
+
+fn Tally.move_build_counts(edit self, source: GroupId, target: GroupId) {
+  for key in @by_build.all().under(source).keys() {
+    moved = @by_build.get(key) else panic("the count was just listed")
+    @by_build.remove(key)
+    @add_to_build(target, key.1, moved.reports)
+  }
 }
 
 pub spec fn Tally.has_merged_groups(self, before: Tally, source: GroupId, target: GroupId) -> Bool {
