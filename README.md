@@ -53,6 +53,7 @@ and download it:
 | `GET /groups/:id/requests` | Engineer | Lists its open requests |
 | `DELETE /requests/:id` | Engineer | Cancels a request |
 | `POST /groups/:id/merge` | Engineer | Merges it `{into}` another group, for good |
+| `GET /builds` | Engineer | Lists each `build` with its `reports`, and the `dumps` and `bytes` that are stored |
 | `GET /storage` | Engineer | Shows the limit, the largest size and what's in use |
 | `PUT /storage` | Administrator | Sets `{limit_bytes, max_dump_bytes}`. Give either or both |
 | `DELETE /dumps/:id` | Administrator | Deletes a dump, even a group's only one |

@@ -170,3 +170,8 @@ pub fn all_pages(path: Str, list: Str, fields: [Str], limit: Int = 50) -> List<T
 pub fn builds_of(group: Str, limit: Int = 50) -> List<Text> {
   all_pages("/groups/{group}/builds?", "builds", ["build", "reports"], limit)
 }
+
+// Each build's name, reports, dumps and bytes.
+pub fn all_builds(limit: Int = 50) -> List<Text> {
+  all_pages("/builds?", "builds", ["build", "reports", "dumps", "bytes"], limit)
+}

@@ -36,6 +36,7 @@ pub data InvitationIndexes {
   group: store.Index<GroupId>,
   model: store.Index<(GroupId, Text)>,
   build: store.Index<(GroupId, Text)>,
+  build_alone: store.Index<Text>,
   request: store.Index<RequestId>,
   expires: store.Due,
 }
@@ -46,6 +47,7 @@ pub InvitationIndexes is store.Indexes<DumpId, Invitation> {
     @group.add(sample.group)
     @model.add((sample.group, sample.model))
     @build.add((sample.group, sample.build))
+    @build_alone.add(sample.build)
     if sample.request is some(id) { @request.add(id) }
     @expires.add(invitation.expires_at)
   }
@@ -58,6 +60,7 @@ pub data DumpIndexes {
   group: store.Index<GroupId>,
   model: store.Index<(GroupId, Text)>,
   build: store.Index<(GroupId, Text)>,
+  build_alone: store.Index<Text>,             // It also totals each build's bytes.
   turn: store.Index<(GroupId, Int, Moment)>,  // A group's dumps by age, but with its extras last.
 }
 
@@ -67,6 +70,7 @@ pub DumpIndexes is store.Indexes<DumpId, Dump> {
     @group.add(sample.group)
     @model.add((sample.group, sample.model))
     @build.add((sample.group, sample.build))
+    @build_alone.add_amount(sample.build, sample.bytes)
     @turn.add((sample.group, if sample.is_extra() { 1 } else { 0 }, dump.stored_at))
   }
 }

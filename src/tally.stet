@@ -25,14 +25,24 @@ pub BucketIndexes is store.Indexes<SignatureId, Bucket> {
 }
 
 // How many reports of one build a group has had.
-pub data BuildCount { reports: Int } where reports >= 1
+pub data BuildCount { reports: Size } where reports >= 1
+
+// `build` totals each build's reports.
+pub data BuildCountIndexes { build: store.Index<Text> }
+
+pub BuildCountIndexes is store.Indexes<(GroupId, Text), BuildCount> {
+  fn add_keys(edit self, key: (GroupId, Text), count: BuildCount) {
+    @build.add_amount(key.1, count.reports)
+  }
+}
 
 // Reports from before there was `by_build` are only in `groups` and `buckets`.
 pub data Tally {
   groups: store.Table<GroupId, Group, store.InMemory, GroupIndexes> = store.Table(),
   buckets: store.Table<SignatureId, Bucket, store.InMemory, BucketIndexes> = store.Table(),
   signatures: store.Table<SignatureId, Signature, store.OnDisk> = store.Table(),
-  by_build: store.Table<(GroupId, Text), BuildCount> = store.Table(),
+  by_build: store.Table<(GroupId, Text), BuildCount, store.InMemory, BuildCountIndexes> =
+    store.Table(),
 }
 
 pub Tally is store.Tables

@@ -1,8 +1,8 @@
 import tasks
 import server/scenarios { power_loss, start }
 import ../scenes {
-  builds_of, crash, engineer, laptop, merge_groups, reason_for, send, set_largest, sized,
-  with_limit, with_server, with_three_groups,
+  admin, all_builds, builds_of, crash, engineer, laptop, merge_groups, reason_for, send,
+  set_largest, sized, with_limit, with_server, with_three_groups,
 }
 
 with scenarios
@@ -56,5 +56,49 @@ test "a report that's sent twice during a merge counts once under its build" {
     }))
 
     expect statuses.sorted() == [200, 200, 201] and builds_of(a) == ["1 3"]
+  })
+}
+
+test "each build is listed with its reports, and the dumps and bytes that are stored" {
+  with_three_groups(groups => {
+    expect send(crash("a1", "a", "air", "b1")).status() == 200
+    expect all_builds() == ["b1 9 6 60", "b2 3 1 10"]
+    expect laptop().get("/builds").status() == 403
+
+    expect reason_for(crash("a4", "a", "air", "b0")) == "new_build"
+    expect admin().delete(groups.a.dumps[2]).status() == 204
+    expect merge_groups(groups.c.id, groups.b.id).status() == 200
+    expect all_builds(limit: 1) == ["b0 1 0 0", "b1 9 6 60", "b2 3 0 0"]
+  })
+}
+
+test "builds are paged in byte order of the name, whatever is in it" {
+  with_limit(100, () => {
+    names = [
+      "\0",
+      " &%",
+      "10",
+      "9",
+      "B",
+      "b",
+      "b\0",
+      "b\0a",
+      "b 1",
+      "b1",
+      "z".repeat(200),
+      "é",
+      "\u{ffff}",
+      "😀",
+    ]
+    for at, name in reverse names { _ = send(crash("{at}", "a", build: name)) }
+    group = engineer().get("/groups").text_at("groups.0.id")
+    for limit in [1, 7, 200] {
+      expect all_builds(limit) == names.map(name => "{name} 1 0 0")
+      expect builds_of(group, limit) == names.map(name => "{name} 1")
+    }
+
+    for cursor in ["nonsense", "ff", "61".repeat(10_000)] {
+      expect engineer().get("/builds?from={cursor}").body == engineer().get("/builds").body
+    }
   })
 }
