@@ -44,6 +44,7 @@ and download it:
 | `GET /invitations` | Engineer | Lists the open invitations, with the soonest to lapse first |
 | `DELETE /invitations/:id` | Its laptop, or the administrator | Withdraws one, as if it had lapsed |
 | `GET /groups` | Engineer | Lists the groups, with the most reported first |
+| `GET /groups?build=NAME` | Engineer | Lists those with reports of that build, with the most `build_reports` first |
 | `GET /groups/:id` | Engineer | Shows one group |
 | `GET /groups/:id/signatures` | Engineer | Lists its stacks, without their generic calls |
 | `GET /groups/:id/builds` | Engineer | Lists each `build` that it has `reports` of |

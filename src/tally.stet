@@ -27,12 +27,13 @@ pub BucketIndexes is store.Indexes<SignatureId, Bucket> {
 // How many reports of one build a group has had.
 pub data BuildCount { reports: Size } where reports >= 1
 
-// `build` totals each build's reports.
-pub data BuildCountIndexes { build: store.Index<Text> }
+// `build` totals each build's reports, and `reports` ranks its groups.
+pub data BuildCountIndexes { build: store.Index<Text>, reports: store.Index<(Text, Int)> }
 
 pub BuildCountIndexes is store.Indexes<(GroupId, Text), BuildCount> {
   fn add_keys(edit self, key: (GroupId, Text), count: BuildCount) {
     @build.add_amount(key.1, count.reports)
+    @reports.add((key.1, count.reports))
   }
 }
 
@@ -99,6 +100,29 @@ pub fn Tally.count(
 fn Tally.add_to_build(edit self, group: GroupId, build: Str, reports: Int) {
   counted = @by_build.get((group, build))?.reports else 0
   @by_build.put((group, build), BuildCount { reports: counted + reports })
+}
+
+// A group's place among those of a build: its reports of that build, all its reports, and its id.
+pub type Rank = (Int, Int, GroupId)
+
+// The `limit` highest ranks among a build's groups, or among those that are below `last`.
+//
+// A group's total isn't in the index, or each report would rewrite a key for every build of its
+// group. So this reads to the end of a tie, and then sorts.
+pub fn Tally.ranking(self, build: Label, last: Rank?, limit: Size) -> List<Rank> {
+  most = last?.0 else Int.max_value()
+  var ranks = List<Rank>()
+  for row in @by_build.all_by(it => it.reports).under(build).through((build, most)).reversed() {
+    (id, reports) = (row.key().0, row.value().reports)
+    if ranks.size >= limit and ranks.last()?.0 != reports { break }
+    total = @groups.read(id, group => group.reports) else panic("a count's group exists")
+    rank: Rank = (reports, total, id)
+    if last is some(bound) and rank >= bound { continue }
+    ranks.push(rank)
+  }
+
+  ranks.sort()
+  ranks.last_items(limit).reversed()
 }
 
 // Where something that was in `group` belongs, once `source` has been merged into `target`.

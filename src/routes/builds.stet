@@ -1,5 +1,4 @@
 // The routes by which engineers see what each build has brought.
-import codec
 import json { Json }
 import server/http { Request }
 import server/verbs { Verbs }
@@ -7,7 +6,7 @@ import ../access { Engineer }
 import ../report { Label }
 import ../state { database, State }
 import ./groups { find_group }
-import ./paging { WantedPage }
+import ./paging { WantedPage, cursor_of, place_in }
 
 pub fn add_routes(edit router: http.Router<Text>) {
   router.read("GET /builds", list)
@@ -49,16 +48,14 @@ fn view(state: State, build: Str) -> BuildView {
 
 data Builds is Json { builds: List<BuildView>, next: Text? }
 
-// No one table has every build, so the cursor is our own: the last name on the page, in hex. As in
-// the other lists, anything else gets the first page.
-fn name_in(cursor: Str) -> Text? { Label.of(try (try codec.from_hex(cursor)).into_text()) }
+fn name_in(cursor: Str) -> Text? { Label.of(try place_in(cursor)) }
 
 fn list(_: Engineer, request: Request, wanted: WantedPage) -> Builds {
   now = Clock.now()
   database.read(request, state => {
     var last = name_in(wanted.from) else "", builds = List<BuildView>()
     while build_after(state, last, now) is some(build) {
-      if builds.size == wanted.limit { return Builds { builds, next: codec.hex(last) } }
+      if builds.size == wanted.limit { return Builds { builds, next: cursor_of(last) } }
       builds.push(view(state, build))
       last = build
     }

@@ -1,7 +1,7 @@
 import tasks
 import server/scenarios { power_loss, start }
 import ../scenes {
-  admin, all_builds, builds_of, crash, engineer, laptop, merge_groups, reason_for, send,
+  admin, all_builds, all_pages, builds_of, crash, engineer, laptop, merge_groups, reason_for, send,
   set_largest, sized, with_limit, with_server, with_three_groups,
 }
 
@@ -100,5 +100,46 @@ test "builds are paged in byte order of the name, whatever is in it" {
     for cursor in ["nonsense", "ff", "61".repeat(10_000)] {
       expect engineer().get("/builds?from={cursor}").body == engineer().get("/builds").body
     }
+  })
+}
+
+fn groups_of(build: Str, limit: Int = 50) -> List<Text> {
+  all_pages("/groups?build={build}&", "groups", ["title", "build_reports", "reports"], limit)
+}
+
+test "a build's groups are listed by their reports of that build" {
+  with_three_groups(_ => {
+    expect send(crash("a3", "a", "air", "b2")).status() == 200
+    for limit in [1, 2, 50] { expect groups_of("b2", limit) == ["b 2 4", "a 1 3"] }
+    expect groups_of("b1") == ["c 5 5", "b 2 4", "a 2 3"]
+    for unknown in ["b9", "b", "", "b".repeat(10_000)] { expect groups_of(unknown).is_empty() }
+    expect laptop().get("/groups?build=b2").status() == 403
+    expect not engineer().get("/groups").contains("build_reports")
+
+    first = engineer().get("/groups?build=b1").body
+    others = ["/groups?limit=1", "/groups?build=b2&limit=1"]
+    for cursor in others.map(path => engineer().get(path).text_at("next")) + ["ff"] {
+      expect engineer().get("/groups?build=b1&from={cursor}").body == first
+    }
+  })
+}
+
+type Few = Int where 0 <= it <= 2
+
+test "groups that tie for a build are in the order of the whole list, in pages of any size" (
+  counts: [(Few, Few); 6],
+  limit: Few,
+) {
+  with_server(() => {
+    for site, (of_b1, of_b2) in counts {
+      for at in 0..of_b1 + of_b2 {
+        _ = send(crash("{site}-{at}", "{site}", build: if at < of_b1 { "b1" } else { "b2" }))
+      }
+    }
+
+    whole = all_pages("/groups?", "groups", ["title"]).filter_map(title => title.to_int())
+    expected = whole.filter(site => counts[site].0 > 0).sorted_by(site => -counts[site].0)
+    expect groups_of("b1", limit + 1)
+      == expected.map(site => "{site} {counts[site].0} {counts[site].0 + counts[site].1}")
   })
 }

@@ -4,9 +4,10 @@ import json { Json }
 import server/http { Request, Response }
 import server/verbs { Verbs }
 import ../access { Engineer }
+import ../report { Label }
 import ../state { database, State }
-import ../tally { GroupId }
-import ./paging { WantedPage }
+import ../tally { GroupId, Rank }
+import ./paging { WantedPage, cursor_of, place_in }
 
 pub fn add_routes(edit router: http.Router<Text>) {
   router.read("GET /groups", list)
@@ -22,6 +23,7 @@ data GroupView is Json {
   id: Text,
   title: Text,
   reports: Int,
+  build_reports: Int? = none,
   dumps: Int,
   first_seen: Moment,
   last_seen: Moment,
@@ -41,13 +43,37 @@ fn view(state: State, id: GroupId) -> GroupView {
 
 data Groups is Json { groups: List<GroupView>, next: Text? }
 
+data Filter { build: Text? }
+Filter is http.Query { null_is_none = false }
+
 // The groups with the most reports come first.
-fn list(_: Engineer, request: Request, wanted: WantedPage) -> Groups {
+fn list(_: Engineer, request: Request, filter: Filter, wanted: WantedPage) -> Groups {
   database.read(request, state => {
+    if filter.build is some(build) { return page_of_build(state, build, wanted) }
     rows = state.tally.groups.all_by(it => it.reports).reversed()
     page = rows.page(wanted.from, wanted.limit, (id, _) => some(view(state, id)))
     Groups { groups: page.items, next: page.next }
   })
+}
+
+fn page_of_build(state: State, name: Str, wanted: WantedPage) -> Groups {
+  build = Label.of(name) else return Groups { groups: [], next: none }
+  ranks = state.tally.ranking(build, rank_in(wanted.from, build), wanted.limit + 1)
+  shown = ranks.first_items(wanted.limit)
+  Groups {
+    groups: shown.map(((reports, _, id)) => GroupView {
+      ..view(state, id),
+      build_reports: reports,
+    }),
+    next: if ranks.size > shown.size { cursor_at(build, ranks[shown.size - 1]) } else { none },
+  }
+}
+
+fn cursor_at(build: Str, rank: Rank) -> Text { cursor_of(json.encode((build, rank))) }
+
+fn rank_in(cursor: Str, build: Str) -> Rank? {
+  (of_build, rank) = try json.try_decode<(Text, Rank)>(try place_in(cursor))
+  if of_build == build { rank } else { none }
 }
 
 fn show(_: Engineer, request: Request, id: Str) -> GroupView {
