@@ -54,9 +54,11 @@ and download it:
 | `GET /groups/:id/requests` | Engineer | Lists its open requests |
 | `DELETE /requests/:id` | Engineer | Cancels a request |
 | `POST /groups/:id/merge` | Engineer | Merges it `{into}` another group, for good |
-| `GET /builds` | Engineer | Lists each `build` with its `reports`, and the `dumps` and `bytes` that are stored |
+| `GET /builds` | Engineer | Lists each `build` with `retired`, its `reports`, and its stored `dumps` and `bytes` |
 | `GET /storage` | Engineer | Shows the limit, the largest size and what's in use |
 | `PUT /storage` | Administrator | Sets `{limit_bytes, max_dump_bytes}`. Give either or both |
+| `POST /builds/retire` | Administrator | Retires a `{build}` |
+| `POST /builds/restore` | Administrator | Takes dumps of a retired `{build}` again |
 | `DELETE /dumps/:id` | Administrator | Deletes a dump, even a group's only one |
 | `GET /healthz` | Anyone | Says whether the server is ready |
 
@@ -68,7 +70,8 @@ A new report gets 201, and a repeat gets 200. The answer has its `group`, `dump_
 - **Wanted:** `first_dump`, `requested`, `new_model` or `new_build`. The laptop then has until
   `expires_at`, six hours later, to finish uploading to `dump_id`.
 - **Not wanted:** `no_dump` if `dump_bytes` is 0, `too_large` if it's over `max_dump_bytes`,
-  `nothing_new` or `no_room`, or for a repeat, `already_uploaded` or `invitation_closed`.
+  `retired_build`, `nothing_new` or `no_room`, or for a repeat, `already_uploaded` or
+  `invitation_closed`.
 
 When the store is full, dumps are chosen from the groups that have the most, until there is room. Those
 that still fit then stay, and the rest are displaced. NOTES.md has the details.

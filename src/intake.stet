@@ -10,7 +10,7 @@ import ./extras { RequestId }
 import ./report { Fingerprint, Report }
 import ./signature { GenericCalls, Signature, SignatureId, signature_of }
 import ./shelf { DumpId, Invitation, Sample, Shelf, counts_are_of_rows }
-import ./state { Decision, Receipt, State }
+import ./state { Decision, Receipt, Refusal, State }
 import ./tally { GroupId }
 import ./variety { need_for }
 
@@ -45,17 +45,27 @@ pub fn record(edit state: State, edit tx: Tx, crash: Crash) -> Outcome {
       and state.tally.reports_in(result.group) == (old state).tally.reports_in(result.group) + 1
   }
 
-  // A dump that's empty or too large is declined whatever its group needs, with no search for room.
+  // A dump that's empty, too large or of a retired build is declined whatever its group needs, with
+  // no search for room.
   spec is_in_range = 0 < crash.report.dump_bytes <= (old state).shelf.largest_dump
-  claim if not is_in_range { shrink never called }
-  claim if succeeds and not is_known and not is_in_range {
-    result.decision == :declined(if crash.report.dump_bytes == 0 { :no_dump } else { :too_large })
+  spec is_eligible = is_in_range and (old state).retired.row(crash.report.build) is none
+  claim if not is_eligible { shrink never called }
+  claim if succeeds and not is_known and not is_eligible {
+    refusal: Refusal = if is_in_range {
+      :retired_build
+    } else if crash.report.dump_bytes == 0 {
+      :no_dump
+    } else {
+      :too_large
+    }
+
+    result.decision == :declined(refusal)
       and identical(state.shelf, (old state).shelf)
       and identical(state.extras, (old state).extras)
   }
 
   // Any other is invited if it's wanted and fits, and only if it's wanted.
-  claim if succeeds and not is_known and is_in_range {
+  claim if succeeds and not is_known and is_eligible {
     (was, offered) = (old state, crash.report)
     is_requested = any id: RequestId { would_answer(was, id, result.group, offered) }
     is_wanted = is_requested or was.shelf.lacks(result.group, offered.model, offered.build)
@@ -133,6 +143,8 @@ pub fn record(edit state: State, edit tx: Tx, crash: Crash) -> Outcome {
     :declined(:no_dump)
   } else if report.dump_bytes > state.shelf.largest_dump {
     :declined(:too_large)
+  } else if state.retired.has(report.build) {
+    :declined(:retired_build)
   } else {
     sample = Sample {
       group,

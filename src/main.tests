@@ -27,6 +27,7 @@ fn set_up_team(name: Str) -> Customer {
       (laptop(), "POST PUT /* except /reports /dumps/:id"),
       (engineer(), "PUT /storage"),
       (engineer(), "DELETE /dumps/:id"),
+      (engineer(), "POST /builds/*"),
     ],
   }
 }

@@ -175,3 +175,15 @@ pub fn builds_of(group: Str, limit: Int = 50) -> List<Text> {
 pub fn all_builds(limit: Int = 50) -> List<Text> {
   all_pages("/builds?", "builds", ["build", "reports", "dumps", "bytes"], limit)
 }
+
+pub fn retire(build: Str) -> Reply {
+  admin().post("/builds/retire", json.object().put("build", build).finish())
+}
+
+pub fn restore(build: Str) -> Reply {
+  admin().post("/builds/restore", json.object().put("build", build).finish())
+}
+
+pub fn retired_builds() -> List<Text> {
+  all_pages("/builds?", "builds", ["retired", "build"]).filter_map(it => it.strip_prefix("true "))
+}

@@ -16,11 +16,15 @@ pub type Refusal =
   | invitation_closed
   | too_large
   | no_dump
+  | retired_build
 
 pub type Decision = invited(DumpId) | declined(Refusal)
 
 // What's remembered of a report, so that it's recognized if it comes again.
 pub data Receipt { fingerprint: Fingerprint, signature: SignatureId, decision: Decision }
+
+// Marks a build that's no longer tested.
+pub data Retired {}
 
 pub type State {
   // By the laptop's name and the report's id. They're kept for good, so they're on disk.
@@ -28,6 +32,7 @@ pub type State {
   pub tally: Tally = Tally {},
   pub shelf: Shelf = Shelf(),
   pub extras: Extras = Extras {},
+  pub retired: store.Table<Text, Retired> = store.Table(),  // By the build's name.
 }
 
 pub State is store.Tables
@@ -53,7 +58,7 @@ pub State is saved_state.Stored {
 
   fn rules(before: State, after: State, edit tx: Tx) {
     // A new field won't compile until it's listed here.
-    State { receipts, tally, shelf, extras } = after
+    State { receipts, tally, shelf, extras, retired } = after
 
     // Every distinct report is counted once.
     receipts_stay = receipts.all_old_rows(before.receipts, _ => false)
@@ -123,10 +128,13 @@ pub State is saved_state.Stored {
     )
     proved require kept_requests
 
-    // No invitation goes out for a dump that's too large.
+    // No invitation goes out for a dump that's too large, or of a retired build.
     none_too_large = invitations_are_small_enough(before.shelf, shelf)
     kept_sizes = tx.keeps_rule("no dump over the largest size is invited", none_too_large)
     proved require kept_sizes
+    none_retired = invitations_avoid_retired_builds(before.shelf, after)
+    kept_builds = tx.keeps_rule("no dump of a retired build is invited", none_retired)
+    proved require kept_builds
 
     // No dump is displaced for nothing.
     none_would_fit = displaced_dumps_are_too_large(before.shelf, shelf)
@@ -147,6 +155,10 @@ pub State is saved_state.Stored {
     tx.guard_rule(
       "only the administrator deletes a dump",
       is_administrator or shelf.deletions == before.shelf.deletions,
+    )
+    tx.guard_rule(
+      "only the administrator retires or restores a build",
+      is_administrator or retired.all_changes(before.retired, (_, _, _) => false),
     )
   }
 }
@@ -290,6 +302,13 @@ fn invitations_are_small_enough(before: Shelf, after: Shelf) -> Bool {
   after.invitations.all_changes(before.invitations, (_, was, new_invitation) => {
     invitation = new_invitation else return true
     was is not none or invitation.sample.bytes <= after.largest_dump
+  })
+}
+
+fn invitations_avoid_retired_builds(before: Shelf, after: State) -> Bool {
+  after.shelf.invitations.all_changes(before.invitations, (_, was, new_invitation) => {
+    invitation = new_invitation else return true
+    was is not none or not after.retired.has(invitation.sample.build)
   })
 }
 

@@ -131,6 +131,18 @@ test "only the administrator sets the largest size, which only holds back new in
   expect change.rule_broken_by(state => state.merge("a", "b")) == ""
 }
 
+test "only the administrator retires or restores a build, which only holds back new invitations" {
+  var change = Change { before: one_invited(), role: engineer_role }
+  change.before.shelf.limit = 9
+  expect change.rule_broken_by(state => state.retired.put("4", Retired {})).contains("retires or")
+  for build in ["3", "4"] { change.before.retired.put(build, Retired {}) }
+  expect change.rule_broken_by(state => state.retired.remove("4")).contains("retires or")
+  expect change.rule_broken_by(state => invite(edit state, "4")).contains("of a retired build")
+  expect change.rule_broken_by(state => invite(edit state, "5")) == ""
+  expect change.rule_broken_by(state => upload(edit state, "3")) == ""
+  expect change.rule_broken_by(state => state.merge("a", "b")) == ""
+}
+
 fn displace_for(edit state: State, ids: [Str]) {
   state.shelf.discard("1")
   for id in ids { invite(edit state, id) }

@@ -1,31 +1,34 @@
-// The routes by which engineers see what each build has brought.
+// The routes by which engineers see what each build has brought, and the administrator retires one.
+import error
 import json { Json }
-import server/http { Request }
+import server/http { Request, Response }
 import server/verbs { Verbs }
-import ../access { Engineer }
+import ../access { Administrator, Engineer }
 import ../report { Label }
-import ../state { database, State }
+import ../state { database, Retired, State }
 import ./groups { find_group }
 import ./paging { WantedPage, cursor_of, place_in }
 
 pub fn add_routes(edit router: http.Router<Text>) {
   router.read("GET /builds", list)
   router.read("GET /groups/:id/builds", list_of_group)
+  router.write("POST /builds/retire", retire)
+  router.write("POST /builds/restore", restore)
 }
 
-// The first build after this name that has a report, a dump or an open invitation. In data from
-// before there were counts by build, one may have those last two and no report.
-fn build_after(state: State, name: Str, now: Moment) -> Text? {
-  var firsts = List<Text>()
-  for row in state.tally.by_build.all_by(it => it.build).after(name).limit(1) {
+// The first build from this name on that's retired, or has a report, a dump or an open invitation.
+// In data from before there were counts by build, one may have those last two and no report.
+fn build_from(state: State, name: Str, now: Moment) -> Text? {
+  var firsts = state.retired.all().from(name).limit(1).keys()
+  for row in state.tally.by_build.all_by(it => it.build).from(name).limit(1) {
     firsts.push(row.walk_key())
   }
 
-  for row in state.shelf.dumps.all_by(it => it.build_alone).after(name).limit(1) {
+  for row in state.shelf.dumps.all_by(it => it.build_alone).from(name).limit(1) {
     firsts.push(row.walk_key())
   }
 
-  for row in state.shelf.invitations.all_by(it => it.build_alone).after(name) {
+  for row in state.shelf.invitations.all_by(it => it.build_alone).from(name) {
     if row.value().is_open(now) {
       firsts.push(row.walk_key())
       break
@@ -35,11 +38,16 @@ fn build_after(state: State, name: Str, now: Moment) -> Text? {
   firsts.min()
 }
 
-data BuildView is Json { build: Text, reports: Int, dumps: Int, bytes: Int }
+fn check_listed(state: State, build: Str, now: Moment) {
+  if build_from(state, build, now) != build { fail error.not_found() }
+}
+
+data BuildView is Json { build: Text, retired: Bool, reports: Int, dumps: Int, bytes: Int }
 
 fn view(state: State, build: Str) -> BuildView {
   BuildView {
     build,
+    retired: state.retired.has(build),
     reports: state.tally.by_build.sum_by(it => it.build, build),
     dumps: state.shelf.dumps.count_by(it => it.build_alone, build),
     bytes: state.shelf.dumps.sum_by(it => it.build_alone, build),
@@ -54,7 +62,9 @@ fn list(_: Engineer, request: Request, wanted: WantedPage) -> Builds {
   now = Clock.now()
   database.read(request, state => {
     var last = name_in(wanted.from) else "", builds = List<BuildView>()
-    while build_after(state, last, now) is some(build) {
+
+    // No name lies between one and itself followed by a zero byte.
+    while build_from(state, "{last}\0", now) is some(build) {
       if builds.size == wanted.limit { return Builds { builds, next: cursor_of(last) } }
       builds.push(view(state, build))
       last = build
@@ -75,5 +85,23 @@ fn list_of_group(_: Engineer, request: Request, id: Str, wanted: WantedPage) -> 
     })
 
     Counts { builds: page.items, next: page.next }
+  })
+}
+
+data Named is Json { build: Label }
+
+fn retire(admin: Administrator, request: Request, named: Named) -> Response {
+  database.write(request, admin.caller, (state, tx) => {
+    check_listed(state, named.build, tx.now)
+    state.retired.put(named.build, Retired {})
+    http.empty(204)
+  })
+}
+
+fn restore(admin: Administrator, request: Request, named: Named) -> Response {
+  database.write(request, admin.caller, (state, tx) => {
+    check_listed(state, named.build, tx.now)
+    state.retired.remove(named.build)
+    http.empty(204)
   })
 }
