@@ -6,8 +6,9 @@ import ./displacement { shrink, utmost }
 import ./extras { ExtraRequest }
 import ./intake { Crash }
 import ./report { Report }
+import ./retirement { Cleared, candidates, clear }
 import ./signature { GenericCalls }
-import ./state { State }
+import ./state { Retired, State }
 
 type Site = Int where 0 <= it < 4
 type Kind = Int where 0 <= it < 3
@@ -30,6 +31,8 @@ type Step =
   | merge(Site, Site)
   | limit(Limit)
   | largest(Kind)
+  | retire(Kind)
+  | restore(Kind)
 
 // A dump or an invitation. `request` is a position in the model's requests, and `upload` is how
 // many uploads came before its own.
@@ -43,6 +46,7 @@ type World {
   tx: saved_state.Tx,
   limit: Int = 0,
   largest: Int = 1 << 50,
+  retired: List<Int> = [],
   uploads: Int = 0,
   reports: List<Offer> = [],
   held: List<Held> = [],
@@ -138,6 +142,8 @@ fn World.report(edit self, offer: Offer) {
     expect outcome.decision == :declined(:no_dump)
   } else if offer.bytes > @largest {
     expect outcome.decision == :declined(:too_large)
+  } else if @retired.has(offer.build) {
+    expect outcome.decision == :declined(:retired_build)
   } else if not adds_variety and wish is none {
     expect outcome.decision == :declined(:nothing_new)
   } else if not @make_room(@limit - offer.bytes, leave, takes_extras: held.is_empty()) {
@@ -156,6 +162,28 @@ fn World.upload(edit self, at: Int) {
   if held.request is some(wish) and @wishes[wish].remaining > 0 { @wishes[wish].remaining -= 1 }
   @held[at].upload = @uploads
   @uploads += 1
+}
+
+fn World.is_live(self, site: Site) -> Bool {
+  @wishes.any(it => @together(it.ask.site, site) and it.remaining > 0)
+    or @reports.any(it => @together(it.site, site) and not @retired.has(it.build))
+}
+
+fn World.retire(edit self, build: Kind) {
+  @retired.push_unique(build)
+  var expected = Cleared {}
+  for leader in Set.of(@leaders).keys() {
+    dumps = @dumps_of(leader)
+    var going = dumps.filter(it => @retired.has(it.offer.build)).sorted_by(it => it.upload else 0)
+    if going.size == dumps.size and @is_live(leader) { _ = going.pop() }
+    expected.dumps_deleted += going.size
+    expected.bytes_freed += going.sum(it => it.offer.bytes)
+    if going.size == dumps.size and going.size > 0 { expected.groups_emptied += 1 }
+    @held.retain(it => not going.has(it))
+  }
+
+  @state.retired.put("b{build}", Retired {})
+  expect clear(edit @state, candidates(@state)) == expected
 }
 
 fn World.take_step(edit self, step: Step) {
@@ -204,6 +232,11 @@ fn World.take_step(edit self, step: Step) {
       if is_made { (@state.shelf.limit, @limit) = (limit, limit) }
     }
     :largest(size) => (@state.shelf.largest_dump, @largest) = (size + 1, size + 1)
+    :retire(build) => @retire(build)
+    :restore(build) => {
+      @state.retired.remove("b{build}")
+      @retired.retain(it => it != build)
+    }
   }
 }
 

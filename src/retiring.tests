@@ -1,15 +1,21 @@
-import server/scenarios { power_loss, start }
+import server/scenarios { power_loss, start, wait }
 import ./scenes {
-  admin, all_builds, crash, engineer, invited, is_held, laptop, put_dump, reason_for, remaining_for,
-  reports_in, restore, retire, retired_builds, send, set_largest, sized, used_bytes,
-  with_full_group, with_three_groups,
+  builds_of, dump_files, merge_groups, request_one_more, stored, with_limit, admin, all_builds,
+  crash, engineer, invited, is_held, laptop, put_dump, reason_for, remaining_for, reports_in,
+  restore, retire, retired_builds, send, set_largest, sized, used_bytes, with_full_group,
+  with_three_groups,
 }
 
 with scenarios
 
+fn totals(reply: scenarios.Reply) -> (Int, Int, Int) {
+  expect reply.status() == 200
+  (reply.int_at("dumps_deleted"), reply.int_at("bytes_freed"), reply.int_at("groups_emptied"))
+}
+
 test "only the administrator retires or restores, and only a build that's listed" {
   with_three_groups(_ => {
-    expect retire("b2").status() == 204
+    expect totals(retire("b2")) == (1, 10, 0)
     (builds, used) = (engineer().get("/builds").body, used_bytes())
     for path in ["/builds/retire", "/builds/restore"] {
       for by in [engineer(), laptop()] {
@@ -41,7 +47,8 @@ test "a report of a retired build is counted and declined, after no_dump and too
     expect declined.status() == 201 and declined.json_at("dump_wanted") == "false"
     expect declined.text_at("reason") == "retired_build"
     expect reason_for(sized(crash("c7", "c", "air", "b1"), 0)) == "no_dump"
-    expect reports_in(groups.c.id) == 7 and all_builds()[0].starts_with("b1 11 ")
+    expect reports_in(groups.c.id) == 7 and all_builds()[0] == "b1 11 1 10"
+    expect reason_for(crash("c9", "c", "air", "b2")) == "first_dump" and used_bytes() == 30
     expect reason_for(sized(crash("c8", "c", "air", "b1"), 11)) == "too_large"
     expect reason_for(crash("a4", "a", "air", "b1")) == "retired_build"
     expect reason_for(crash("d1", "d", "air", "b1")) == "retired_build"
@@ -61,7 +68,7 @@ test "a request for a retired build waits until the build is restored" {
   with_three_groups(groups => {
     wanted = `{"count":1,"build":"b1"}`
     expect engineer().post("/groups/{groups.c.id}/requests", wanted).status() == 201
-    _ = retire("b1")
+    expect totals(retire("b1")) == (4, 40, 0) and groups.c.held() == groups.c.dumps[1..]
     declined = crash("c6", "c", "air", "b1")
     expect reason_for(declined) == "retired_build" and remaining_for(groups.c.id) == 1
 
@@ -70,7 +77,7 @@ test "a request for a retired build waits until the build is restored" {
     start([])
     expect retired_builds().is_empty()
     expect send(declined).status() == 200 and reason_for(declined) == "retired_build"
-    expect reason_for(crash("c7", "c", "air", "b1")) == "requested"
+    expect reason_for(crash("c7", "c", "air", "b1")) == "requested" and used_bytes() == 40
   })
 }
 
@@ -78,8 +85,65 @@ test "an invitation that has gone out outlasts its build's retirement" {
   with_three_groups(_ => {
     report = crash("d1", "d", "air", "b1")
     path = invited(report)
-    _ = retire("b1")
+    expect totals(retire("b1")) == (5, 50, 1) and used_bytes() == 30
     expect invited(report) == path and put_dump(path).status() == 204
     expect engineer().get(path).body == "0123456789"
+    expect totals(retire("b1")) == (1, 10, 1) and used_bytes() == 20
+  })
+}
+
+test "retiring deletes a build's dumps, apart from a live group's last" {
+  with_three_groups(groups => {
+    expect totals(retire("b1")) == (5, 50, 1)
+    wait(1h)  // long enough for the files of removed dumps to be deleted
+    expect dump_files() == 2
+    power_loss()
+    start([])
+    expect groups.a.held() == groups.a.dumps[2..] and groups.b.held() == groups.b.dumps[1..]
+    expect groups.c.held().is_empty() and reports_in(groups.c.id) == 5
+    expect retired_builds() == ["b1"] and all_builds() == ["b1 9 1 10", "b2 3 1 10"]
+    expect used_bytes() == 20
+
+    expect restore("b1").status() == 204 and used_bytes() == 20
+    expect reason_for(crash("c1", "c", "air", "b1")) == "invitation_closed"
+  })
+}
+
+test "a kept dump goes once its group has another, and an invitation isn't enough" {
+  with_three_groups(groups => {
+    expect totals(retire("b1")) == (5, 50, 1)
+    report = crash("b5", "b", "pro", "b2")
+    expect reason_for(report) == "new_build" and totals(retire("b1")) == (0, 0, 0)
+    path = stored(report)
+    expect totals(retire("b1")) == (1, 10, 0)
+    expect groups.b.held().is_empty() and is_held(path) and used_bytes() == 20
+  })
+}
+
+test "a merged group is live by either's reports, and retiring clears every retired build" {
+  with_three_groups(groups => {
+    expect merge_groups(groups.c.id, groups.b.id).status() == 200
+    expect totals(retire("b1")) == (5, 50, 0)
+    expect groups.b.held().is_empty() and groups.c.held() == groups.c.dumps[1..]
+    expect totals(retire("b2")) == (2, 20, 2)
+    expect all_builds() == ["b1 9 0 0", "b2 3 0 0"] and used_bytes() == 0
+    expect builds_of(groups.c.id) == ["b1 7", "b2 2"]
+  })
+}
+
+test "a live group keeps the dump that was stored last, even over an extra, and it can be displaced" {
+  with_limit(30, () => {
+    first_invited = invited(crash("1", "a"))
+    group = send(sized(crash("2", "a", build: "2"), 0)).text_at("group")
+    request_one_more(group)
+    extra = stored(crash("3", "a"))
+    expect put_dump(first_invited).status() == 204
+    expect totals(retire("1")) == (1, 10, 0) and is_held(first_invited) and not is_held(extra)
+
+    wait(1s)
+    expect reason_for(crash("4", "a", build: "2")) == "new_build"
+    newer = stored(crash("4", "a", build: "2"))
+    expect reason_for(sized(crash("5", "b", build: "2"), 20)) == "first_dump"
+    expect not is_held(first_invited) and is_held(newer)
   })
 }

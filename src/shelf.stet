@@ -91,14 +91,15 @@ pub HoldingIndexes is store.Indexes<GroupId, Holding> {
 }
 
 // `used` is the size of all the dumps and invitations. The limit is 0 until it's been set.
-// `largest_dump` only bounds new invitations, so a dump that's held may be larger. `deletions` and
-// `last_deleted` let the rules tell a dump that's deleted from one that's displaced.
+// `largest_dump` only bounds new invitations, so a dump that's held may be larger. `deletions`,
+// `last_deleted` and `cleared` let the rules tell a dump that's deleted from one that's displaced.
 pub type Shelf {
   pub limit: ByteCount = 0,
   pub largest_dump: DumpSize = max_bytes,
   pub used: ByteCount = 0,
   pub readonly deletions: Int = 0,
   pub readonly last_deleted: DumpId? = none,
+  pub readonly cleared: Int = 0,
   pub invitations: store.Table<DumpId, Invitation, store.InMemory, InvitationIndexes> =
     store.Table(),
   pub dumps: store.Table<DumpId, Dump, store.InMemory, DumpIndexes> = store.Table(),
@@ -246,6 +247,12 @@ pub fn Shelf.delete(edit self, id: DumpId) {
   @discard(id)
   @deletions += 1
   @last_deleted = id
+}
+
+// Removes a dump because its build is retired. A change that does this can displace none.
+pub fn Shelf.clear(edit self, id: DumpId) {
+  @discard(id)
+  @cleared += 1
 }
 
 // Moves a group's dumps and invitations to another group. They're all kept, even if some are now

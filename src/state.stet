@@ -51,6 +51,16 @@ pub fn State.merge(edit self, source: GroupId, target: GroupId) {
   @extras.merge(source, target)
 }
 
+// Whether engineers may still need a dump of this group.
+pub fn State.is_live(self, group: GroupId) -> Bool {
+  if @extras.requests.count_by(it => it.group, group) > 0 { return true }
+  for row in @tally.by_build.all().under(group) {
+    if not @retired.has(row.key().1) { return true }
+  }
+
+  false
+}
+
 pub const database = saved_state.Database<State>.new()
 
 pub State is saved_state.Stored {
@@ -141,6 +151,12 @@ pub State is saved_state.Stored {
     kept_fitting = tx.keeps_rule("a dump that fits is never displaced", none_would_fit)
     proved require kept_fitting
 
+    // Retiring is the one way to delete many dumps at once.
+    tx.guard_rule(
+      "retiring deletes only dumps of retired builds, and never a live group's last",
+      cleared_dumps_may_go(before.shelf, after),
+    )
+
     tx.guard_rule(
       "only an engineer requests a dump",
       tx.role >= engineer_role
@@ -154,7 +170,8 @@ pub State is saved_state.Stored {
     )
     tx.guard_rule(
       "only the administrator deletes a dump",
-      is_administrator or shelf.deletions == before.shelf.deletions,
+      is_administrator
+        or (shelf.deletions == before.shelf.deletions and shelf.cleared == before.shelf.cleared),
     )
     tx.guard_rule(
       "only the administrator retires or restores a build",
@@ -213,8 +230,10 @@ fn room_adds_up(before: Shelf, after: Shelf) -> Bool {
   stored + invited == after.used - before.used
 }
 
-// Tests each dump that a change has removed, apart from the one that the administrator deleted.
+// Tests each dump that a change has removed, apart from the one that the administrator deleted. A
+// change that clears dumps answers to `cleared_dumps_may_go` instead, for all that it removes.
 inline fn all_displaced(before: Shelf, after: Shelf, rule: fn(Sample) -> Bool) -> Bool {
+  if after.cleared != before.cleared { return true }
   deleted = after.deleted_since(before)
   after.dumps.all_changes(before.dumps, (id, old_dump, new_dump) => {
     gone = old_dump else return true
@@ -228,6 +247,16 @@ fn groups_keep_a_dump(before: Shelf, after: Shelf) -> Bool {
 
 fn displaced_dumps_are_too_large(before: Shelf, after: Shelf) -> Bool {
   all_displaced(before, after, gone => gone.bytes > after.limit - after.used)
+}
+
+fn cleared_dumps_may_go(before: Shelf, after: State) -> Bool {
+  if after.shelf.cleared == before.cleared { return true }
+  after.shelf.dumps.all_changes(before.dumps, (_, old_dump, new_dump) => {
+    if new_dump is not none { return true }
+    gone = old_dump?.sample else return true
+    after.retired.has(gone.build)
+      and (after.shelf.dump_count(gone.group) > 0 or not after.is_live(gone.group))
+  })
 }
 
 // Whether something may go from one group to the other. A merged group is gone, and its id stands

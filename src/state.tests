@@ -175,6 +175,39 @@ fn delete_and_discard(edit state: State) {
   state.shelf.discard("2")
 }
 
+fn clear(edit state: State, ids: [Str]) {
+  for id in ids { state.shelf.clear(id) }
+}
+
+test "retiring takes only retired builds' dumps, and a group's last only if it isn't live" {
+  var change = Change { before: two_dumps(), role: administrator_role }
+  change.before.retired.put("1", Retired {})
+  expect change.rule_broken_by(state => clear(edit state, ["1"])) == ""
+  expect change.rule_broken_by(state => clear(edit state, ["2"])).contains("retiring deletes")
+  expect change
+    .rule_broken_by(state => {
+      clear(edit state, ["1"])
+      state.shelf.discard("2")
+    })
+    .contains("retiring deletes")
+  expect change.rule_broken_by(state => state.shelf.discard("1")).contains("a dump that fits")
+  expect Change { ..copy change, role: engineer_role }
+    .rule_broken_by(state => clear(edit state, ["1"]))
+    .contains("only the administrator")
+
+  change.before.retired.put("2", Retired {})
+  expect change.rule_broken_by(state => clear(edit state, ["1", "2"])) == ""
+  if each(true, false) {
+    change.before.extras.requests.insert("r", request)
+  } else {
+    change.before.tally.by_build.put(("a", "3"), BuildCount { reports: 1 })
+  }
+
+  expect change
+    .rule_broken_by(state => clear(edit state, ["1", "2"]))
+    .contains("a live group's last")
+}
+
 test "not even the administrator can rewrite a stored dump" {
   change = Change { before: two_dumps(), role: administrator_role }
   expect change

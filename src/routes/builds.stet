@@ -2,17 +2,22 @@
 import error
 import json { Json }
 import server/http { Request, Response }
+import server/rules
 import server/verbs { Verbs }
 import ../access { Administrator, Engineer }
 import ../report { Label }
+import ../retirement { Cleared, candidates, clear, max_per_change }
 import ../state { database, Retired, State }
 import ./groups { find_group }
 import ./paging { WantedPage, cursor_of, place_in }
 
+// Retiring takes as long as there are dumps to delete.
+const retiring_limits = http.Options { time_limit: forever }
+
 pub fn add_routes(edit router: http.Router<Text>) {
   router.read("GET /builds", list)
   router.read("GET /groups/:id/builds", list_of_group)
-  router.write("POST /builds/retire", retire)
+  router.with(retiring_limits, group => group.write("POST /builds/retire", retire))
   router.write("POST /builds/restore", restore)
 }
 
@@ -90,12 +95,23 @@ fn list_of_group(_: Engineer, request: Request, id: Str, wanted: WantedPage) -> 
 
 data Named is Json { build: Label }
 
-fn retire(admin: Administrator, request: Request, named: Named) -> Response {
-  database.write(request, admin.caller, (state, tx) => {
+// This takes many changes, and a repeat has to finish what's left. So none of them is a
+// `database.write`, which an idempotency key would skip.
+fn retire(admin: Administrator, request: Request, named: Named) -> Cleared {
+  by = rules.caller(admin.caller)
+  database.change(by, (state, tx) => {
     check_listed(state, named.build, tx.now)
+    tx.allow_when_full()  // Retiring is how a full disk is freed.
     state.retired.put(named.build, Retired {})
-    http.empty(204)
   })
+
+  ids = database.read(request, state => candidates(state))
+  var cleared = Cleared {}
+  for batch in ids.chunks(max_per_change) {
+    cleared = cleared.plus(database.change(by, (state, _) => clear(edit state, batch)))
+  }
+
+  cleared
 }
 
 fn restore(admin: Administrator, request: Request, named: Named) -> Response {
