@@ -57,7 +57,7 @@ and download it:
 | `GET /builds` | Engineer | Lists each `build` with `retired`, its `reports`, and its stored `dumps` and `bytes` |
 | `GET /storage` | Engineer | Shows the limit, the largest size and what's in use |
 | `PUT /storage` | Administrator | Sets `{limit_bytes, max_dump_bytes}`. Give either or both |
-| `POST /builds/retire` | Administrator | Retires a `{build}`, and deletes the dumps of all retired builds |
+| `POST /builds/retire` | Administrator | Retires a `{build}`, and deletes the dumps of all retired builds. It takes `dry_run` too |
 | `POST /builds/restore` | Administrator | Takes dumps of a retired `{build}` again |
 | `DELETE /dumps/:id` | Administrator | Deletes a dump, even a group's only one |
 | `GET /healthz` | Anyone | Says whether the server is ready |

@@ -6,7 +6,7 @@ import ./displacement { shrink, utmost }
 import ./extras { ExtraRequest }
 import ./intake { Crash }
 import ./report { Report }
-import ./retirement { Cleared, candidates, clear }
+import ./retirement { Cleared, candidates, clear, rehearse }
 import ./signature { GenericCalls }
 import ./state { Retired, State }
 
@@ -182,6 +182,7 @@ fn World.retire(edit self, build: Kind) {
     @held.retain(it => not going.has(it))
   }
 
+  expect rehearse(@state, "b{build}") == expected
   @state.retired.put("b{build}", Retired {})
   expect clear(edit @state, candidates(@state)) == expected
 }

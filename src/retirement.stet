@@ -1,7 +1,7 @@
 // Deletes the dumps of retired builds.
 import json { Json }
 import ./shelf { Dump, DumpId }
-import ./state { State }
+import ./state { Retired, State }
 
 // Every other writer waits for a change.
 pub const max_per_change = 250
@@ -47,6 +47,16 @@ pub fn clear(edit state: State, ids: [DumpId]) -> Cleared {
   }
 
   cleared
+}
+
+// What retiring this build would delete. It does just that to a copy, so the two can't disagree.
+pub fn rehearse(state: State, build: Str) -> Cleared {
+  var trial = copy state
+
+  // allow(lost-edit): this is a dry run.
+  trial.retired.put(build, Retired {})
+  ids = candidates(trial)
+  clear(edit trial, ids)
 }
 
 // Whether this dump's group has one that's newer, or whose build isn't retired.

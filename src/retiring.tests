@@ -1,8 +1,8 @@
 import server/scenarios { power_loss, start, wait }
 import ./scenes {
-  builds_of, dump_files, merge_groups, request_one_more, stored, with_limit, admin, all_builds,
-  crash, engineer, invited, is_held, laptop, put_dump, reason_for, remaining_for, reports_in,
-  restore, retire, retired_builds, send, set_largest, sized, used_bytes, with_full_group,
+  admin, all_builds, builds_of, crash, dry_run, dump_files, engineer, invited, is_held, laptop,
+  merge_groups, put_dump, reason_for, remaining_for, reports_in, request_one_more, restore, retire,
+  retired_builds, send, set_largest, sized, stored, used_bytes, with_full_group, with_limit,
   with_three_groups,
 }
 
@@ -145,5 +145,23 @@ test "a live group keeps the dump that was stored last, even over an extra, and 
     newer = stored(crash("4", "a", build: "2"))
     expect reason_for(sized(crash("5", "b", build: "2"), 20)) == "first_dump"
     expect not is_held(first_invited) and is_held(newer)
+  })
+}
+
+test "a dry run gives the reply that retiring would, and changes nothing" {
+  with_three_groups(groups => {
+    builds = engineer().get("/builds").body
+    expect totals(dry_run("b1")) == (5, 50, 1) and dry_run("b9").status() == 404
+    expect engineer().post("/builds/retire", `{"build":"b1","dry_run":true}`).status() == 403
+    for unclear in [`"dry_run":null`, `"dry_run":"true"`, `"dryrun":true`] {
+      expect admin().post("/builds/retire", "\{\"build\":\"b1\",{unclear}}").status() == 400
+    }
+
+    wait(1h)
+    expect engineer().get("/builds").body == builds and used_bytes() == 70
+    for group in [groups.a, groups.b, groups.c] { expect group.held() == group.dumps }
+
+    expect totals(admin().post("/builds/retire", `{"build":"b1","dry_run":false}`)) == (5, 50, 1)
+    expect totals(dry_run("b2")) == (2, 20, 2) and retired_builds() == ["b1"]
   })
 }

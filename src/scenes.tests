@@ -187,3 +187,7 @@ pub fn restore(build: Str) -> Reply {
 pub fn retired_builds() -> List<Text> {
   all_pages("/builds?", "builds", ["retired", "build"]).filter_map(it => it.strip_prefix("true "))
 }
+
+pub fn dry_run(build: Str) -> Reply {
+  admin().post("/builds/retire", json.object().put("build", build).put("dry_run", true).finish())
+}

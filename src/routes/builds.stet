@@ -6,7 +6,7 @@ import server/rules
 import server/verbs { Verbs }
 import ../access { Administrator, Engineer }
 import ../report { Label }
-import ../retirement { Cleared, candidates, clear, max_per_change }
+import ../retirement { Cleared, candidates, clear, max_per_change, rehearse }
 import ../state { database, Retired, State }
 import ./groups { find_group }
 import ./paging { WantedPage, cursor_of, place_in }
@@ -93,16 +93,24 @@ fn list_of_group(_: Engineer, request: Request, id: Str, wanted: WantedPage) -> 
   })
 }
 
-data Named is Json { build: Label }
+data Retiring is Json { build: Label, dry_run: Bool = false }
 
 // This takes many changes, and a repeat has to finish what's left. So none of them is a
 // `database.write`, which an idempotency key would skip.
-fn retire(admin: Administrator, request: Request, named: Named) -> Cleared {
+fn retire(admin: Administrator, request: Request, wanted: Retiring) -> Cleared {
+  if wanted.dry_run {
+    now = Clock.now()
+    return database.read(request, state => {
+      check_listed(state, wanted.build, now)
+      rehearse(state, wanted.build)
+    })
+  }
+
   by = rules.caller(admin.caller)
   database.change(by, (state, tx) => {
-    check_listed(state, named.build, tx.now)
+    check_listed(state, wanted.build, tx.now)
     tx.allow_when_full()  // Retiring is how a full disk is freed.
-    state.retired.put(named.build, Retired {})
+    state.retired.put(wanted.build, Retired {})
   })
 
   ids = database.read(request, state => candidates(state))
@@ -114,10 +122,12 @@ fn retire(admin: Administrator, request: Request, named: Named) -> Cleared {
   cleared
 }
 
-fn restore(admin: Administrator, request: Request, named: Named) -> Response {
+data Restoring is Json { build: Label }
+
+fn restore(admin: Administrator, request: Request, wanted: Restoring) -> Response {
   database.write(request, admin.caller, (state, tx) => {
-    check_listed(state, named.build, tx.now)
-    state.retired.remove(named.build)
+    check_listed(state, wanted.build, tx.now)
+    state.retired.remove(wanted.build)
     http.empty(204)
   })
 }
