@@ -1,8 +1,9 @@
+import tasks
 import server/scenarios { power_loss, start, wait }
 import ./scenes {
-  admin, all_builds, builds_of, crash, dry_run, dump_files, engineer, invited, is_held, laptop,
-  merge_groups, put_dump, reason_for, remaining_for, reports_in, request_one_more, restore, retire,
-  retired_builds, send, set_largest, sized, stored, used_bytes, with_full_group, with_limit,
+  FullGroup, admin, all_builds, builds_of, crash, dry_run, dump_files, engineer, invited, is_held,
+  laptop, merge_groups, put_dump, reason_for, remaining_for, reports_in, request_one_more, restore,
+  retire, retired_builds, send, set_largest, sized, stored, used_bytes, with_full_group, with_limit,
   with_three_groups,
 }
 
@@ -163,5 +164,58 @@ test "a dry run gives the reply that retiring would, and changes nothing" {
 
     expect totals(admin().post("/builds/retire", `{"build":"b1","dry_run":false}`)) == (5, 50, 1)
     expect totals(dry_run("b2")) == (2, 20, 2) and retired_builds() == ["b1"]
+  })
+}
+
+// The group of "a" has two dumps of b1, and no other report.
+fn with_two_dumps(scene: fn(FullGroup)) {
+  with_limit(100, () => {
+    dumps = ["air", "pro"].map(model => stored(crash(model, "a", model, "b1")))
+    scene(FullGroup { id: engineer().get("/groups").text_at("groups.0.id"), dumps })
+  })
+}
+
+test "whatever fails, repeating a retirement finishes it, even under the same idempotency key" {
+  with_two_dumps(a => {
+    request_one_more(a.id)
+    keyed = admin().with_header("idempotency-key", "retire-b1-0123456789")
+    first = simulate(() => keyed.post("/builds/retire", `{"build":"b1"}`))
+    left = a.held()
+    if left != a.dumps { expect retired_builds() == ["b1"] }
+    if first.end is :status(200) { expect left == a.dumps[1..] }
+
+    again = keyed.post("/builds/retire", `{"build":"b1"}`)
+    expect totals(again) == (left.size - 1, 10 * (left.size - 1), 0)
+    expect a.held() == a.dumps[1..] and used_bytes() == 10 and all_builds() == ["b1 2 1 10"]
+  })
+}
+
+test "two retirements at once delete each dump once" {
+  with_two_dumps(_ => {
+    both = simulate(only: [], () => tasks.map_index(2, _ => totals(retire("b1"))))
+    expect both.sorted() == [(0, 0, 0), (2, 20, 1)] and used_bytes() == 0
+  })
+}
+
+test "reports that race a retirement are counted, and one that makes its group live in time saves a dump" {
+  with_two_dumps(a => {
+    (cleared, old_build, _) = simulate(
+      only: [],
+      () => tasks.all(
+        () => totals(retire("b1")),
+        () => reason_for(crash("old", "a", "max", "b1")),
+        () => reason_for(sized(crash("new", "a", "air", "b2"), 0)),
+      ),
+    )
+
+    if cleared == (1, 10, 0) {
+      expect a.held() == a.dumps[1..]
+    } else {
+      expect cleared == (2, 20, 1) and a.held().is_empty()
+    }
+
+    expect builds_of(a.id) == ["b1 3", "b2 1"]
+    invitations = engineer().get("/invitations").int_at("invitations.size")
+    expect (old_build, invitations) is ("retired_build", 0) | ("new_model", 1)
   })
 }

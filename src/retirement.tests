@@ -1,0 +1,68 @@
+// What happens between one batch and the next, and to dumps that were stored at the same moment.
+import server/attachments { fake_file }
+import ./shelf { Invitation, Sample, Shelf }
+import ./signature { Signature }
+
+fn report(edit state: State, group: Str, build: Str) {
+  _ = state.tally.count(group, Signature { calls: [] }, build, Moment.epoch())
+}
+
+// Stores a dump of the build "old".
+fn add_dump(edit state: State, id: Str, group: Str, second: Int) {
+  now = Moment.from_seconds(second)
+  sample = Sample { group, laptop: "lap1", model: "air", build: "old", bytes: 1 }
+  report(edit state, group, "old")
+  state.shelf.invite(id, Invitation { sample, need: :first_dump, expires_at: now })
+  expect state.shelf.store(id, fake_file("x"), now)
+}
+
+// The group "a" has the dumps "0", "1" and so on, which were stored at these seconds.
+fn retired_with(seconds: [Int]) -> State {
+  var state = State { shelf: Shelf(limit: 9) }
+  for at, second in seconds { add_dump(edit state, "{at}", "a", second) }
+  state.retired.put("old", Retired {})
+  state
+}
+
+fn held(state: State) -> List<Text> { state.shelf.dumps.all().keys() }
+
+test "of dumps that were stored at the same moment, the one with the greatest id is kept" {
+  var state = retired_with([1, 2, 2, 1])
+  report(edit state, "a", "new")
+  ids = if each(true, false) { candidates(state) } else { candidates(state).reversed() }
+  expect clear(edit state, ids) == Cleared { dumps_deleted: 3, bytes_freed: 3 }
+  expect held(state) == ["2"]
+}
+
+test "a later batch goes by what has happened since the first" {
+  var state = retired_with([4, 3, 2, 1])
+  ids = candidates(state)
+  expect clear(edit state, ids[..2]).dumps_deleted == 2
+  left: List<Text> = match each(0..5) {
+    0 => {
+      report(edit state, "a", "new")
+      ["0"]
+    }
+    1 => {
+      state.retired.remove("old")
+      ["0", "1"]
+    }
+    2 => {
+      report(edit state, "a", "new")
+      state.shelf.delete("0")
+      ["1"]
+    }
+    3 => {
+      report(edit state, "b", "new")
+      state.merge("a", "b")
+      ["0"]
+    }
+    else => {
+      report(edit state, "a", "new")
+      add_dump(edit state, "4", "a", 5)
+      ["4"]
+    }
+  }
+
+  expect clear(edit state, ids[2..]).groups_emptied == 0 and held(state) == left
+}
