@@ -1,5 +1,6 @@
 import tasks
 import server/scenarios { power_loss, start }
+import ../shelf { Invitation, Sample, Shelf }
 import ../scenes {
   admin, all_builds, all_pages, builds_of, crash, engineer, laptop, merge_groups, reason_for, send,
   set_largest, sized, with_limit, with_server, with_three_groups,
@@ -142,4 +143,18 @@ test "groups that tie for a build are in the order of the whole list, in pages o
     expect groups_of("b1", limit + 1)
       == expected.map(site => "{site} {counts[site].0} {counts[site].0 + counts[site].1}")
   })
+}
+
+test "a build with no counted report is listed while it has an open invitation, or is retired" {
+  now = Moment.epoch()
+  var state = State { shelf: Shelf(limit: 2) }
+  for (build, expires_at) in [("b1", now + 1h), ("b2", now + 2h)] {
+    sample = Sample { group: "a", laptop: "lap1", model: "air", build, bytes: 1 }
+    state.shelf.invite(build, Invitation { sample, need: :new_build, expires_at })
+  }
+
+  state.retired.put("b3", Retired {})
+  expect [0h, 1h, 2h].map(later => build_from(state, "b1", now + later) else "")
+    == ["b1", "b2", "b3"]
+  expect build_from(state, "b4", now) is none
 }
