@@ -49,7 +49,7 @@ Reports and groups:
 - A merged group's id goes on working, and stands for the group that it joined. But merging it into
   a third gets 409 `already_merged`.
 - A merge is one change, and the store stops a change after about a second, with 422. That allows
-  some 30,000 dumps in the group that's moved, so merge the smaller group into the larger.
+  some 30,000 dumps or 100,000 builds in the group that's moved, so merge the smaller into the larger.
 
 Sizes:
 
