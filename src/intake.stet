@@ -45,6 +45,13 @@ pub fn record(edit state: State, edit tx: Tx, crash: Crash) -> Outcome {
       and state.tally.reports_in(result.group) == (old state).tally.reports_in(result.group) + 1
   }
 
+  // It also adds one under its group and build, and changes no other count by build.
+  claim if succeeds and not is_known {
+    (was, build) = ((old state).tally, crash.report.build)
+    state.tally.reports_of(result.group, build) == was.reports_of(result.group, build) + 1
+      and state.tally.by_build.differs_only_at(was.by_build, (result.group, build))
+  }
+
   // A dump that's empty, too large or of a retired build is declined whatever its group needs, with
   // no search for room.
   spec is_in_range = 0 < crash.report.dump_bytes <= (old state).shelf.largest_dump

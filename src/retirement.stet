@@ -21,21 +21,88 @@ pub fn Cleared.plus(self, more: Cleared) -> Cleared {
 // The stored dumps of all retired builds. The oldest come first, so that a group that becomes live
 // partway through still has its newest, and so that `clear` never has far to look for a better one.
 pub fn candidates(state: State) -> List<DumpId> {
-  var found = List<(Moment, DumpId)>()
-  for build in state.retired.all().keys() {
-    for row in state.shelf.dumps.all_with_key(it => it.build_alone, build) {
-      found.push((row.read(dump => dump.stored_at), row.key()))
+  claim every id: DumpId {
+    if state.shelf.dumps.row(id) is some(dump)
+        and state.retired.row(dump.sample.build) is not none {
+      result.has(id)
     }
   }
 
-  found.sort()
-  found.map(((_, id)) => id)
+  builds = state.retired.all().keys()
+  var ids = List<DumpId>()
+  for done, build in builds {
+    invariant every id: DumpId {
+      if state.shelf.dumps.row(id) is some(dump) and builds[..done].has(dump.sample.build) {
+        ids.has(id)
+      }
+    }
+
+    ids.append(state.shelf.dumps.all_with_key(it => it.build_alone, build).keys())
+  }
+
+  ids.sorted_by(
+    id => (
+      state.shelf.dumps.read(id, dump => dump.stored_at) else panic("the dump was just listed"),
+      id[..],
+    )
+  )
+}
+
+// Whether `other` is in the same group as the dump `id`, and is newer or not of a retired build.
+spec fn is_better(state: State, other: DumpId, id: DumpId, dump: Dump) -> Bool {
+  state.shelf.dumps.row(other) is some(held)
+    and held.sample.group == dump.sample.group
+    and (state.retired.row(held.sample.build) is none
+      or held.stored_at > dump.stored_at
+      or (held.stored_at == dump.stored_at and other > id))
+}
+
+spec fn may_go(state: State, id: DumpId, dump: Dump) -> Bool {
+  state.retired.row(dump.sample.build) is not none
+    and (not state.counts_as_live(dump.sample.group)
+      or any other: DumpId { is_better(state, other, id, dump) })
+}
+
+// Each dump is either as it was, or gone and not missed among those that are left.
+spec fn lost_only_what_may_go(before: State, after: State) -> Bool {
+  every id: DumpId {
+    if before.shelf.dumps.row(id) is some(dump) and after.shelf.dumps.row(id) is none {
+      may_go(after, id, dump)
+    } else {
+      identical(after.shelf.dumps.row(id), before.shelf.dumps.row(id))
+    }
+  }
+}
+
+spec fn has_none_to_go(state: State, ids: [DumpId]) -> Bool {
+  every id in ids {
+    if state.shelf.dumps.row(id) is some(dump) { not may_go(state, id, dump) }
+  }
 }
 
 // Deletes those of these dumps that can go. Anything may have changed since they were listed.
 pub fn clear(edit state: State, ids: [DumpId]) -> Cleared {
+  claim lost_only_what_may_go(old state, state) and has_none_to_go(state, ids)
+  claim result.dumps_deleted == (old state).shelf.dumps.size() - state.shelf.dumps.size()
+  claim result.bytes_freed == (old state).shelf.stored_bytes() - state.shelf.stored_bytes()
+  claim identical(state, State { ..old state, shelf: state.shelf })
+  claim identical(state.shelf.invitations, old state.shelf.invitations)
+
+  // The proofs of `State.rules` rest on these.
+  claim state.shelf.cleared > old state.shelf.cleared or identical(state.shelf, old state.shelf)
+  claim if (old state).shelf.is_within_limit() { state.shelf.is_within_limit() }
+  claim if (old state).shelf.has_true_holdings() { state.shelf.has_true_holdings() }
+
   var cleared = Cleared {}
-  for id in ids {
+  for done, id in ids {
+    invariant lost_only_what_may_go(old state, state) and has_none_to_go(state, ids[..done])
+    invariant cleared.dumps_deleted == (old state).shelf.dumps.size() - state.shelf.dumps.size()
+    invariant cleared.bytes_freed == (old state).shelf.stored_bytes() - state.shelf.stored_bytes()
+    invariant state.shelf.cleared > old state.shelf.cleared
+      or identical(state.shelf, old state.shelf)
+    invariant if (old state).shelf.is_within_limit() { state.shelf.is_within_limit() }
+    invariant if (old state).shelf.has_true_holdings() { state.shelf.has_true_holdings() }
+
     dump = state.shelf.dumps.get(id) else continue
     (group, build) = (dump.sample.group, dump.sample.build)
     if not state.retired.has(build) { continue }
@@ -61,6 +128,8 @@ pub fn rehearse(state: State, build: Str) -> Cleared {
 
 // Whether this dump's group has one that's newer, or whose build isn't retired.
 fn has_better(state: State, id: DumpId, dump: Dump) -> Bool {
+  claim result == any other_id: DumpId { is_better(state, other_id, id, dump) }
+
   for row in state.shelf.dumps.all_with_key(it => it.group, dump.sample.group) {
     other = row.value()
     if not state.retired.has(other.sample.build) { return true }

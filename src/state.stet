@@ -2,7 +2,7 @@
 import server/saved_state { Tx }
 import server/store
 import ./access { administrator_role, engineer_role }
-import ./extras { ExtraRequest, Extras }
+import ./extras { ExtraRequest, Extras, RequestId }
 import ./report { Fingerprint }
 import ./shelf { Dump, DumpId, Invitation, Sample, Shelf }
 import ./signature { SignatureId }
@@ -42,6 +42,7 @@ pub fn State.merge(edit self, source: GroupId, target: GroupId) {
   require source != target and @tally.group_of(source) == source
   claim @tally.has_merged_groups(old @tally, source, target)
   claim @tally.has_merged_buckets(old @tally, source, target)
+  claim @tally.has_merged_counts(old @tally, source, target)
   claim @shelf.has_merged_dumps(old @shelf, source, target)
   claim @shelf.has_merged_invitations(old @shelf, source, target)
   claim @extras.has_merged_requests(old @extras, source, target)
@@ -51,8 +52,16 @@ pub fn State.merge(edit self, source: GroupId, target: GroupId) {
   @extras.merge(source, target)
 }
 
+pub spec fn State.counts_as_live(self, group: GroupId) -> Bool {
+  (any id: RequestId { @extras.requests.row(id)?.group == group }) or any build: Text {
+    @tally.reports_of(group, build) > 0 and @retired.row(build) is none
+  }
+}
+
 // Whether engineers may still need a dump of this group.
 pub fn State.is_live(self, group: GroupId) -> Bool {
+  claim result == @counts_as_live(group)
+
   if @extras.requests.count_by(it => it.group, group) > 0 { return true }
   for row in @tally.by_build.all().under(group) {
     if not @retired.has(row.key().1) { return true }
@@ -83,11 +92,14 @@ pub State is saved_state.Stored {
     }
 
     // Every new report counts once under its build.
-    tx.guard_rule("each new report counts under one build", builds_add_up(before, after))
-    tx.guard_rule(
+    kept_builds =
+      tx.keeps_rule("each new report counts under one build", builds_add_up(before, after))
+    proved require kept_builds
+    kept_counts = tx.keeps_rule(
       "a count by build never falls, and only a merge moves it",
       build_counts_stand(before.tally, tally),
     )
+    proved require kept_counts
 
     // Stored dumps and outstanding invitations together never exceed the limit.
     tx.guard_rule("the room in use adds up", room_adds_up(before.shelf, shelf))
@@ -143,8 +155,8 @@ pub State is saved_state.Stored {
     kept_sizes = tx.keeps_rule("no dump over the largest size is invited", none_too_large)
     proved require kept_sizes
     none_retired = invitations_avoid_retired_builds(before.shelf, after)
-    kept_builds = tx.keeps_rule("no dump of a retired build is invited", none_retired)
-    proved require kept_builds
+    kept_retired = tx.keeps_rule("no dump of a retired build is invited", none_retired)
+    proved require kept_retired
 
     // No dump is displaced for nothing.
     none_would_fit = displaced_dumps_are_too_large(before.shelf, shelf)
@@ -152,10 +164,11 @@ pub State is saved_state.Stored {
     proved require kept_fitting
 
     // Retiring is the one way to delete many dumps at once.
-    tx.guard_rule(
+    kept_live = tx.keeps_rule(
       "retiring deletes only dumps of retired builds, and never a live group's last",
       cleared_dumps_may_go(before.shelf, after),
     )
+    proved require kept_live
 
     tx.guard_rule(
       "only an engineer requests a dump",

@@ -77,6 +77,8 @@ pub fn Tally.count(
   now: Moment,
 ) -> GroupId {
   claim if succeeds { @reports_in(result) == (old self).reports_in(result) + 1 }
+  claim @reports_of(result, build) == (old self).reports_of(result, build) + 1
+  claim @by_build.differs_only_at(old @by_build, (result, build))
   claim if (old self).adds_up() { @adds_up() }
 
   if not @buckets.has(id) {
@@ -135,6 +137,7 @@ pub fn Tally.merge(edit self, source: GroupId, target: GroupId) {
   require source != target
   claim @has_merged_groups(old self, source, target)
   claim @has_merged_buckets(old self, source, target)
+  claim @has_merged_counts(old self, source, target)
   claim if (old self).adds_up() { @adds_up() }
 
   merged = @groups.get(source) else panic("the group to merge exists")
@@ -175,11 +178,39 @@ pub fn Tally.merge(edit self, source: GroupId, target: GroupId) {
 }
 
 fn Tally.move_build_counts(edit self, source: GroupId, target: GroupId) {
-  for key in @by_build.all().under(source).keys() {
+  require source != target
+  claim @has_merged_counts(old self, source, target)
+
+  keys = @by_build.all().under(source).keys()
+  for done, key in keys {
+    invariant @by_build.sum_change(old @by_build, it => it.reports) == 0
+    invariant every group: GroupId, build: Text {
+      was = (old self).reports_of(group, build)
+      @reports_of(group, build)
+        == if not keys[..done].has((source, build)) {
+          was
+        } else if group == source {
+          0
+        } else if group == target {
+          was + (old self).reports_of(source, build)
+        } else {
+          was
+        }
+    }
+
     moved = @by_build.get(key) else panic("the count was just listed")
     @by_build.remove(key)
     @add_to_build(target, key.1, moved.reports)
   }
+}
+
+pub spec fn Tally.has_merged_counts(self, before: Tally, source: GroupId, target: GroupId) -> Bool {
+  @by_build.sum_change(before.by_build, it => it.reports) == 0
+    and every group: GroupId, build: Text {
+      moved = if group == target { before.reports_of(source, build) } else { 0 }
+      @reports_of(group, build)
+        == if group == source { 0 } else { before.reports_of(group, build) + moved }
+    }
 }
 
 pub spec fn Tally.has_merged_groups(self, before: Tally, source: GroupId, target: GroupId) -> Bool {
