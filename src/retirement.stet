@@ -40,12 +40,11 @@ pub fn candidates(state: State) -> List<DumpId> {
     ids.append(state.shelf.dumps.all_with_key(it => it.build_alone, build).keys())
   }
 
-  ids.sorted_by(
-    id => (
-      state.shelf.dumps.read(id, dump => dump.stored_at) else panic("the dump was just listed"),
-      id[..],
-    )
-  )
+  ids.sorted_by(id => (stored_at(state, id), id[..]))
+}
+
+fn stored_at(state: State, id: DumpId) -> Moment {
+  state.shelf.dumps.read(id, dump => dump.stored_at) else panic("the dump was just listed")
 }
 
 // Whether `other` is in the same group as the dump `id`, and is newer or not of a retired build.
@@ -63,7 +62,8 @@ spec fn may_go(state: State, id: DumpId, dump: Dump) -> Bool {
       or any other: DumpId { is_better(state, other, id, dump) })
 }
 
-// Each dump is either as it was, or gone and not missed among those that are left.
+// Each dump is either as it was, or gone. One that's gone was free to go, judging by those that
+// are left.
 spec fn lost_only_what_may_go(before: State, after: State) -> Bool {
   every id: DumpId {
     if before.shelf.dumps.row(id) is some(dump) and after.shelf.dumps.row(id) is none {

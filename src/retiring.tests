@@ -1,5 +1,5 @@
 import tasks
-import server/scenarios { power_loss, start, wait }
+import server/scenarios { main_host, power_loss, start, wait }
 import ./scenes {
   FullGroup, admin, all_builds, builds_of, crash, dry_run, dump_files, engineer, invited, is_held,
   laptop, merge_groups, put_dump, reason_for, remaining_for, reports_in, request_one_more, restore,
@@ -217,5 +217,23 @@ test "reports that race a retirement are counted, and one that makes its group l
     expect builds_of(a.id) == ["b1 3", "b2 1"]
     invitations = engineer().get("/invitations").int_at("invitations.size")
     expect (old_build, invitations) is ("retired_build", 0) | ("new_model", 1)
+  })
+}
+
+// Each group keeps a dump, so a batch edits rows as well as removing them.
+test "several batches of dumps can be retired while the disk is too full for reports" {
+  set_time_limit(120s)
+  with_limit(6_000, () => {
+    for i in 0..300 {
+      for build in ["old", "new"] {
+        _ = put_dump(invited(crash("{build}{i}", "f{i}", build: build)))
+      }
+    }
+
+    // Reports go on until they've used the room that the journal already has.
+    main_host().edit_disk(disk => disk.free_bytes = 0)
+    var sent = 0
+    while send(crash("{sent}", "f0", build: "new")).status() != 507 { sent += 1 }
+    expect totals(retire("old")) == (300, 3_000, 0) and used_bytes() == 3_000
   })
 }
