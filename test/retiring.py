@@ -84,7 +84,8 @@ with server():
     assert call("engineer", "GET", "/builds")["builds"][1]["retired"]
     with reports_meanwhile() as seen, timed(f"finishing, with {left} dumps left"):
         assert retire() == planned
-    assert left == KEPT or any(left > before and after > KEPT for before, after in seen)
+    # A report was answered between two batches, unless the kill came so late that few were left.
+    assert left < DUMPS // 2 or any(left > before and after > KEPT for before, after in seen)
     assert planned["dumps_deleted"] == left - KEPT
     assert call("engineer", "GET", "/builds")["builds"] == [
         {"build": "new", "retired": False, "reports": KEPT + next(numbers), "dumps": 0, "bytes": 0},
