@@ -2,7 +2,8 @@
 
 An HTTP service that groups laptop crash reports, and asks for a full memory dump only when it would
 add variety to the samples already held. Engineers download dumps, request extras and merge groups,
-and an administrator sets the storage limit and the largest size of a dump.
+and an administrator sets the storage limit and the largest size of a dump, and retires the builds
+that are no longer tested.
 
 ## Running it
 
@@ -76,6 +77,23 @@ A new report gets 201, and a repeat gets 200. The answer has its `group`, `dump_
 When the store is full, dumps are chosen from the groups that have the most, until there is room. Those
 that still fit then stay, and the rest are displaced. NOTES.md has the details.
 
+## Retiring a build
+
+    api $ADMIN /builds/retire --json '{"build": "24A1", "dry_run": true}'
+
+The reply has `dumps_deleted`, `bytes_freed` and `groups_emptied`, the number of groups that lost their
+last dump. A dry run changes nothing. Without it, the build is marked as retired, so that no more of
+its dumps are invited, and the stored dumps of all retired builds are deleted for good. But a *live*
+group that would lose them all keeps its newest. A group is live if it has an open request, or a report
+counted under a build that isn't retired. If the call is cut short, repeat it.
+
+**Before a first retirement,** note that reports from before there were counts by build count under no
+build. They're still in their groups' totals, but they make no group live. So a crash that still happens
+on a current build, but hasn't been reported since the upgrade, loses even its last dump if that's of a
+retired build. Let the laptops report on the current builds for a while first, or make a request for
+each group that you want to keep a dump of, and look at `groups_emptied` in a dry run. Back up before
+the upgrade too, since the older release can't open the data once a new report has been counted.
+
 ## What's proved, and what isn't
 
 The proofs take the store's word for how its tables work. Those marked † rest on a total that's right
@@ -85,15 +103,18 @@ These are proved of every route and job, including any that's added later:
 
 - No report is forgotten. A signature's count rises by one with each of its reports, and a group's
   count is the sum over its signatures, also after a merge.†
+- The counts by build rise, in all, by one with each new report. None ever falls, and one only moves
+  in a merge, to the same build of the group that's joined.
 - The total size of the dumps and invitations never passes the limit.† That the files on the disk keep
   to it, including uploads that are still arriving, is only tested.
 - No group's last dump is removed, and no dump that would fit in the room left free. The only
-  exception is the one dump that a `DELETE` removes.
+  exceptions are the one dump that a `DELETE` removes, and retiring.
+- Retiring deletes only dumps of retired builds, and never a live group's last.
 - A dump is only stored by its invited laptop, in time and at the size that was reported. After that
   its file and details never change, except that it follows its group in a merge.
 - An invitation stands until it's used, lapses, or is withdrawn by its own laptop or the administrator,
   and likewise changes only in a merge. A change that withdraws one touches no stored dump.
-- No invitation goes out for a dump that's empty, or over the largest size.
+- No invitation goes out for a dump that's empty, over the largest size or of a retired build.
 - A dump is invited only if its group lacks its model or its build, or it matches the group, model and
   build of an open request.
 - A request never brings more dumps than it asked for. An invitation for it only goes out while it
@@ -105,10 +126,12 @@ These are proved of the functions that do the work. That the routes pass them wh
 answer with what they return, is only tested. So is that lapsed invitations are withdrawn first, since
 these functions count one until it has been.
 
-- A report with a new id adds exactly one to its group's count, whatever is decided about its dump.
-  A repeat changes nothing. Telling a repeat from another crash with the same id is only tested.
-- A new report gets `no_dump` if its size is 0, and `too_large` if that's over the largest size, with
-  no search for room and no change to a dump, an invitation or a request.
+- A report with a new id adds exactly one to its group's count, and to that group's count of its
+  build, whatever is decided about its dump. A repeat changes nothing. Telling a repeat from another
+  crash with the same id is only tested.
+- A new report gets `no_dump` if its size is 0, `too_large` if that's over the largest size, and
+  otherwise `retired_build` if its build is retired, with no search for room and no change to a dump,
+  an invitation or a request.
 - Any other dump that adds variety, or that a request still needs, is always invited if there's free
   room. One that does neither is declined as `nothing_new`.
 - A report displaces nothing if it's declined, or if there's free room for its dump, and nor does a
@@ -125,10 +148,16 @@ these functions count one until it has been.
   administrator. It frees exactly that invitation's room, and changes no other invitation, and no
   dump, count or request.
 - A merge moves all of a group's signatures, dumps, invitations and requests to the target, otherwise
-  unchanged, and adds its count to the target's. Other groups' stay as they were.
+  unchanged, and adds its count and its counts by build to the target's. Other groups' stay as they
+  were.
+- Retiring considers every stored dump of a retired build. Each batch deletes all of its dumps but
+  those that live groups keep, which is the newest where a group has only dumps of retired builds. It counts
+  the dumps and bytes that it deleted, and changes no count, invitation or request. Adding up the
+  batches, `groups_emptied` and the dry run are only tested.
 
 These are checked on every change, which isn't saved if one fails: only the administrator sets the
-limit or the largest size or deletes a dump, and only an engineer or the administrator adds a request.
+limit or the largest size, deletes a dump, or retires or restores a build, and only an engineer or the
+administrator adds a request.
 
 The rest is only tested: which reports share a group, the order in which spare dumps are chosen and
 then allowed to stay, that the oldest request is served first, that an invitation lasts six hours,
@@ -138,3 +167,5 @@ laptop or a stranger depends on those bytes. The tests compare generated steps w
 which works out each decision and each displaced dump for itself. They also break each stored rule on
 purpose, race callers against each other, and simulate crashes and disk faults. test/large.py runs the
 built server with the largest reports, a large dump and a withdrawal during an upload.
+test/retiring.py retires 20,000 dumps while reports arrive, with a kill partway through, and
+test/old_data.py opens data that was saved before there were counts by build.
