@@ -2,16 +2,19 @@
 
 ## Open questions about the spec
 
-- In `GET /groups?build=`, are "ties ordered as in the whole list" the tied groups in the order that
-  the whole list has them? It's taken so: the most reports of all builds first, and then the greatest
-  id. The other reading would go by the id alone.
+- What should a correction get if its larger size doesn't fit in the free room? It may neither pass
+  the limit (rule 2) nor displace a dump (rule 12), so it gets 409 `no_room`. In a full store, a dump
+  that packs larger than its estimate may then never be uploaded, even if it's its group's first.
+- May a correction raise an invitation past the largest size? It's taken not to (rule 9), and gets 409
+  `too_large`, or a small estimate would get any dump past that bound.
 
 ## Rules that must always hold
 
 1. Every distinct report is counted once, even if its dump is empty, too large or not wanted, however
    often it's sent and however groups are merged. Every new one also counts once under its build.
 2. Stored dumps and outstanding invitations together never exceed the limit, and an upload takes no
-   more of the disk than its invitation reserves, and none once that has lapsed or been withdrawn.
+   more of the disk than its invitation reserves, even after a correction, and none once that has
+   lapsed or been withdrawn.
 3. A group's only dump is never displaced, whether for another group's second or for anything else.
 4. A dump is only asked for if it adds variety to its group, or an engineer requested it.
 5. No dump is displaced for nothing. After a report or a new limit, every dump that it displaced is
@@ -20,16 +23,19 @@
    invited laptop sent. Only the administrator can set the limit or the largest size, delete a dump,
    or retire or restore a build. A deletion, by its id or by retiring, excuses no other dump from
    rules 3 and 5.
-7. A stored dump or an invitation is never rewritten. A merge moves all that a group has to the group
-   that it joins, and changes nothing else about it.
+7. A stored dump or an invitation is never rewritten, except that the invited laptop, and nobody else,
+   can correct an open invitation's size. A merge moves all that a group has to the group that it
+   joins, and changes nothing else about it.
 8. A request brings only dumps that match it, and no more than it asked for.
 9. No invitation goes out for a dump that's empty, over the largest size or of a retired build, and
-   nothing is displaced for it.
+   nothing is displaced for it. Nor is an invitation raised to a size over the largest.
 10. Only its own laptop or the administrator can end an invitation early, and doing so never removes
     a stored dump or a count.
 11. Retiring deletes only dumps of retired builds, never a live group's last dump, and never a count
     or an invitation. A group is live if it has an open request, or a report counted under a build
     that isn't retired.
+12. A correction never changes or removes a stored dump, a count, a request or another invitation. One
+    that's refused changes nothing.
 
 ## Other rules
 
@@ -53,7 +59,8 @@ Reports and groups:
 
 Sizes:
 
-- The limit is in bytes. A report gives its dump's size, and an invitation reserves exactly that much.
+- The limit is in bytes. A report gives its dump's size, and an invitation reserves exactly that much,
+  until it's corrected.
 - A size is believed, up to the largest size. So a wrong one below that can still displace spare dumps
   for good, and hold their room until its invitation lapses or is withdrawn.
 - The largest size runs from 1 to 1125899906842624 bytes, and starts at that bound, also in data
@@ -105,6 +112,7 @@ Builds:
 - Reports from before there were counts by build count under no build, even if they're repeated.
 - `GET /builds` lists a build while it has a counted report, a dump or an open invitation, or is
   retired. It and a group's builds are in byte order of the name.
+- In `GET /groups?build=`, a tie goes to the most reports of all builds, and then to the greatest id.
 - In `GET /groups?build=`, a name that no report could have, even an empty one, gives an empty list.
 
 Retiring:
@@ -138,12 +146,28 @@ Invitations:
 - Withdrawing someone else's, or an id that has no open invitation, gets 404 and changes nothing.
   Of an upload and a withdrawal that race, exactly one succeeds.
 
+Corrections:
+
+- An invitation may be corrected any number of times while it's open, even if its build is retired.
+- Room that a correction gives up is free at once, but dumps displaced for the estimate don't come back.
+- A correction to the same size or a smaller one is accepted, even if that's over a largest size that
+  has since been lowered.
+- A larger size gets 409 `too_large` if it's over the largest size, and otherwise 409 `no_room` if the
+  increase doesn't fit in the free room. Lapsed invitations count for nothing there.
+- The report stays as it was sent, so a repeat of it has to give the original size.
+- A size that's missing, null, under 1 or past the bound gets 400, and so does any other field. That
+  comes before the 404 for someone else's invitation, or for an id that has no open one.
+
 Uploads:
 
 - A dump has one upload at a time. Another waits until that one ends, or has been silent for a
   minute, and then either takes over or gets 409 `already_uploaded`.
 - An upload that's still arriving or waiting when its invitation lapses or is withdrawn is cut off,
   with 404 `invitation_closed`, and its file is deleted.
+- An upload may send as much as its invitation reserves when its turn comes, and has to match the size
+  that the invitation has when it ends.
+- An upload that's arriving is cut off with 413, and its file is deleted, if the size is corrected to
+  less than its `content-length`, or without one, to less than it was when its turn came.
 
 Extras:
 
