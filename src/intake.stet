@@ -1,4 +1,4 @@
-// What happens to a report, a dump or a withdrawal when it arrives.
+// What happens to a report, a dump, a withdrawal or a correction when it arrives.
 import error
 import server/attachments
 import server/saved_state { Tx }
@@ -7,7 +7,7 @@ import ./displacement {
   Pressure, can_fall_short, is_fair, none_gone_fits, pressure_for, shrink, utmost,
 }
 import ./extras { RequestId }
-import ./report { Fingerprint, Report }
+import ./report { DumpSize, Fingerprint, Report }
 import ./signature { GenericCalls, Signature, SignatureId, signature_of }
 import ./shelf { DumpId, Invitation, Sample, Shelf, counts_are_of_rows }
 import ./state { Decision, Receipt, Refusal, State }
@@ -248,7 +248,7 @@ pub fn open_invitation(shelf: Shelf, id: Str, laptop: Str, now: Moment) -> Invit
 
 // Stores the dump of an open invitation.
 pub fn store_dump(edit state: State, tx: Tx, id: DumpId, take file: attachments.File) {
-  // The laptop can't be refused if it was invited, is in time and sends the size that it reported.
+  // The laptop can't be refused if it was invited, is in time and sends the size that's reserved.
   claim if (old state).shelf.invitations.row(id) is some(due)
       and (old state).shelf.dumps.row(id) is none
       and due.sample.laptop == tx.user_id
@@ -261,7 +261,7 @@ pub fn store_dump(edit state: State, tx: Tx, id: DumpId, take file: attachments.
 
   request = open_invitation(state.shelf, id, tx.user_id, tx.now).sample.request
   if not state.shelf.store(id, file, tx.now) {
-    fail error.bad_request("The dump isn't the size that was reported.", code: "wrong_size")
+    fail error.bad_request("The dump isn't the size that's reserved for it.", code: "wrong_size")
   }
 
   if request is some(request_id) { state.extras.count_upload(request_id) }
@@ -292,4 +292,27 @@ pub fn withdraw_invitation(edit state: State, tx: Tx, id: DumpId) {
   } else {
     fail error.not_found()
   }
+}
+
+// Sets the size of the caller's open invitation, and returns the invitation. It only grows into
+// free room, since a correction displaces nothing.
+pub fn correct_size(edit state: State, tx: Tx, id: DumpId, bytes: DumpSize) -> Invitation {
+  invitation = error.found(state.shelf.invitations.get(id))
+  if invitation.sample.laptop != tx.user_id or not invitation.is_open(tx.now) {
+    fail error.not_found()
+  }
+
+  growth = bytes - invitation.sample.bytes
+  if growth > 0 {
+    if bytes > state.shelf.largest_dump {
+      fail error.conflict("That's over the largest size of a dump.", code: "too_large")
+    }
+
+    if state.shelf.used + growth > state.shelf.limit {
+      fail error.conflict("There's too little free room for that size.", code: "no_room")
+    }
+  }
+
+  state.shelf.resize(id, bytes)
+  state.shelf.invitations.get(id) else panic("the invitation was just resized")
 }

@@ -24,7 +24,7 @@ fn set_up_team(name: Str) -> Customer {
     refused: [
       (laptop(), "GET /*"),
       (laptop(), "DELETE /* except /invitations/:id"),
-      (laptop(), "POST PUT /* except /reports /dumps/:id"),
+      (laptop(), "POST PUT /* except /reports /dumps/:id /invitations/:id/size"),
       (engineer(), "PUT /storage"),
       (engineer(), "DELETE /dumps/:id"),
       (engineer(), "POST /builds/*"),

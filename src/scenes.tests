@@ -112,6 +112,13 @@ pub fn withdraw(by: TestClient, path: Str) -> Reply {
   by.delete(path.replace("/dumps/", "/invitations/"))
 }
 
+// Where to correct the size of the dump at this path.
+pub fn size_path(path: Str) -> Text { "{path.replace("/dumps/", "/invitations/")}/size" }
+
+pub fn correct(path: Str, bytes: Int) -> Reply {
+  laptop().put(size_path(path), json.object().put("dump_bytes", bytes).finish())
+}
+
 // The path of each dump on a page of GET /invitations.
 pub fn paths_in(page: Reply) -> List<Text> {
   List.filled_by(page.int_at("invitations.size"), at => {

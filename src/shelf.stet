@@ -91,8 +91,9 @@ pub HoldingIndexes is store.Indexes<GroupId, Holding> {
 }
 
 // `used` is the size of all the dumps and invitations. The limit is 0 until it's been set.
-// `largest_dump` only bounds new invitations, so a dump that's held may be larger. `deletions`,
-// `last_deleted` and `cleared` let the rules tell a dump that's deleted from one that's displaced.
+// `largest_dump` only bounds invitations as they go out or grow, so a dump that's held may be
+// larger. `deletions`, `last_deleted` and `cleared` let the rules tell a dump that's deleted from
+// one that's displaced.
 pub type Shelf {
   pub limit: ByteCount = 0,
   pub largest_dump: DumpSize = max_bytes,
@@ -209,6 +210,14 @@ pub fn Shelf.invite(edit self, id: DumpId, take invitation: Invitation) {
 
   @used += invitation.sample.bytes
   @invitations.insert(id, invitation)
+}
+
+// Changes the room that an invitation reserves.
+pub fn Shelf.resize(edit self, id: DumpId, bytes: DumpSize) {
+  var invitation = @invitations.get(id) else panic("the invitation is outstanding")
+  @used += bytes - invitation.sample.bytes
+  invitation.sample.bytes = bytes
+  @invitations.put(id, invitation)
 }
 
 // Puts a dump in the room that its invitation reserved. Returns false, and changes nothing, if it's

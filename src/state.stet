@@ -127,13 +127,18 @@ pub State is saved_state.Stored {
     // Only its laptop or the administrator ends an invitation early, and that costs no dump.
     is_administrator = tx.role >= administrator_role
     kept_invitations = tx.keeps_rule(
-      "an invitation stands until it's used, lapses or is withdrawn, and only a merge changes it",
+      "an invitation stands until it's used, lapses or is withdrawn, but for a merge or a correction",
       invitations_stand(before.shelf, after, tx.user_id, is_administrator, tx.now),
     )
     proved require kept_invitations
     all_stay = withdrawals_spare_dumps(before.shelf, shelf)
     kept_stored = tx.keeps_rule("withdrawing an invitation touches no dump", all_stay)
     proved require kept_stored
+
+    // A correction changes one invitation's size, and nothing else.
+    kept_others =
+      tx.keeps_rule("a correction touches nothing else", corrections_stand_alone(before, after))
+    proved require kept_others
 
     // A dump is only asked for if it adds variety, or an engineer requested it.
     kept_wanted = tx.keeps_rule(
@@ -150,7 +155,8 @@ pub State is saved_state.Stored {
     )
     proved require kept_requests
 
-    // No invitation goes out for a dump that's too large, or of a retired build.
+    // No invitation goes out or grows for a dump that's too large. None goes out for a retired
+    // build.
     none_too_large = invitations_are_small_enough(before.shelf, shelf)
     kept_sizes = tx.keeps_rule("no dump over the largest size is invited", none_too_large)
     proved require kept_sizes
@@ -308,7 +314,13 @@ fn invitations_stand(
       return after.shelf.dumps.has(id) or may_withdraw
     }
 
-    group = invitation.sample.group
+    (group, bytes) = (invitation.sample.group, invitation.sample.bytes)
+    if bytes != was.sample.bytes {
+      return invitation == Invitation { ..was, sample: Sample { ..was.sample, bytes } }
+        and caller == was.sample.laptop
+        and now < was.expires_at
+    }
+
     invitation == Invitation { ..was, sample: Sample { ..was.sample, group } }
       and may_move(after.tally, was.sample.group, group)
   })
@@ -320,6 +332,21 @@ fn withdrawals_spare_dumps(before: Shelf, after: Shelf) -> Bool {
   })
 
   none_withdrawn or after.dumps.all_old_rows(before.dumps, _ => false)
+}
+
+fn corrections_stand_alone(before: State, after: State) -> Bool {
+  (invitations, invitations_before) = (after.shelf.invitations, before.shelf.invitations)
+  invitations.all_changes(invitations_before, (id, old_invitation, new_invitation) => {
+    was = old_invitation else return true
+    invitation = new_invitation else return true
+    if invitation.sample.bytes == was.sample.bytes { return true }
+    invitations.all_changes(invitations_before, (other_id, _, _) => other_id == id)
+      and after.shelf.dumps.all_changes(before.shelf.dumps, (_, _, _) => false)
+      and after.extras.requests.all_changes(before.extras.requests, (_, _, _) => false)
+      and after.tally.groups.all_changes(before.tally.groups, (_, _, _) => false)
+      and after.tally.buckets.all_changes(before.tally.buckets, (_, _, _) => false)
+      and after.tally.by_build.all_changes(before.tally.by_build, (_, _, _) => false)
+  })
 }
 
 fn invitations_are_wanted(before: State, after: State) -> Bool {
@@ -342,8 +369,8 @@ fn invitations_are_wanted(before: State, after: State) -> Bool {
 
 fn invitations_are_small_enough(before: Shelf, after: Shelf) -> Bool {
   after.invitations.all_changes(before.invitations, (_, was, new_invitation) => {
-    invitation = new_invitation else return true
-    was is not none or invitation.sample.bytes <= after.largest_dump
+    bytes = new_invitation?.sample.bytes else return true
+    bytes <= after.largest_dump or (was is some(earlier) and bytes <= earlier.sample.bytes)
   })
 }
 

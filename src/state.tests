@@ -283,6 +283,64 @@ test "an invitation can't be rewritten, even by its laptop" {
     .contains("an invitation stands")
 }
 
+// The invitation "3" has room to grow, beside another invitation and a request.
+fn correctable() -> Change {
+  var change = requested(["4"])
+  invite(edit change.before, "3")
+  change
+}
+
+test "only its laptop corrects an invitation, while it's open, and only its size changes" {
+  expect correctable().rule_broken_by(state => state.shelf.resize("3", 2)) == ""
+  for change in [
+    Change { ..correctable(), by: "lap2" },
+    Change { ..correctable(), by: "ada", role: administrator_role },
+    Change { ..correctable(), now: epoch + 1h },
+  ] {
+    expect change.rule_broken_by(state => state.shelf.resize("3", 2)).contains("invitation stands")
+  }
+
+  expect correctable()
+    .rule_broken_by(state => {
+      state.shelf.resize("3", 2)
+      _ = state.shelf.invitations.update("3", invitation => match each(0..3) {
+        0 => invitation.expires_at = epoch + 2h
+        1 => invitation.need = :first_dump
+        else => invitation.sample.request = "r"
+      })
+    })
+    .contains("invitation stands")
+}
+
+test "a correction can't touch a dump, a count, a request or another invitation" {
+  expect Change { ..correctable(), role: administrator_role }
+    .rule_broken_by(state => {
+      state.shelf.resize("3", 2)
+      match each(0..5) {
+        0 => state.shelf.delete("1")
+        1 => state.extras.requests.remove("r")
+        2 => state.shelf.withdraw("4")
+        3 => state.shelf.resize("4", 2)
+        else => {
+          count(edit state)
+          state.receipts.insert(("lap1", "2"), receipt())
+        }
+      }
+    })
+    .contains("touches nothing else")
+}
+
+test "an invitation can't grow past the limit or the largest size, but can always shrink" {
+  var change = correctable()
+  expect change.rule_broken_by(state => state.shelf.resize("3", 7)).contains("never exceeded")
+  change.before.shelf.largest_dump = 2
+  expect change.rule_broken_by(state => state.shelf.resize("3", 2)) == ""
+  expect change.rule_broken_by(state => state.shelf.resize("3", 3)).contains("largest size")
+  change.before.shelf.resize("3", 4)
+  expect change.rule_broken_by(state => state.shelf.resize("3", 3)) == ""
+  expect change.rule_broken_by(state => state.shelf.resize("3", 5)).contains("largest size")
+}
+
 test "not even the administrator can remove a dump along with an invitation" {
   expect Change { before: one_invited(), role: administrator_role }
     .rule_broken_by(state => {

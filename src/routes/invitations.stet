@@ -1,16 +1,19 @@
-// The routes by which invitations are listed, and taken back before they lapse.
+// The routes by which invitations are listed, corrected, and taken back before they lapse.
 import json { Json }
 import tasks
 import server/http { Request, Response, SignedIn }
 import server/verbs { Verbs }
 import ../access { Engineer }
-import ../intake { withdraw_invitation }
+import ../intake { correct_size, withdraw_invitation }
+import ../lapsing
+import ../report { DumpSize }
 import ../shelf { DumpId, Invitation }
 import ../state { database }
 import ./paging { WantedPage }
 
 pub fn add_routes(edit router: http.Router<Text>) {
   router.read("GET /invitations", list)
+  router.write("PUT /invitations/:id/size", correct)
   router.write("DELETE /invitations/:id", delete)
 }
 
@@ -52,6 +55,15 @@ fn list(_: Engineer, request: Request, wanted: WantedPage) -> Invitations {
 // Wakes an invitation's uploads. With `database.watch`, every upload would wake whenever the room
 // in use changed, and a thousand of them would slow down reports.
 const withdrawals = tasks.Notify.new()
+
+data Correction is Json { dump_bytes: DumpSize }
+
+fn correct(laptop: SignedIn<Text>, request: Request, id: Str, correction: Correction) -> Response {
+  lapsing.catch_up()
+  database.write(request, laptop, (state, tx) => {
+    http.json_of(200, view(id, correct_size(edit state, tx, id, correction.dump_bytes)))
+  })
+}
 
 fn delete(caller: SignedIn<Text>, request: Request, id: Str) -> Response {
   response = database.write(request, caller, (state, tx) => {

@@ -1,0 +1,167 @@
+// What a laptop's correction of its dump's size does, and when it's refused.
+import json
+import server/scenarios { Reply, move_clock, power_loss, start }
+import ./report { Report }
+import ./scenes {
+  admin, all_builds, client, correct, crash, engineer, invited, laptop, paths_in, put_dump,
+  reason_for, remaining_for, reports_in, request_one_more, retire, send, set_largest, size_path,
+  sized, used_bytes, with_full_group, with_limit, withdraw,
+}
+
+with scenarios
+
+fn estimate() -> Report { sized(crash("estimate", "a", "air", "b1"), 40) }
+
+// Runs a scene on a limit of 100, with an invitation for 40. It's given the dump's path.
+fn with_estimate(scene: fn(Str)) { with_limit(100, () => scene(invited(estimate()))) }
+
+fn put_bytes(path: Str, bytes: Int) -> Reply { put_dump(path, "x".repeat(bytes)) }
+
+fn is_refused(reply: Reply, status: Int, code: Str) -> Bool {
+  reply.status() == status and reply.text_at("error") == code
+}
+
+test "a corrected invitation changes only in size, and takes a dump of just that size" {
+  with_estimate(path => {
+    listed = engineer().get("/invitations").json_at("invitations.0")
+    reply = correct(path, 25)
+    expect reply.status() == 200 and reply.int_at("bytes") == 25 and used_bytes() == 25
+    expect reply.body == listed.replace(`"bytes":40`, `"bytes":25`)
+    expect engineer().get("/invitations").json_at("invitations") == "[{reply.body}]"
+
+    expect put_bytes(path, 40).status() == 413
+    expect is_refused(put_bytes(path, 24), 400, "wrong_size")
+    expect put_bytes(path, 25).status() == 204 and engineer().get(path).body == "x".repeat(25)
+    expect all_builds() == ["b1 1 1 25"]
+  })
+}
+
+test "a size can be corrected again and again, and the last correction is saved" {
+  with_estimate(path => {
+    for bytes in [30, 30, 45] {
+      expect correct(path, bytes).status() == 200 and used_bytes() == bytes
+    }
+
+    power_loss()
+    start([])
+    expect put_bytes(path, 45).status() == 204 and used_bytes() == 45
+  })
+}
+
+test "room that a correction gives up is free at once" {
+  with_estimate(path => {
+    expect correct(path, 10).status() == 200
+    other = client("lap2").post("/reports", json.encode(sized(crash("90", "b"), 90)))
+    expect other.text_at("reason") == "first_dump" and used_bytes() == 100
+    expect is_refused(correct(path, 40), 409, "no_room")
+  })
+}
+
+test "a repeat of the report still has to give the original size" {
+  with_estimate(path => {
+    expect correct(path, 25).status() == 200
+    repeat = send(estimate())
+    expect repeat.status() == 200 and repeat.text_at("reason") == "first_dump"
+    expect "/dumps/{repeat.text_at("dump_id")}" == path
+    expect is_refused(send(sized(estimate(), 25)), 409, "id_reused")
+    expect reports_in(repeat.text_at("group")) == 1 and used_bytes() == 25
+  })
+}
+
+test "nobody else can correct an invitation, and its laptop has to send just a valid size" {
+  with_estimate(path => {
+    unknown = correct("/dumps/unknown", 25)
+    expect unknown.status() == 404
+    for other in [client("lap2"), engineer(), admin()] {
+      reply = other.put(size_path(path), `{"dump_bytes":25}`)
+      expect reply.status() == 404 and reply.body == unknown.body
+    }
+
+    for bytes in [0, -1, 1125899906842625] { expect correct(path, bytes).status() == 400 }
+    for bad in [`{"dump_bytes":null}`, `{}`, `{"dump_bytes":25,"model":"pro"}`] {
+      expect laptop().put(size_path(path), bad).status() == 400
+    }
+
+    expect used_bytes() == 40
+  })
+}
+
+test "a dump that has been uploaded can't be corrected" {
+  with_estimate(path => {
+    expect put_bytes(path, 40).status() == 204
+    expect correct(path, 25).status() == 404 and used_bytes() == 40
+  })
+}
+
+test "an invitation that was withdrawn or has lapsed can't be corrected" {
+  is_withdrawn = each(true, false)
+  with_estimate(path => {
+    if is_withdrawn { expect withdraw(laptop(), path).status() == 204 } else { move_clock(6h) }
+    expect correct(path, 25).status() == 404 and used_bytes() == 0
+    expect paths_in(engineer().get("/invitations")).is_empty()
+  })
+}
+
+test "a corrected invitation still answers its request" {
+  with_estimate(first => {
+    expect put_bytes(first, 40).status() == 204
+    a = send(estimate()).text_at("group")
+    request_one_more(a)
+    again = Report { ..estimate(), id: "again", dump_bytes: 30 }
+    expect reason_for(again) == "requested"
+    path = invited(again)
+    expect correct(path, 20).status() == 200 and remaining_for(a) == 1
+
+    expect put_bytes(path, 20).status() == 204
+    listed = engineer().get("/groups/{a}/dumps")
+    expect listed.int_at("dumps.0.bytes") == 20 and listed.json_at("dumps.0.is_extra") == "true"
+    expect engineer().get("/groups/{a}/requests").int_at("requests.size") == 0
+    expect reports_in(a) == 2 and used_bytes() == 60
+  })
+}
+
+test "a correction grows only into free room, even if there are dumps to spare" {
+  with_full_group(a => {
+    path = invited(sized(crash("15", "b"), 15))
+    expect a.held() == a.dumps[2..] and used_bytes() == 95
+    for bytes in [21, 1125899906842624] {
+      expect is_refused(correct(path, bytes), 409, "no_room") and used_bytes() == 95
+    }
+
+    expect correct(path, 20).status() == 200 and used_bytes() == 100
+    expect put_bytes(path, 20).status() == 204 and a.held() == a.dumps[2..]
+  })
+}
+
+test "a lapsed invitation doesn't stand in the way of a correction" {
+  with_estimate(_ => {
+    move_clock(1h)
+    path = invited(crash("later", "b"))
+    expect is_refused(correct(path, 100), 409, "no_room")
+    move_clock(5h)
+    expect correct(path, 100).status() == 200 and used_bytes() == 100
+  })
+}
+
+test "the largest size holds back only a correction that grows" {
+  with_estimate(path => {
+    _ = set_largest(50)
+    for bytes in [51, 101] {
+      expect is_refused(correct(path, bytes), 409, "too_large") and used_bytes() == 40
+    }
+
+    expect correct(path, 50).status() == 200
+    _ = set_largest(20)
+    for bytes in [50, 30] { expect correct(path, bytes).status() == 200 }
+    expect is_refused(correct(path, 31), 409, "too_large")
+    expect put_bytes(path, 30).status() == 204
+  })
+}
+
+test "an invitation can still be corrected once its build is retired" {
+  with_estimate(path => {
+    expect retire("b1").status() == 200
+    for bytes in [25, 45] { expect correct(path, bytes).status() == 200 }
+    expect put_bytes(path, 45).status() == 204
+  })
+}
