@@ -1,11 +1,12 @@
 // What a laptop's correction of its dump's size does, and when it's refused.
 import json
-import server/scenarios { Reply, move_clock, power_loss, start }
+import tasks
+import server/scenarios { Reply, connect_to, move_clock, power_loss, start, wait, write_bytes }
 import ./report { Report }
 import ./scenes {
-  admin, all_builds, client, correct, crash, engineer, invited, laptop, paths_in, put_dump,
-  reason_for, remaining_for, reports_in, request_one_more, retire, send, set_largest, size_path,
-  sized, used_bytes, with_full_group, with_limit, withdraw,
+  admin, all_builds, client, correct, crash, dump_files, engineer, invited, laptop, paths_in,
+  put_dump, put_slowly, reason_for, remaining_for, reports_in, request_one_more, retire, send,
+  set_largest, size_path, sized, used_bytes, with_full_group, with_limit, withdraw,
 }
 
 with scenarios
@@ -163,5 +164,118 @@ test "an invitation can still be corrected once its build is retired" {
     expect retire("b1").status() == 200
     for bytes in [25, 45] { expect correct(path, bytes).status() == 200 }
     expect put_bytes(path, 45).status() == 204
+  })
+}
+
+// Begins an upload on a connection that stays open. `framing` is the header that says where its
+// body ends.
+fn begin_upload(path: Str, framing: Str, first_part: Str) {
+  connect_to("slow", scenarios.port)
+  head = "PUT {path} HTTP/1.1\r\nhost: localhost\r\nauthorization: Bearer [REDACTED]"
+  expect send_more("{head}\r\n{framing}\r\n\r\n{first_part}").end is :gave_up
+  expect dump_files() == 1
+}
+
+fn send_more(text: Str) -> Reply { write_bytes("slow", text, 100ms) }
+
+test "an upload that may no longer fit is cut off at once, and can be sent again" {
+  (framing, chunk_head) = each(("content-length: 40", ""), ("transfer-encoding: chunked", "28\r\n"))
+  with_estimate(path => {
+    begin_upload(path, framing, chunk_head + "x".repeat(30))
+    expect correct(path, 25).status() == 200
+    reply = send_more("")
+    expect reply.body.starts_with("HTTP/1.1 413") and dump_files() == 0 and used_bytes() == 25
+    expect reply.contains(put_bytes(path, 40).json_at("error"))
+    expect put_bytes(path, 25).status() == 204
+  })
+}
+
+test "an upload goes on through corrections that it fits, and those that are refused" {
+  with_estimate(path => {
+    begin_upload(path, "content-length: 25", "x".repeat(20))
+    for bytes in [40, 45, 25, 25] { expect correct(path, bytes).status() == 200 }
+    expect correct(path, 101).status() == 409
+    expect admin().put(size_path(path), `{"dump_bytes":1}`).status() == 404
+    wait(5s)
+    expect send_more("x".repeat(5)).body.starts_with("HTTP/1.1 204")
+    expect engineer().get(path).body == "x".repeat(25)
+  })
+}
+
+test "an upload has to match the size that its invitation has when it ends" {
+  with_estimate(path => {
+    begin_upload(path, "content-length: 40", "x".repeat(30))
+    expect correct(path, 45).status() == 200
+    expect send_more("x".repeat(10)).contains("wrong_size")
+    expect put_bytes(path, 45).status() == 204
+  })
+}
+
+test "an upload that has waited goes by the size when its turn comes" {
+  (sent, corrected, status) = each((45, 45, 204), (40, 25, 413))
+  with_estimate(path => {
+    (first, second, _) = tasks.all(
+      () => put_slowly(path, 30s),
+      () => {
+        wait(10s)
+        put_bytes(path, sent)
+      },
+      () => {
+        wait(20s)
+        expect correct(path, corrected).status() == 200
+      },
+    )
+
+    expect is_refused(first, 400, "wrong_size") and second.status() == status
+  })
+}
+
+test "an upload that has waited for another under the same key gets that one's reply" {
+  with_estimate(path => {
+    sender = laptop().with_header("idempotency-key", "upload-0123456789").with_slow_body(10s)
+    expect tasks.map_index(2, _ => sender.put(path, "x".repeat(40), :text).status()) == [204, 204]
+  })
+}
+
+type Lag = Int where 0 <= it <= 12
+
+test "of an upload and a correction to another size at once, exactly one succeeds" (
+  lag: Lag,
+  is_larger: Bool,
+) {
+  bytes = if is_larger { 45 } else { 25 }
+  with_estimate(path => {
+    (upload, correction) = simulate(
+      only: [],
+      () => tasks.all(
+        () => put_bytes(path, 40),
+        () => {
+          wait(1ms * lag)
+          correct(path, bytes)
+        },
+      ),
+    )
+    if correction.status() == 200 {
+      expect upload.status() == 413 or is_refused(upload, 400, "wrong_size")
+      expect used_bytes() == bytes and put_bytes(path, bytes).status() == 204
+    } else {
+      expect correction.status() == 404 and upload.status() == 204
+      expect engineer().get(path).body == "x".repeat(40) and used_bytes() == 40
+    }
+  })
+}
+
+test "whatever fails, an upload doesn't go on once it no longer fits" {
+  with_estimate(path => {
+    ((_, ended), (is_corrected, settled)) = tasks.all(
+      () => (put_slowly(path, 5m), Clock.now()),
+      () => {
+        wait(1s)
+        _ = simulate(() => correct(path, 5))
+        (used_bytes() == 5, Clock.now())
+      },
+    )
+
+    expect not is_corrected or ended < settled + 2s
   })
 }

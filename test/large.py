@@ -92,8 +92,17 @@ def one_dump_many_times():
     set_limit(0)
 
 
-def withdrawn_uploads():
-    """Withdraws an invitation while one upload of it runs at full speed, and others wait."""
+def withdraw(id):
+    with request("admin", "DELETE", f"/invitations/{id}") as reply:
+        assert reply.status == 204
+
+
+def correct(id, size):
+    assert call("laptop", "PUT", f"/invitations/{id}/size", {"dump_bytes": size})["bytes"] == size
+
+
+def cut_off_uploads(name, cut_off, refusal):
+    """Changes an invitation while one upload of it runs at full speed, and others wait. Returns its id."""
     copies = 8
     size = 2 * DUMP_MIB * MIB
     head = lambda id: (
@@ -115,15 +124,27 @@ def withdrawn_uploads():
             return reply.status, json.loads(reply.read())["error"]
 
     set_limit(size)
-    id, sent = report("withdrawn", ["withdrawn"], size)["dump_id"], []
+    id, sent = report(name, [name], size)["dump_id"], []
     with ThreadPoolExecutor(copies) as pool:
         replies = pool.map(send, [id] * copies)
         wait_for(lambda: dump_files() == 1 and len(sent) > DUMP_MIB)
-        with timed("cutting off its uploads"):
-            with request("admin", "DELETE", f"/invitations/{id}") as reply:
-                assert reply.status == 204
-            assert list(replies) == [(404, "invitation_closed")] * copies
+        with timed(f"cutting off its uploads ({name})"):
+            cut_off(id)
+            assert list(replies) == [refusal] * copies
     wait_for(lambda: dump_files() == 0)
+    return id
+
+
+def withdrawn_uploads():
+    cut_off_uploads("withdrawn", withdraw, (404, "invitation_closed"))
+    set_limit(0)
+
+
+def corrected_uploads():
+    id = cut_off_uploads("corrected", lambda id: correct(id, 1), (413, "too_large"))
+    set_limit(MAX_BYTES)
+    correct(id, MAX_BYTES)
+    withdraw(id)
     set_limit(0)
 
 
@@ -148,6 +169,7 @@ with server():
     longest_reports()
     one_dump_many_times()
     withdrawn_uploads()
+    corrected_uploads()
     crowded_groups()
     dump_id, sent = large_dump()
 

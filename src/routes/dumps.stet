@@ -10,13 +10,13 @@ import server/verbs { Verbs }
 import ../access { Administrator, Engineer, engineer_role }
 import ../intake { invitation_lifetime, open_invitation }
 import ../report { max_bytes }
-import ../shelf { Dump, DumpId }
+import ../shelf { Dump, DumpId, Shelf }
 import ../state { database }
 import ./groups { find_group }
-import ./invitations { wait_until_withdrawn }
+import ./invitations { wait_until_smaller, wait_until_withdrawn }
 import ./paging { WantedPage }
 
-// Each upload is also held to the size that its report gave.
+// Each upload is also held to the size that its invitation reserves.
 const upload_limits = http.Options {
   max_body: max_bytes,
   stream_body: true,
@@ -38,7 +38,7 @@ fn upload(laptop: SignedIn<Text>, edit out: http.Stream, id: Str, request: Reque
   tasks.limit_waits(invitation.expires_at - now, () => {
     tasks.cancel_when(
       () => slots.run_when_free("upload of {id}", () => 1, forever, () => {
-        receive(laptop, edit out, id, request, invitation.sample.bytes)
+        receive_while_it_fits(laptop, edit out, id, request)
       }) else fail error.unavailable("the wait for another upload of this dump was cut short"),
       () => wait_until_withdrawn(id),
     )
@@ -52,18 +52,36 @@ fn upload(laptop: SignedIn<Text>, edit out: http.Stream, id: Str, request: Reque
   }
 }
 
-fn receive(
-  laptop: SignedIn<Text>,
-  edit out: http.Stream,
-  id: Str,
-  request: Request,
-  reserved: Int,
-) {
+// The size may have been corrected while the upload waited for its turn, and may be again while it
+// arrives. It's cut off once its file could be larger than the room that's reserved.
+fn receive_while_it_fits(laptop: SignedIn<Text>, edit out: http.Stream, id: Str, request: Request) {
+  reserved = room_for(database.state().shelf, id)
+  allowed = min(reserved, request.header("content-length")?.to_int() else reserved)
+  var is_cut_off = false
+  tasks.cancel_when_with(
+    edit is_cut_off,
+    () => receive(laptop, edit out, id, request, allowed),
+    has_shrunk => has_shrunk = wait_until_smaller(id, allowed),
+  ) catch e {
+    if is_cut_off and e.had_no_effect() {
+      fail error.new(413, "The dump's size was lowered while it was arriving.")
+    }
+
+    fail e
+  }
+}
+
+// A stored dump counts too, so that a repeat under its idempotency key gets the first reply.
+fn room_for(shelf: Shelf, id: Str) -> Int {
+  shelf.invitations.get(id)?.sample.bytes else shelf.dumps.get(id)?.sample.bytes else 0
+}
+
+fn receive(laptop: SignedIn<Text>, edit out: http.Stream, id: Str, request: Request, allowed: Int) {
   attachments.receive(
     request,
     rules.caller(laptop),
     database.upload_folder(),
-    reserved,
+    allowed,
     edit out,
     database,
     // This runs before the body is read and again after it, since the invitation may have closed.

@@ -7,7 +7,7 @@ import ../access { Engineer }
 import ../intake { correct_size, withdraw_invitation }
 import ../lapsing
 import ../report { DumpSize }
-import ../shelf { DumpId, Invitation }
+import ../shelf { DumpId, Invitation, Shelf }
 import ../state { database }
 import ./paging { WantedPage }
 
@@ -54,15 +54,18 @@ fn list(_: Engineer, request: Request, wanted: WantedPage) -> Invitations {
 
 // Wakes an invitation's uploads. With `database.watch`, every upload would wake whenever the room
 // in use changed, and a thousand of them would slow down reports.
-const withdrawals = tasks.Notify.new()
+const changes = tasks.Notify.new()
 
 data Correction is Json { dump_bytes: DumpSize }
 
 fn correct(laptop: SignedIn<Text>, request: Request, id: Str, correction: Correction) -> Response {
   lapsing.catch_up()
-  database.write(request, laptop, (state, tx) => {
+  response = database.write(request, laptop, (state, tx) => {
     http.json_of(200, view(id, correct_size(edit state, tx, id, correction.dump_bytes)))
   })
+
+  changes.derive_from_text(id).wake_all()
+  response
 }
 
 fn delete(caller: SignedIn<Text>, request: Request, id: Str) -> Response {
@@ -71,19 +74,28 @@ fn delete(caller: SignedIn<Text>, request: Request, id: Str) -> Response {
     http.empty(204)
   })
 
-  withdrawals.derive_from_text(id).wake_all()
+  changes.derive_from_text(id).wake_all()
   response
 }
 
-// Returns once the invitation is gone and has left no dump, or the task is canceled. It also looks
-// each second, since a withdrawal whose request was cut short may be saved and wake nobody.
+// Returns once the invitation is gone and has left no dump, or the task is canceled.
 pub fn wait_until_withdrawn(id: Str) {
-  while tasks.may_wait() {
-    is_withdrawn = withdrawals.derive_from_text(id).wait_until(1s, () => {
-      state = database.state()
-      not state.shelf.invitations.has(id) and not state.shelf.dumps.has(id)
-    })
+  _ = wait_for_change(id, shelf => not shelf.invitations.has(id) and not shelf.dumps.has(id))
+}
 
-    if is_withdrawn { return }
+// Returns true once the invitation reserves less than `bytes`, or false if the task is canceled.
+pub fn wait_until_smaller(id: Str, bytes: Int) -> Bool {
+  wait_for_change(id, shelf => shelf.invitations.get(id) is some(due) and due.sample.bytes < bytes)
+}
+
+// It also looks each second, since a change whose request was cut short may be saved and wake
+// nobody.
+fn wait_for_change(id: Str, has_happened: nonblocking fn(Shelf) -> Bool) -> Bool {
+  while tasks.may_wait() {
+    if changes.derive_from_text(id).wait_until(1s, () => has_happened(database.state().shelf)) {
+      return true
+    }
   }
+
+  false
 }
