@@ -167,6 +167,32 @@ test "an invitation can still be corrected once its build is retired" {
   })
 }
 
+test "of corrections and a report that want the same room at once, just one gets it" {
+  with_estimate(first => {
+    second = invited(sized(crash("second", "b"), 40))
+    (a, b, c) = simulate(
+      only: [],
+      () => tasks.all(
+        () => correct(first, 60).status() == 200,
+        () => correct(second, 60).status() == 200,
+        () => reason_for(sized(crash("third", "c"), 20)) == "first_dump",
+      ),
+    )
+
+    expect [a, b, c].count(has_won => has_won) == 1 and used_bytes() == 100
+  })
+}
+
+test "whatever fails, an acknowledged correction stands, and any other can be sent again" {
+  with_estimate(path => {
+    first = simulate(() => correct(path, 25))
+    bytes = engineer().get("/invitations").int_at("invitations.0.bytes")
+    expect used_bytes() == bytes
+    expect bytes == 25 or (bytes == 40 and first.end is not :status(200))
+    expect correct(path, 25).status() == 200 and put_bytes(path, 25).status() == 204
+  })
+}
+
 // Begins an upload on a connection that stays open. `framing` is the header that says where its
 // body ends.
 fn begin_upload(path: Str, framing: Str, first_part: Str) {

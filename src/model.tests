@@ -1,5 +1,6 @@
 // Takes generated steps on the real State and on a plain model of NOTES.md. The model works out for
 // itself whether each dump is invited, and which ones are displaced.
+import error
 import server/attachments { fake_file }
 import server/saved_state
 import ./displacement { shrink, utmost }
@@ -13,6 +14,7 @@ import ./state { Retired, State }
 type Site = Int where 0 <= it < 4
 type Kind = Int where 0 <= it < 3
 type OfferedSize = Int where 0 <= it <= 3
+type CorrectedSize = Int where 1 <= it <= 3
 type Pick = Int where 0 <= it < 8
 type Limit = Int where 0 <= it <= 16
 
@@ -23,6 +25,7 @@ type Step =
   | report(Offer)
   | report_and_upload(Offer)
   | repeat(Pick)
+  | correct(Pick, CorrectedSize)
   | upload(Pick)
   | lapse(Pick)
   | delete(Pick)
@@ -154,6 +157,20 @@ fn World.report(edit self, offer: Offer) {
   }
 }
 
+// It picks among the invitations alone, since most of what's held is stored.
+fn World.correct(edit self, pick: Pick, bytes: CorrectedSize) {
+  open = List.filled_by(@held.size, at => at).filter(at => not @held[at].is_stored())
+  if open.is_empty() { return }
+  at = open[pick % open.size]
+  (id, had) = (@held[at].id, @held[at].offer.bytes)
+  if @used() - had + bytes > @limit or bytes > max(had, @largest) {
+    expect intake.correct_size(edit @state, @tx, id, bytes) fails error.Error { status: 409, .. }
+  } else {
+    expect intake.correct_size(edit @state, @tx, id, bytes).sample.bytes == bytes
+    @held[at].offer.bytes = bytes
+  }
+}
+
 fn World.upload(edit self, at: Int) {
   held = @held.get(at) else return
   if held.is_stored() { return }
@@ -197,6 +214,7 @@ fn World.take_step(edit self, step: Step) {
     :repeat(at) => if @reports.get(at) is some(offer) {
       expect intake.record(edit @state, edit @tx, crash_of(at, offer)).is_repeat
     }
+    :correct(pick, bytes) => @correct(pick, bytes)
     :upload(at) => @upload(at)
     :lapse(at) => if @held.get(at) is some(held) and not held.is_stored() {
       @state.shelf.withdraw(@held.remove(at).id)
