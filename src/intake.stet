@@ -297,6 +297,30 @@ pub fn withdraw_invitation(edit state: State, tx: Tx, id: DumpId) {
 // Sets the size of the caller's open invitation, and returns the invitation. It only grows into
 // free room, since a correction displaces nothing.
 pub fn correct_size(edit state: State, tx: Tx, id: DumpId, bytes: DumpSize) -> Invitation {
+  spec was = (old state).shelf
+  claim succeeds
+    == (was.invitations.row(id) is some(due)
+      and due.sample.laptop == tx.user_id
+      and tx.now < due.expires_at
+      and (bytes <= due.sample.bytes
+        or (bytes <= was.largest_dump and was.used - due.sample.bytes + bytes <= was.limit)))
+
+  // Just that invitation's size changes, and the room in use by as much.
+  claim if succeeds {
+    was.invitations.row(id) is some(due)
+      and result == Invitation { ..due, sample: Sample { ..due.sample, bytes } }
+      and state.shelf.invitations.row(id) == result
+      and state.shelf.invitations.differs_only_at(was.invitations, id)
+      and state.shelf.used == was.used - due.sample.bytes + bytes
+  } else {
+    identical(state, old state)
+  }
+
+  // It costs nobody a dump, a count or a request, and never overfills the store.
+  claim identical(state.shelf.dumps, was.dumps)
+  claim identical(state, State { ..old state, shelf: state.shelf })
+  claim if was.is_within_limit() { state.shelf.is_within_limit() }
+
   invitation = error.found(state.shelf.invitations.get(id))
   if invitation.sample.laptop != tx.user_id or not invitation.is_open(tx.now) {
     fail error.not_found()

@@ -24,7 +24,7 @@ pub fn catch_up() {
       spec was = copy state.shelf.invitations
       for id in ids {
         invariant every key: DumpId {
-          if was.row(key) is none { state.shelf.invitations.row(key) is none }
+          if state.shelf.invitations.row(key) is some(kept) { was.row(key) == kept }
         }
 
         expire(edit state, edit tx, id)
