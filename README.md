@@ -41,8 +41,9 @@ and download it:
 | Route | Who | What it does |
 |-|-|-|
 | `POST /reports` | Laptop | Takes `{id, model, build, calls, dump_bytes}`, with the innermost call first |
-| `PUT /dumps/:id` | The invited laptop | Uploads exactly `dump_bytes` bytes |
+| `PUT /dumps/:id` | The invited laptop | Uploads exactly `dump_bytes` bytes, as reported or last corrected |
 | `GET /invitations` | Engineer | Lists the open invitations, with the soonest to lapse first |
+| `PUT /invitations/:id/size` | The invited laptop | Corrects its `{dump_bytes}` |
 | `DELETE /invitations/:id` | Its laptop, or the administrator | Withdraws one, as if it had lapsed |
 | `GET /groups` | Engineer | Lists the groups, with the most reported first |
 | `GET /groups?build=NAME` | Engineer | Lists those with reports of that build, with the most `build_reports` first |
@@ -77,6 +78,19 @@ A new report gets 201, and a repeat gets 200. The answer has its `group`, `dump_
 When the store is full, dumps are chosen from the groups that have the most, until there is room. Those
 that still fit then stay, and the rest are displaced. NOTES.md has the details.
 
+## Correcting a size
+
+A laptop may report an estimate, and pack its dump only once it's invited. Before it uploads, it sends
+the real size:
+
+    api $LAPTOP /invitations/$dump/size -X PUT --json '{"dump_bytes": 4}'
+
+The reply is the invitation, as `GET /invitations` shows it. Only its size changes, and a repeat of the
+report still has to give the estimate. The same size or a smaller one is always accepted. A larger one
+gets 409 `too_large` if it's over `max_dump_bytes`, or 409 `no_room` if the increase doesn't fit in the
+free room, since a correction displaces nothing. So estimate a little high, but only a little: dumps that
+are displaced for the estimate don't come back.
+
 ## Retiring a build
 
     api $ADMIN /builds/retire --json '{"build": "24A1", "dry_run": true}'
@@ -110,11 +124,14 @@ These are proved of every route and job, including any that's added later:
 - No group's last dump is removed, and no dump that would fit in the room left free. The only
   exceptions are the one dump that a `DELETE` removes, and retiring.
 - Retiring deletes only dumps of retired builds, and never a live group's last.
-- A dump is only stored by its invited laptop, in time and at the size that was reported. After that
-  its file and details never change, except that it follows its group in a merge.
+- A dump is only stored by its invited laptop, in time and at the size that its invitation then has.
+  After that its file and details never change, except that it follows its group in a merge.
 - An invitation stands until it's used, lapses, or is withdrawn by its own laptop or the administrator,
-  and likewise changes only in a merge. A change that withdraws one touches no stored dump.
-- No invitation goes out for a dump that's empty, over the largest size or of a retired build.
+  and changes only in a merge or a correction. A change that withdraws one touches no stored dump.
+- Only its own laptop changes an invitation's size, and only while it's open. A change that does so
+  touches nothing else about it, and no stored dump, count, request or other invitation.
+- No invitation goes out for a dump that's empty, over the largest size or of a retired build. None
+  grows to a size over the largest.
 - A dump is invited only if its group lacks its model or its build, or it matches the group, model and
   build of an open request.
 - A request never brings more dumps than it asked for. An invitation for it only goes out while it
@@ -147,6 +164,10 @@ these functions count one until it has been.
 - A withdrawal succeeds just if the invitation is open, and the caller is its laptop or the
   administrator. It frees exactly that invitation's room, and changes no other invitation, and no
   dump, count or request.
+- A correction succeeds just if the invitation is open and the caller's, and the size is either no
+  larger than before, or within both the largest size and the limit. It sets just that size, and moves
+  the room in use by the difference. One that's refused changes nothing, and which error it gets is
+  only tested.
 - A merge moves all of a group's signatures, dumps, invitations and requests to the target, otherwise
   unchanged, and adds its count and its counts by build to the target's. Other groups' stay as they
   were.
@@ -161,11 +182,11 @@ administrator adds a request.
 
 The rest is only tested: which reports share a group, the order in which spare dumps are chosen and
 then allowed to stay, that the oldest request is served first, that an invitation lasts six hours,
-that its uploads are cut off when it lapses or is withdrawn, what the lists show, which sizes get 400,
-who may call the other routes, that a download has the uploaded bytes, and that no reply to a
-laptop or a stranger depends on those bytes. The tests compare generated steps with a plain model,
-which works out each decision and each displaced dump for itself. They also break each stored rule on
-purpose, race callers against each other, and simulate crashes and disk faults. test/large.py runs the
-built server with the largest reports, a large dump and a withdrawal during an upload.
-test/retiring.py retires 20,000 dumps while reports arrive, with a kill partway through, and
-test/old_data.py opens data that was saved before there were counts by build.
+that its uploads are cut off when it lapses, is withdrawn or shrinks, what the lists show, which
+sizes get 400, who may call the other routes, that a download has the uploaded bytes, and that no
+reply to a laptop or a stranger depends on those bytes. The tests compare generated steps with a
+plain model, which works out each decision and each displaced dump for itself. They also break each
+stored rule on purpose, race callers against each other, and simulate crashes and disk faults.
+test/large.py runs the built server with the largest reports, a large dump, and a withdrawal and a
+correction during an upload. test/retiring.py retires 20,000 dumps while reports arrive, with a kill
+partway through, and test/old_data.py opens data that was saved before there were counts by build.
