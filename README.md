@@ -113,14 +113,20 @@ the upgrade too, since the older release can't open the data once a new report h
 The proofs take the store's word for how its tables work. Those marked † rest on a total that's right
 in a new store and that every change keeps right, so they don't cover data that was already damaged.
 
+They're about what's saved, and not about HTTP. That a route acts on just what was sent, such as the
+limit, a request's count or the id to delete, and that its reply tells what it did, is only tested.
+Where a rule says that something succeeds, the store can still refuse to save it, as when the disk is
+full or a merge is too large.
+
 These are proved of every route and job, including any that's added later:
 
 - No report is forgotten. A signature's count rises by one with each of its reports, and a group's
   count is the sum over its signatures, also after a merge.†
 - The counts by build rise, in all, by one with each new report. None ever falls, and one only moves
   in a merge, to the same build of the group that's joined.
-- The total size of the dumps and invitations never passes the limit.† That the files on the disk keep
-  to it, including uploads that are still arriving, is only tested.
+- The total size of the dumps and invitations never passes the limit.† That uploads that are still
+  arriving keep to it is only tested. It isn't a limit on the disk, where each file is a little larger
+  than its dump.
 - No group's last dump is removed, and no dump that would fit in the room left free. The only
   exceptions are the one dump that a `DELETE` removes, and retiring.
 - Retiring deletes only dumps of retired builds, and never a live group's last.
@@ -139,9 +145,9 @@ These are proved of every route and job, including any that's added later:
 - A dump's file is only read out by a download, which sends nothing to a role below an engineer's. The
   role is checked on every call. Finding a token's role is only tested.
 
-These are proved of the functions that do the work. That the routes pass them what was sent, and
-answer with what they return, is only tested. So is that lapsed invitations are withdrawn first, since
-these functions count one until it has been.
+These are proved of the functions that today's routes call. They count a lapsed invitation until it has
+been cleared away, and that the routes clear those first is only tested. A *spare* dump is one that can
+go and still leave its group with a dump.
 
 - A report with a new id adds exactly one to its group's count, and to that group's count of its
   build, whatever is decided about its dump. A repeat changes nothing. Telling a repeat from another
@@ -154,10 +160,9 @@ these functions count one until it has been.
 - A report displaces nothing if it's declined, or if there's free room for its dump, and nor does a
   refused limit. Only a group's first dump or a lower limit displaces an extra. A dump that nobody
   requested leaves each group that gives way with at least as many as its own will have.
-- A report only gets `no_room`, and a limit is only refused, if there is some way to choose the dumps
-  that it may displace, until none is spare or 1,000 are chosen, that frees too little.† A dump that's
-  larger than the whole limit is refused too. Where sizes differ, another choice might have freed
-  enough, and that the service chooses in the order that NOTES.md gives is only tested.
+- A report only gets `no_room`, and a limit is only refused, if displacing as many dumps as it may, up
+  to 1,000, can still leave too little room.† Where sizes differ, another choice of dumps might have
+  freed enough. That a lower limit may displace any spare dump is only tested.
 - A limit only gets `step_too_large` if more than 1,000 dumps are spare.
 - Once the invited laptop's dump has arrived, it's accepted if it's in time, of the right size and not
   already stored.
@@ -165,28 +170,34 @@ these functions count one until it has been.
   administrator. It frees exactly that invitation's room, and changes no other invitation, and no
   dump, count or request.
 - A correction succeeds just if the invitation is open and the caller's, and the size is either no
-  larger than before, or within both the largest size and the limit. It sets just that size, and moves
-  the room in use by the difference. One that's refused changes nothing, and which error it gets is
-  only tested.
+  larger than before, or within the largest size with an increase that fits in the free room. It sets
+  just that size, and moves the room in use by the difference. One that's refused changes nothing, and
+  which error it gets is only tested.
 - A merge moves all of a group's signatures, dumps, invitations and requests to the target, otherwise
   unchanged, and adds its count and its counts by build to the target's. Other groups' stay as they
   were.
-- Retiring considers every stored dump of a retired build. Each batch deletes all of its dumps but
-  those that live groups keep, which is the newest where a group has only dumps of retired builds. It counts
-  the dumps and bytes that it deleted, and changes no count, invitation or request. Adding up the
-  batches, `groups_emptied` and the dry run are only tested.
+- Retiring finds every stored dump of a retired build, and works in batches. A batch deletes all of its
+  dumps, except that a live group with only dumps of retired builds keeps its newest. It totals the
+  dumps and bytes that it deleted, and changes no count, invitation or request. Running and adding up
+  all the batches, `groups_emptied` and the dry run are only tested.
 
 These are checked on every change, which isn't saved if one fails: only the administrator sets the
 limit or the largest size, deletes a dump, or retires or restores a build, and only an engineer or the
 administrator adds a request.
 
-The rest is only tested: which reports share a group, the order in which spare dumps are chosen and
-then allowed to stay, that the oldest request is served first, that an invitation lasts six hours,
-that its uploads are cut off when it lapses, is withdrawn or shrinks, what the lists show, which
-sizes get 400, who may call the other routes, that a download has the uploaded bytes, and that no
-reply to a laptop or a stranger depends on those bytes. The tests compare generated steps with a
-plain model, which works out each decision and each displaced dump for itself. They also break each
-stored rule on purpose, race callers against each other, and simulate crashes and disk faults.
+The rest is only tested:
+
+- which reports share a group, and which `reason` a wanted dump is given
+- the order in which spare dumps are chosen and then allowed to stay
+- that the oldest request is served first, and that a request stays open until it's met or canceled
+- that an invitation lasts six hours, and that its uploads are cut off when it lapses, is withdrawn or
+  shrinks
+- what the lists show, which sizes get 400, and who may call the other routes
+- that a download has the uploaded bytes, and that no reply to a laptop or a stranger depends on them
+
+The tests compare generated steps with a plain model, which works out each decision and each displaced
+dump for itself. They also break each stored rule on purpose, race callers against each other, and
+simulate crashes and disk faults.
 test/large.py runs the built server with the largest reports, a large dump, and a withdrawal and a
 correction during an upload. test/retiring.py retires 20,000 dumps while reports arrive, with a kill
 partway through, and test/old_data.py opens data that was saved before there were counts by build.
