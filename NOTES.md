@@ -36,8 +36,14 @@
     that isn't retired.
 12. A correction never changes or removes a stored dump, a count, a request or another invitation. One
     that's refused changes nothing.
+13. A call with a name in its query that its route doesn't take changes nothing.
 
 ## Other rules
+
+Queries:
+
+- The 400 for a name that a route doesn't take comes after a 401 or a 403, and before the body or an id
+  in the path is looked at. Names are compared exactly once they're decoded, with or without a value.
 
 Reports and groups:
 

@@ -59,13 +59,14 @@ and download it:
 | `GET /builds` | Engineer | Lists each `build` with `retired`, its `reports`, and its stored `dumps` and `bytes` |
 | `GET /storage` | Engineer | Shows the limit, the largest size and what's in use |
 | `PUT /storage` | Administrator | Sets `{limit_bytes, max_dump_bytes}`. Give either or both |
-| `POST /builds/retire` | Administrator | Retires a `{build}`, and deletes the dumps of all retired builds. It takes `dry_run` too |
+| `POST /builds/retire` | Administrator | Retires a `{build}`, and deletes the dumps of all retired builds. The body may have `dry_run` too |
 | `POST /builds/restore` | Administrator | Takes dumps of a retired `{build}` again |
 | `DELETE /dumps/:id` | Administrator | Deletes a dump, even a group's only one |
 | `GET /healthz` | Anyone | Says whether the server is ready |
 
-A list takes `?limit=` (up to 200) and `?from=`, which is the last page's `next`. An error is
-`{error, message}`.
+A list takes `?limit=` (up to 200) and `?from=`, which is the last page's `next`, and `GET /groups` also
+takes `?build=`. Any other name in a query gets 400, and the call does nothing. Only `GET /healthz`
+ignores its query. An error is `{error, message}`.
 
 A new report gets 201, and a repeat gets 200. The answer has its `group`, `dump_wanted` and a `reason`:
 
@@ -96,10 +97,11 @@ are displaced for the estimate don't come back.
     api $ADMIN /builds/retire --json '{"build": "24A1", "dry_run": true}'
 
 The reply has `dumps_deleted`, `bytes_freed` and `groups_emptied`, the number of groups that lost their
-last dump. A dry run changes nothing. Without it, the build is marked as retired, so that no more of
-its dumps are invited, and the stored dumps of all retired builds are deleted for good. But a *live*
-group that would lose them all keeps its newest. A group is live if it has an open request, or a report
-counted under a build that isn't retired. If the call is cut short, repeat it.
+last dump. `dry_run` goes in the body, and not in the URL. A dry run changes nothing. Without it, the
+build is marked as retired, so that no more of its dumps are invited, and the stored dumps of all retired
+builds are deleted for good. But a *live* group that would lose them all keeps its newest. A group is
+live if it has an open request, or a report counted under a build that isn't retired. If the call is cut
+short, repeat it.
 
 **Before a first retirement,** note that reports from before there were counts by build count under no
 build. They're still in their groups' totals, but they make no group live. So a crash that still happens
@@ -192,6 +194,7 @@ The rest is only tested:
 - that the oldest request is served first, and that a request stays open until it's met or canceled
 - that an invitation lasts six hours, and that its uploads are cut off when it lapses, is withdrawn or
   shrinks
+- that a call with an unknown name in its query is refused before its route runs
 - what the lists show, which sizes get 400, and who may call the other routes
 - that a download has the uploaded bytes, and that no reply to a laptop or a stranger depends on them
 

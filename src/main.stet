@@ -13,6 +13,7 @@ import server/saved_state_disk
 import server/slots
 import server/store
 import ./lapsing
+import ./queries
 import ./routes/builds
 import ./routes/dumps
 import ./routes/groups
@@ -77,6 +78,7 @@ pub fn main() {
         http.coded_errors,
         add_routes,
         store: database.upkeep(),
+        order: queries.KnownNamesOnly {},
       )
     })
   }
