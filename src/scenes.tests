@@ -129,7 +129,8 @@ pub fn paths_in(page: Reply) -> List<Text> {
 // The groups' ids, and the paths of their dumps with the oldest first.
 pub data ThreeGroups { a: FullGroup, b: FullGroup, c: FullGroup }
 
-fn group_with(reports: [Report]) -> FullGroup {
+// Stores a dump for each of these reports, which are of one crash.
+pub fn group_with(reports: [Report]) -> FullGroup {
   dumps = reports.map(report => stored(report))
   FullGroup { id: send(reports[0]).text_at("group"), dumps }
 }

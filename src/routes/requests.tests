@@ -1,8 +1,8 @@
 import tasks
 import server/scenarios { Reply, becomes_true, move_clock }
 import ../scenes {
-  crash, engineer, invited, is_held, laptop, put_dump, reason_for, send, stored, used_bytes,
-  with_limit,
+  FullGroup, dump_count, group_with, remaining_for, reports_in, set_limit, sized, crash, engineer,
+  invited, is_held, laptop, put_dump, reason_for, send, stored, used_bytes, with_limit,
 }
 
 with scenarios
@@ -104,5 +104,54 @@ test "an extra makes way for another group's first dump, but not for its second"
     _ = stored(crash("6", "paint"))
     expect extras.map(path => is_held(path)) == [false, true, true, true]
     expect reason_for(crash("7", "paint", "pro")) == "no_room"
+  })
+}
+
+fn group_of_models(call: Str, models: [Str]) -> FullGroup {
+  group_with(models.map(model => crash("{call}-{model}", call, model)))
+}
+
+test "a request waits for room, and doesn't take it from its own group" {
+  with_limit(30, () => {
+    a = group_of_models("a", ["air", "pro", "mini"])
+    _ = ask(`{"count":3}`)
+    for at, model in ["air", "air", "air", "max"] {
+      expect reason_for(crash("{at}", "a", model)) == "no_room"
+    }
+
+    expect a.held() == a.dumps and reports_in(a.id) == 7 and remaining_for(a.id) == 3
+    _ = set_limit(40)
+    expect reason_for(crash("next", "a")) == "requested"
+    expect is_held(stored(crash("next", "a"))) and a.held() == a.dumps
+  })
+}
+
+test "a request finds room among the other groups, and its own still gives way to a new one" {
+  with_limit(80, () => {
+    a = group_of_models("a", ["air", "pro", "mini", "max"])
+    b = group_with(["b1", "b2", "b3"].map(build => crash(build, "b", build: build)))
+    c = group_of_models("c", ["air"])
+    _ = ask(`{"count":3}`)
+    for sent in 1..=2 {
+      expect reason_for(crash("{sent}", "a")) == "requested"
+      expect is_held(stored(crash("{sent}", "a"))) and b.held() == b.dumps[sent..]
+    }
+
+    expect reason_for(crash("3", "a")) == "no_room" and remaining_for(a.id) == 1
+    expect a.held() == a.dumps and b.held() == b.dumps[2..] and c.held() == c.dumps
+    expect engineer().get("/groups/{a.id}").int_at("dumps") == 6
+    expect reason_for(crash("new", "d")) == "first_dump"
+    expect a.held() == a.dumps[1..] and dump_count() == 7
+  })
+}
+
+test "a request displaces nothing if the other groups can't give all that it needs" {
+  with_limit(60, () => {
+    a = group_of_models("a", ["air", "pro", "mini", "max"])
+    b = group_of_models("b", ["air", "pro"])
+    _ = ask(`{"count":1}`)
+    expect reason_for(sized(crash("large", "a"), 11)) == "no_room" and dump_count() == 6
+    expect reason_for(crash("small", "a")) == "requested"
+    expect a.held() == a.dumps and b.held() == b.dumps[1..]
   })
 }
