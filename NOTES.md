@@ -37,6 +37,7 @@
 12. A correction never changes or removes a stored dump, a count, a request or another invitation. One
     that's refused changes nothing.
 13. A call with a name in its query that its route doesn't take changes nothing.
+14. No report displaces a dump of its own group.
 
 ## Other rules
 

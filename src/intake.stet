@@ -98,6 +98,15 @@ pub fn record(edit state: State, edit tx: Tx, crash: Crash) -> Outcome {
       }
   }
 
+  // Whatever is decided, the report's own group keeps every dump that it has.
+  claim if succeeds {
+    every id: DumpId {
+      if (old state).shelf.dumps.row(id)?.sample.group == result.group {
+        identical(state.shelf.dumps.row(id), (old state).shelf.dumps.row(id))
+      }
+    }
+  }
+
   // The invitation is for this laptop and this dump, and is an extra just if a request needs it.
   claim if succeeds and not is_known and result.decision is :invited(id) {
     (was, offered) = (old state, crash.report)

@@ -169,6 +169,11 @@ pub State is saved_state.Stored {
     kept_fitting = tx.keeps_rule("a dump that fits is never displaced", none_would_fit)
     proved require kept_fitting
 
+    // No report displaces a dump of its own group.
+    own_stay = invitations_spare_their_groups(before.shelf, shelf)
+    kept_own = tx.keeps_rule("an invitation costs its own group no dump", own_stay)
+    proved require kept_own
+
     // Retiring is the one way to delete many dumps at once.
     kept_live = tx.keeps_rule(
       "retiring deletes only dumps of retired builds, and never a live group's last",
@@ -266,6 +271,13 @@ fn groups_keep_a_dump(before: Shelf, after: Shelf) -> Bool {
 
 fn displaced_dumps_are_too_large(before: Shelf, after: Shelf) -> Bool {
   all_displaced(before, after, gone => gone.bytes > after.limit - after.used)
+}
+
+fn invitations_spare_their_groups(before: Shelf, after: Shelf) -> Bool {
+  after.invitations.all_changes(before.invitations, (_, was, new_invitation) => {
+    group = new_invitation?.sample.group else return true
+    was is not none or after.dumps.all_old_rows(before.dumps, dump => dump.sample.group != group)
+  })
 }
 
 fn cleared_dumps_may_go(before: Shelf, after: State) -> Bool {

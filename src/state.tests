@@ -143,9 +143,16 @@ test "only the administrator retires or restores a build, which only holds back 
   expect change.rule_broken_by(state => state.merge("a", "b")) == ""
 }
 
-fn displace_for(edit state: State, ids: [Str]) {
+fn displace_for(edit state: State, ids: [Str], group: Str = "b") {
   state.shelf.discard("1")
-  for id in ids { invite(edit state, id) }
+  for id in ids {
+    offer(edit state, id, Sample { ..first_sample, group, build: id })
+  }
+}
+
+test "a dump can't be displaced for another of its own group" {
+  expect rule_broken_by(state => displace_for(edit state, ["3", "4"], "a"))
+    .contains("its own group")
 }
 
 test "a dump can't be displaced if it would fit in the room that's left, even exactly" {
