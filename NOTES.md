@@ -98,12 +98,13 @@ Making room:
   and downloads throughout.
 - A group's first dump, or a lower limit, may displace any spare dump. Extras are chosen last, but an
   ordinary dump that was chosen before an extra may stay while the extra goes.
-- A requested dump may displace any spare dump that isn't an extra.
+- A requested dump may displace any spare dump of another group that isn't an extra. If those can't
+  give enough, it gets `no_room`, and its request stays open.
 - Any other may only displace dumps that aren't extras, and only from a group that would be left
   with at least as many as its own will have, even if all those chosen went.
-- Each choice is from the group with the most dumps that aren't yet chosen, or in a tie the one with
-  the greatest id. Among the 32 oldest of those, its only dump of a model is spared longest, then its
-  only one of a build, and otherwise the oldest is chosen.
+- Each choice is from the group, other than the report's own, with the most dumps that aren't yet
+  chosen, or in a tie the one with the greatest id. Among the 32 oldest of those, its only dump of a
+  model is spared longest, then its only one of a build, and otherwise the oldest is chosen.
 - Size doesn't affect which dump a group keeps. If its older dump has 1 byte and its newer has 99,
   under a limit of 100, it would keep the newer. So another group's first dump of 10 bytes gets
   `no_room`, and a limit of 50 is refused.

@@ -131,6 +131,7 @@ These are proved of every route and job, including any that's added later:
   than its dump.
 - No group's last dump is removed, and no dump that would fit in the room left free. The only
   exceptions are the one dump that a `DELETE` removes, and retiring.
+- A change that invites a dump removes no dump of that dump's group.
 - Retiring deletes only dumps of retired builds, and never a live group's last.
 - A dump is only stored by its invited laptop, in time and at the size that its invitation then has.
   After that its file and details never change, except that it follows its group in a merge.
@@ -162,6 +163,7 @@ go and still leave its group with a dump.
 - A report displaces nothing if it's declined, or if there's free room for its dump, and nor does a
   refused limit. Only a group's first dump or a lower limit displaces an extra. A dump that nobody
   requested leaves each group that gives way with at least as many as its own will have.
+- No report displaces a dump of its own group.
 - A report only gets `no_room`, and a limit is only refused, if displacing as many dumps as it may, up
   to 1,000, can still leave too little room.† Where sizes differ, another choice of dumps might have
   freed enough. That a lower limit may displace any spare dump is only tested.

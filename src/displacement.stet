@@ -1,5 +1,5 @@
 // Chooses the dumps that make way when the shelf is full.
-import ./shelf { DumpId, Holding, Sample, Shelf, counts_are_of_rows, max_count }
+import ./shelf { DumpId, Sample, Shelf, counts_are_of_rows, max_count }
 import ./tally { GroupId }
 import ./variety { Need }
 
@@ -7,19 +7,21 @@ import ./variety { Need }
 pub const max_chosen = 1_000
 const oldest_considered = 32
 
-// How hard to press for room. A group gives up a dump only if it has more than `leave`.
-pub data Pressure { leave: Int, takes_extras: Bool = false } where leave >= 1
+// How hard to press for room. A group gives up a dump only if it has more than `leave`, and isn't
+// `exempt`.
+pub data Pressure { leave: Int, takes_extras: Bool = false, exempt: GroupId? = none }
+  where leave >= 1
 
 // Takes any dump but a group's only one.
 pub const utmost = Pressure { leave: 1, takes_extras: true }
 
-pub fn pressure_for(need: Need, samples_held: Int) -> Pressure {
+pub fn pressure_for(need: Need, group: GroupId, samples_held: Int) -> Pressure {
   match need {
     :first_dump => utmost
-    :requested => Pressure { leave: 1 }
+    :requested => Pressure { leave: 1, exempt: group }
 
     // A group that gives way is left with at least as many as the group that it gives way to, so
-    // two groups never take turns at displacing each other.
+    // two groups never take turns at displacing each other, and none gives way to itself.
     :new_model | :new_build => Pressure { leave: samples_held + 1 }
   }
 }
@@ -29,13 +31,19 @@ pub type Room = made | too_few_spare | too_many_steps
 // A dump that's chosen to make way, though it may yet stay.
 data Candidate { id: DumpId, sample: Sample }
 
-// Each dump is either as it was, or gone from a group that still has its share. An extra only goes
-// if the pressure allows that.
+// Whether the pressure allows this dump to go, if no other does.
+spec fn may_take(shelf: Shelf, sample: Sample, pressure: Pressure) -> Bool {
+  min(shelf.dumps_in(sample.group), max_count) > pressure.leave
+    and (sample.request is none or pressure.takes_extras)
+    and pressure.exempt != sample.group
+}
+
+// Each dump is either as it was, or was free to go and has left its group its share.
 pub spec fn is_fair(before: Shelf, after: Shelf, pressure: Pressure) -> Bool {
   every id: DumpId {
     if before.dumps.row(id) is some(dump) and after.dumps.row(id) is none {
       after.dumps_in(dump.sample.group) >= pressure.leave
-        and (dump.sample.request is none or pressure.takes_extras)
+        and may_take(before, dump.sample, pressure)
     } else {
       identical(after.dumps.row(id), before.dumps.row(id))
     }
@@ -54,7 +62,7 @@ pub spec fn none_gone_fits(before: Shelf, after: Shelf, room: Int) -> Bool {
 spec fn can_spare(shelf: Shelf, chosen: [Candidate], pressure: Pressure) -> Bool {
   every each in chosen {
     shelf.dumps.row(each.id)?.sample == each.sample
-      and (each.sample.request is none or pressure.takes_extras)
+      and may_take(shelf, each.sample, pressure)
       and shelf.dumps_in(each.sample.group) - count_in(chosen, each.sample.group) >= pressure.leave
   }
 }
@@ -68,7 +76,7 @@ spec fn count_in(chosen: [Candidate], group: GroupId) -> Int {
 pub spec fn has_spare(shelf: Shelf, pressure: Pressure) -> Bool {
   any id: DumpId {
     shelf.dumps.row(id) is some(dump)
-      and min(shelf.dumps_in(dump.sample.group), max_count) > pressure.leave
+      and may_take(shelf, dump.sample, pressure)
       and (dump.sample.request is none or pressure == utmost)
   }
 }
@@ -195,31 +203,12 @@ fn choose(shelf: Shelf, target: Int, pressure: Pressure) -> Choice {
 // extra is chosen while any group has another dump to spare.
 fn next_to_choose(shelf: Shelf, pressure: Pressure) -> Candidate? {
   claim if result is some(next) {
-    shelf.dumps.row(next.id)?.sample == next.sample
-      and (next.sample.request is none or pressure.takes_extras)
-      and shelf.dumps_in(next.sample.group) > pressure.leave
+    shelf.dumps.row(next.id)?.sample == next.sample and may_take(shelf, next.sample, pressure)
   }
 
   claim if shelf.has_true_holdings() and has_spare(shelf, pressure) { result is not none }
 
-  crowded = shelf.holdings.all_by(it => it.crowding).reversed().limit(1).keys()
-  prove every other: GroupId {
-    if shelf.holdings.row(other) is some(holding) and holding.dumps > 1 { crowded.size == 1 }
-  }
-
-  group = try crowded.first()
-
-  // If any group has an ordinary dump to spare, so has this one.
-  spec top = shelf.holdings.row(group) else Holding {}
-  prove top.dumps > 1
-  prove every other: GroupId {
-    if shelf.holdings.row(other) is some(holding)
-        and holding.dumps > 1
-        and holding.extras < holding.dumps {
-      top.extras < top.dumps and top.dumps >= holding.dumps
-    }
-  }
-
+  group = try most_crowded(shelf, pressure.exempt)
   oldest = shelf.dumps.all_by(it => it.turn).under(group).limit(oldest_considered).to_list()
 
   // If the group has an ordinary dump, one of those comes first.
@@ -244,6 +233,27 @@ fn next_to_choose(shelf: Shelf, pressure: Pressure) -> Candidate? {
   if shelf.dump_count(dump.sample.group) <= pressure.leave { return none }
   if dump.sample.is_extra() and not pressure.takes_extras { return none }
   Candidate { id, sample: dump.sample }
+}
+
+// The group that gives way next. If any has an ordinary dump to spare, so has this one.
+fn most_crowded(shelf: Shelf, exempt: GroupId?) -> GroupId? {
+  claim result is none or result != exempt
+  claim every other: GroupId {
+    if shelf.holdings.row(other) is some(holding) and holding.dumps > 1 and exempt != other {
+      result is some(group)
+        and shelf.holdings.row(group) is some(top)
+        and top.dumps > 1
+        and if holding.extras < holding.dumps {
+          top.extras < top.dumps and top.dumps >= holding.dumps
+        }
+    }
+  }
+
+  crowded = shelf.holdings.all_by(it => it.crowding).reversed().limit(2).keys()
+
+  // The store's claims don't say that a walk gives each entry once.
+  if crowded is [first, second] and first == second { panic("a group has one key in the index") }
+  crowded.first_where(group => exempt != group)
 }
 
 // In order of weight: whether it's an extra, its group's only dump of that model, and its only one

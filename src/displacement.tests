@@ -57,8 +57,9 @@ test "if too few are spare, none is displaced" {
 }
 
 test "a group's second only displaces another's third" {
-  expect left_after(["a air 1", "a air 2"], 1, pressure_for(:new_model, 1)).0 == :too_few_spare
-  expect left_after(["a air 1", "a air 2", "a air 3"], 2, pressure_for(:new_model, 1)).0 == :made
+  expect left_after(["a air 1", "a air 2"], 1, pressure_for(:new_model, "b", 1)).0 == :too_few_spare
+  expect left_after(["a air 1", "a air 2", "a air 3"], 2, pressure_for(:new_model, "b", 1)).0
+    == :made
 }
 
 test "an invitation doesn't make a group's only dump spare" {
@@ -111,7 +112,11 @@ fn plainly_displaced(dumps: [Drawn], shortfall: Int, pressure: Pressure) -> List
     spare = unchosen.filter_map(at => {
       (group, is_extra) = (dumps[at].group, dumps[at].is_extra)
       held = unchosen.count(other => dumps[other].group == group)
-      if held > 1 { some((not is_extra, held, group, -at)) } else { none }
+      if held > 1 and pressure.exempt != "{group}" {
+        some((not is_extra, held, group, -at))
+      } else {
+        none
+      }
     })
 
     (is_ordinary, held, _, newness) = try spare.max()
@@ -134,6 +139,7 @@ test "dumps of any sizes go just as a plain version of the rule says" (
   shortfall: Shortfall,
   share: Few,
   takes_extras: Bool,
+  exempt: Few?,
 ) {
   var shelf = Shelf(limit: dumps.sum(it => it.bytes))
   for at, dump in dumps {
@@ -150,7 +156,7 @@ test "dumps of any sizes go just as a plain version of the rule says" (
   }
 
   before = shelf.dumps.all().to_list()
-  pressure = Pressure { leave: share + 1, takes_extras }
+  pressure = Pressure { leave: share + 1, takes_extras, exempt: exempt.map(group => "{group}") }
   expected = plainly_displaced(dumps, shortfall, pressure)
   room = shrink(edit shelf, shelf.used - shortfall, pressure)
   expect room == if expected is none { :too_few_spare } else { :made }

@@ -179,11 +179,16 @@ pub fn record(edit state: State, edit tx: Tx, crash: Crash) -> Outcome {
   Outcome { group, decision, is_repeat: false }
 }
 
-// What NOTES.md lets a wanted dump displace. Only a group's first may take extras, and one that
-// nobody requested has to leave other groups with as many as its own will have.
+// What NOTES.md lets a wanted dump displace. Only a group's first may take extras, one that nobody
+// requested has to leave each group with as many as its own will have, and one that's requested has
+// to leave its own group alone.
 spec fn due_pressure(shelf: Shelf, group: GroupId, is_requested: Bool) -> Pressure {
   held = shelf.samples_in(group)
-  Pressure { leave: if is_requested { 1 } else { held + 1 }, takes_extras: held == 0 }
+  Pressure {
+    leave: if is_requested { 1 } else { held + 1 },
+    takes_extras: held == 0,
+    exempt: if is_requested and held > 0 { group } else { none },
+  }
 }
 
 // Whether this report's dump matches the request, which needs more than it has been promised.
@@ -231,9 +236,8 @@ fn decide(edit state: State, edit tx: Tx, sample: Sample) -> Decision {
   coverage = state.shelf.coverage(sample)
   need = need_for(coverage, sample.is_extra()) else return :declined(:nothing_new)
   target = state.shelf.limit - sample.bytes
-  if shrink(edit state.shelf, target, pressure_for(need, coverage.samples)) is not :made {
-    return :declined(:no_room)
-  }
+  pressure = pressure_for(need, sample.group, coverage.samples)
+  if shrink(edit state.shelf, target, pressure) is not :made { return :declined(:no_room) }
 
   id = tx.new_id()
   state.shelf.invite(id, Invitation { sample, need, expires_at: tx.now + invitation_lifetime })

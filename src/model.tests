@@ -102,8 +102,15 @@ fn World.next_choice(self, unchosen: [Held], leave: Int, takes_extras: Bool) -> 
 }
 
 // Displaces dumps until at most `target` bytes are in use. If it can't, it displaces none.
-fn World.make_room(edit self, target: Int, leave: Int, takes_extras: Bool) -> Bool {
+fn World.make_room(
+  edit self,
+  target: Int,
+  leave: Int,
+  takes_extras: Bool,
+  for_site: Site? = none,
+) -> Bool {
   var unchosen = @held.filter(it => it.is_stored()), chosen = List<Held>(), used = @used()
+  if for_site is some(own) { unchosen.retain(it => not @together(it.offer.site, own)) }
   while used > target {
     next = @next_choice(unchosen, leave, takes_extras) else return false
     unchosen.retain(it => it != next)
@@ -149,7 +156,12 @@ fn World.report(edit self, offer: Offer) {
     expect outcome.decision == :declined(:retired_build)
   } else if not adds_variety and wish is none {
     expect outcome.decision == :declined(:nothing_new)
-  } else if not @make_room(@limit - offer.bytes, leave, takes_extras: held.is_empty()) {
+  } else if not @make_room(
+    @limit - offer.bytes,
+    leave,
+    takes_extras: held.is_empty(),
+    for_site: offer.site,
+  ) {
     expect outcome.decision == :declined(:no_room)
   } else {
     :invited(id) = outcome.decision else panic("the dump should have been invited")

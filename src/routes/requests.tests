@@ -1,8 +1,8 @@
 import tasks
 import server/scenarios { Reply, becomes_true, move_clock }
 import ../scenes {
-  FullGroup, dump_count, group_with, remaining_for, reports_in, set_limit, sized, crash, engineer,
-  invited, is_held, laptop, put_dump, reason_for, send, stored, used_bytes, with_limit,
+  FullGroup, admin, crash, dump_count, engineer, group_with, invited, is_held, laptop, put_dump,
+  reason_for, remaining_for, reports_in, send, set_limit, sized, stored, used_bytes, with_limit,
 }
 
 with scenarios
@@ -84,14 +84,18 @@ test "a request has to be an engineer's, for a group that exists, and within the
 }
 
 test "an extra displaces any spare dump, but never an only one or another extra" {
-  with_limit(30, () => {
+  with_limit(60, () => {
+    ordinary = stored(crash("f1", "fill"))
+    _ = ask(`{"count":2}`)
+    others_extras = [stored(crash("f2", "fill")), stored(crash("f3", "fill"))]
     (spare, only) = (stored(crash("1", "paint")), stored(crash("2", "paint", "pro")))
-    for id in ["3", "4", "5"] { _ = send(crash(id, "draw")) }
+    for id in ["3", "4", "5", "9"] { _ = send(crash(id, "draw")) }
     _ = put_dump(invited(crash("3", "draw")))
     _ = ask(`{"count":3}`)
     extras = [stored(crash("6", "draw")), stored(crash("7", "draw"))]
     expect reason_for(crash("8", "draw")) == "no_room"
     expect not is_held(spare) and is_held(only) and extras.all(path => is_held(path))
+    expect not is_held(ordinary) and others_extras.all(path => is_held(path))
   })
 }
 
@@ -99,8 +103,8 @@ test "an extra makes way for another group's first dump, but not for its second"
   with_limit(40, () => {
     ordinary = stored(crash("1", "draw"))
     _ = ask(`{"count":4}`)
+    expect admin().delete(ordinary).status() == 204
     extras = ["2", "3", "4", "5"].map(id => stored(crash(id, "draw")))
-    expect not is_held(ordinary)
     _ = stored(crash("6", "paint"))
     expect extras.map(path => is_held(path)) == [false, true, true, true]
     expect reason_for(crash("7", "paint", "pro")) == "no_room"
