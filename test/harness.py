@@ -1,10 +1,14 @@
 """Starts the built server and calls it, for the scripts in this folder."""
+import asyncio
 import http.client
 import json
 import os
+import re
+import resource
 import subprocess
 import time
 from contextlib import closing, contextmanager
+from types import SimpleNamespace
 
 ROLES = {"laptop": 0, "engineer": 1, "admin": 2}
 
@@ -45,14 +49,54 @@ def call(name, method, path, value=None, status=200):
         return json.loads(text)
 
 
+def crash(id, calls, size, build="1", model="air"):
+    return {"id": id, "model": model, "build": build, "calls": calls, "dump_bytes": size}
+
+
 def report(id, calls, size, build="1", status=201):
-    crash = {"id": id, "model": "air", "build": build, "calls": calls, "dump_bytes": size}
-    return call("laptop", "POST", "/reports", crash, status)
+    return call("laptop", "POST", "/reports", crash(id, calls, size, build), status)
 
 
 def upload(answer, chunks, size):
     with request("laptop", "PUT", f"/dumps/{answer['dump_id']}", chunks, {"Content-Length": size}) as reply:
         assert reply.status == 204, (reply.status, reply.read())
+
+
+def call_all(method, paths_and_bodies, status, connections):
+    """Makes a laptop's calls on this many connections at once, and returns the replies' bodies in order."""
+    waiting, bodies = enumerate(paths_and_bodies), {}
+
+    async def send():
+        reader, writer = await asyncio.open_connection("127.0.0.1", int(os.environ["PORT"]))
+        for at, (path, body) in waiting:
+            writer.write(
+                f"{method} {path} HTTP/1.1\r\nHost: localhost\r\nAuthorization: Bearer {token('laptop')}\r\n"
+                f"Content-Type: application/json\r\nContent-Length: {len(body)}\r\n\r\n".encode() + body
+            )
+            head = await reader.readuntil(b"\r\n\r\n")
+            length = re.search(rb"content-length: (\d+)", head, re.IGNORECASE)
+            bodies[at] = await reader.readexactly(int(length[1]) if length else 0)
+            assert int(head.split()[1]) == status, (method, path, head.splitlines()[0], bodies[at])
+        writer.close()
+
+    async def send_all():
+        await asyncio.gather(*(send() for _ in range(connections)))
+
+    _, most_files = resource.getrlimit(resource.RLIMIT_NOFILE)
+    resource.setrlimit(resource.RLIMIT_NOFILE, (most_files, most_files))
+    asyncio.run(send_all())
+    return [bodies[at] for at in range(len(bodies))]
+
+
+def report_all(crashes, connections=128):
+    calls = (("/reports", json.dumps(each).encode()) for each in crashes)
+    return [json.loads(body) for body in call_all("POST", calls, 201, connections)]
+
+
+def store_all(crashes):
+    """Reports a list of crashes, and then uploads all their dumps."""
+    invited = zip(report_all(crashes), crashes)
+    call_all("PUT", ((f"/dumps/{answer['dump_id']}", b"x" * each["dump_bytes"]) for answer, each in invited), 204, 64)
 
 
 def set_limit(size, status=200):
@@ -61,9 +105,11 @@ def set_limit(size, status=200):
 
 @contextmanager
 def timed(what):
-    began = time.monotonic()
-    yield
-    print(f"{what}: {time.monotonic() - began:.2f} s", flush=True)
+    """Prints how long the block took, and then has that in the `seconds` of what it yields."""
+    began, took = time.monotonic(), SimpleNamespace()
+    yield took
+    took.seconds = time.monotonic() - began
+    print(f"{what}: {took.seconds:.2f} s", flush=True)
 
 
 def dump_files():
