@@ -1,8 +1,11 @@
 #!/usr/bin/env python3
-"""Sends 2,000 reports of one crash at once, whose dump a store full of small ones has no room for."""
+"""Sends 2,000 reports at once, whose dumps a store full of small ones has no room for."""
 import itertools
+import random
+import time
+from concurrent.futures import ThreadPoolExecutor
 
-from harness import call, crash, report, report_all, server, set_limit, store_all, timed
+from harness import call, crash, report, report_all, server, set_limit, store_all, timed, upload
 
 BURST = 2_000
 ids = map(str, itertools.count())
@@ -23,14 +26,53 @@ def seconds_for(what, site, sizes, reason):
 
 
 def no_room(what, site, sizes):
-    # The margin is for a busy machine. A search for each report would take a minute or more.
-    assert seconds_for(what, site, sizes, "no_room") < 2 * usual + 10
+    assert seconds_for(what, site, sizes, "no_room") < allowed
+
+
+def fill(name, groups):
+    store_all([crash(next(ids), [f"{name}_{i % groups}"], 100, build=str(i // groups)) for i in range(10 * groups)])
+
+
+def bursts_of_every_kind():
+    """Dumps of any size are wanted for each reason in turn, and then for all, while the store keeps changing."""
+    set_limit(call("engineer", "GET", "/storage")["used_bytes"] + 1_000_000)
+    fill("more", 300)
+    # These are spare, and would make room, but the first thousand choices don't reach them.
+    store_all([crash(next(ids), ["large_pair"], 345_000, build=build) for build in "12"])
+    store_all([crash(next(ids), [site], 1) for site in ["held", "asked_1", "asked_2"]])
+    for site in ["asked_1", "asked_2"]:
+        call("engineer", "POST", f"/groups/{report(next(ids), [site], 0)['group']}/requests", {"count": 5}, 201)
+
+    kinds = {
+        "first_dump": [("new", "1", "air")],
+        "new_model": [("held", "1", "pro")],
+        "new_build": [("held", "2", "air")],
+        "requested": [("asked_1", "1", "air"), ("asked_2", "1", "air")],
+    }
+    kinds["all of those"] = sum(kinds.values(), [])
+    draw = random.Random(1)
+    for what, offers in kinds.items():
+        crashes = [
+            crash(next(ids), [site], draw.randrange(150_000, 300_000), build, model)
+            for site, build, model in draw.choices(offers, k=BURST)
+        ]
+        waits = []
+        with timed(f"a burst of {what}, amid uploads") as took, ThreadPoolExecutor(1) as pool:
+            burst = pool.submit(report_all, crashes, BURST)
+            while not waits or not burst.done():
+                sent = time.monotonic()
+                upload(report(next(ids), [f"other_{next(ids)}"], 1), b"x", 1)
+                waits.append(time.monotonic() - sent)
+        print(f"{len(waits)} other reports and uploads, of which the slowest took {max(waits):.2f} s")
+        assert {answer["reason"] for answer in burst.result()} == {"no_room"}
+        assert took.seconds < allowed
 
 
 with server():
     set_limit(300_000)
-    store_all([crash(next(ids), [f"small_{i % 300}"], 100, build=str(i // 300)) for i in range(3_000)])
-    usual = seconds_for("nothing new", "small_0", [100] * BURST, "nothing_new")
+    fill("small", 300)
+    # The margin is for a busy machine. A search for each report would take a minute or more.
+    allowed = 2 * seconds_for("nothing new", "small_0", [100] * BURST, "nothing_new") + 10
     no_room("one size", "common", [150_000] * BURST)
     no_room("rising sizes", "common", range(150_000, 152_000))
 
@@ -41,3 +83,4 @@ with server():
     set_limit(550_000)
     assert report(next(ids), ["common"], 150_000)["reason"] == "first_dump"
     assert stored() == 2_001
+    bursts_of_every_kind()
