@@ -110,7 +110,8 @@ Making room:
   `no_room`, and a limit of 50 is refused.
 - One report or one new limit chooses at most 1,000 dumps, counting those that then stay. Past that,
   the report gets `no_room`, and the limit gets 409 `step_too_large`. So many choices hold up other
-  writers for about 0.1 s.
+  writers for about 0.1 s. A search that fails isn't repeated until a dump is stored, removed or merged.
+  So a burst that gets `no_room` costs one search, whatever its sizes, and one more after each of those.
 - The limit counts dumps' bytes. The disk also needs room for the reports, and for removed dumps
   until their files are deleted. A power cut during an upload can leave its unfinished file behind.
 

@@ -112,8 +112,9 @@ the upgrade too, since the older release can't open the data once a new report h
 
 ## What's proved, and what isn't
 
-The proofs take the store's word for how its tables work. Those marked † rest on a total that's right
-in a new store and that every change keeps right, so they don't cover data that was already damaged.
+The proofs take the store's word for how its tables work. Those marked † rest on a total, or a
+remembered search for room, that's right in a new store and that every change keeps right. So they don't
+cover data that was already damaged.
 
 They're about what's saved, and not about HTTP. That a route acts on just what was sent, such as the
 limit, a request's count or the id to delete, and that its reply tells what it did, is only tested.
@@ -167,7 +168,7 @@ go and still leave its group with a dump.
 - A report only gets `no_room`, and a limit is only refused, if displacing as many dumps as it may, up
   to 1,000, can still leave too little room.† Where sizes differ, another choice of dumps might have
   freed enough. That a lower limit may displace any spare dump is only tested.
-- A limit only gets `step_too_large` if more than 1,000 dumps are spare.
+- A limit only gets `step_too_large` if more than 1,000 dumps are spare.†
 - Once the invited laptop's dump has arrived, it's accepted if it's in time, of the right size and not
   already stored.
 - A withdrawal succeeds just if the invitation is open, and the caller is its laptop or the
@@ -192,7 +193,8 @@ administrator adds a request.
 The rest is only tested:
 
 - which reports share a group, and which `reason` a wanted dump is given
-- the order in which spare dumps are chosen and then allowed to stay
+- the order in which spare dumps are chosen and then allowed to stay, and that a remembered search
+  gives just the answer that a new one would
 - that the oldest request is served first, and that a request stays open until it's met or canceled
 - that an invitation lasts six hours, and that its uploads are cut off when it lapses, is withdrawn or
   shrinks
@@ -206,3 +208,4 @@ simulate crashes and disk faults.
 test/large.py runs the built server with the largest reports, a large dump, and a withdrawal and a
 correction during an upload. test/retiring.py retires 20,000 dumps while reports arrive, with a kill
 partway through, and test/old_data.py opens data that was saved before there were counts by build.
+test/bursts.py times bursts of 2,000 reports that get `no_room`.

@@ -12,6 +12,10 @@ const oldest_considered = 32
 pub data Pressure { leave: Int, takes_extras: Bool = false, exempt: GroupId? = none }
   where leave >= 1
 
+pub type PressureKey = (Int, Bool, Bool, GroupId)
+
+fn Pressure.key(self) -> PressureKey { (@leave, @takes_extras, @exempt is none, @exempt else "") }
+
 // Takes any dump but a group's only one.
 pub const utmost = Pressure { leave: 1, takes_extras: true }
 
@@ -27,6 +31,15 @@ pub fn pressure_for(need: Need, group: GroupId, samples_held: Int) -> Pressure {
 }
 
 pub type Room = made | too_few_spare | too_many_steps
+
+// How far a search got before it gave up: the size of all that it chose, and whether more was
+// spare. The choices don't depend on how much room is wanted, so any search for more would end
+// there too.
+pub data Reach { bytes: Int, has_more: Bool }
+
+fn Reach.refusal(self) -> Room {
+  if @has_more { :too_many_steps } else { :too_few_spare }
+}
 
 // A dump that's chosen to make way, though it may yet stay.
 data Candidate { id: DumpId, sample: Sample }
@@ -104,17 +117,43 @@ spec fn stops_early(shelf: Shelf, rest: Shelf) -> Bool {
     and has_spare(rest, utmost)
 }
 
+// Each reach that's remembered is one that a search could have now.
+pub spec fn has_true_reaches(shelf: Shelf) -> Bool {
+  every pressure: Pressure {
+    if shelf.reaches.row(pressure.key()) is some(reach) { can_reach(shelf, pressure, reach) }
+  }
+}
+
+spec fn can_reach(shelf: Shelf, pressure: Pressure, reach: Reach) -> Bool {
+  any rest: Shelf { gives_up_at(shelf, rest, pressure, reach) }
+}
+
+spec fn gives_up_at(shelf: Shelf, rest: Shelf, pressure: Pressure, reach: Reach) -> Bool {
+  is_fair(shelf, rest, pressure)
+    and shelf.stored_bytes() - rest.stored_bytes() == reach.bytes
+    and if reach.has_more {
+      rest.dumps.size() == shelf.dumps.size() - 1_000
+        and (pressure != utmost or has_spare(rest, utmost))
+    } else {
+      not shelf.has_true_holdings() or not has_spare(rest, pressure)
+    }
+}
+
 // Displaces dumps until at most `target` bytes are in use. If it can't get there, it displaces
 // none.
 pub fn shrink(edit shelf: Shelf, target: Int, pressure: Pressure) -> Room {
-  claim if result is :made { shelf.used <= target } else { identical(shelf, old shelf) }
+  claim if result is :made { shelf.used <= target } else { shelf.is_same_as(old shelf) }
   claim if old shelf.used <= target { result is :made and identical(shelf, old shelf) }
-  claim if (old shelf).has_true_holdings() {
-    shelf.has_true_holdings() and (result is :made or can_fall_short(old shelf, target, pressure))
+  claim if (old shelf).has_true_holdings() { shelf.has_true_holdings() }
+  claim if has_true_reaches(old shelf) { has_true_reaches(shelf) }
+  claim if (old shelf).has_true_holdings() and has_true_reaches(old shelf) {
+    result is :made or can_fall_short(old shelf, target, pressure)
   }
 
   // The administrator is only told to take smaller steps if more than one step's worth is spare.
-  claim if result is :too_many_steps and pressure == utmost { can_go_further(old shelf) }
+  claim if result is :too_many_steps and pressure == utmost and has_true_reaches(old shelf) {
+    can_go_further(old shelf)
+  }
 
   claim is_fair(old shelf, shelf, pressure)
   claim none_gone_fits(old shelf, shelf, target - shelf.used)
@@ -125,10 +164,17 @@ pub fn shrink(edit shelf: Shelf, target: Int, pressure: Pressure) -> Room {
   if shelf.used <= target { return :made }
   if target < 0 { return :too_few_spare }
 
+  // A search that fails displaces nothing, so each report of a burst would repeat it.
+  if shelf.reaches.get(pressure.key()) is some(known) and shelf.used - known.bytes > target {
+    return known.refusal()
+  }
+
   chosen = match choose(shelf, target, pressure) {
     :enough(dumps) => dumps
-    :too_few_spare => return :too_few_spare
-    :too_many_steps => return :too_many_steps
+    :short(reach) => {
+      shelf.reaches.put(pressure.key(), reach)
+      return reach.refusal()
+    }
   }
 
   // A later choice may have made room for earlier ones, so each stays if it still fits.
@@ -143,6 +189,7 @@ pub fn shrink(edit shelf: Shelf, target: Int, pressure: Pressure) -> Room {
     invariant is_fair(old shelf, shelf, pressure) and none_gone_fits(old shelf, shelf, left_over)
     invariant if (old shelf).is_within_limit() { shelf.is_within_limit() }
     invariant if (old shelf).has_true_holdings() { shelf.has_true_holdings() }
+    invariant if has_true_reaches(old shelf) { has_true_reaches(shelf) }
     invariant shelf.limit == old shelf.limit and shelf.deletions == old shelf.deletions
 
     if each.sample.bytes <= left_over {
@@ -157,7 +204,7 @@ pub fn shrink(edit shelf: Shelf, target: Int, pressure: Pressure) -> Room {
   :made
 }
 
-type Choice = enough(List<Candidate>) | too_few_spare | too_many_steps
+type Choice = enough(List<Candidate>) | short(Reach)
 
 // Chooses dumps, one after another, until at most `target` bytes would be in use without them.
 fn choose(shelf: Shelf, target: Int, pressure: Pressure) -> Choice {
@@ -165,11 +212,9 @@ fn choose(shelf: Shelf, target: Int, pressure: Pressure) -> Choice {
     shelf.used - dumps.sum(it => it.sample.bytes) <= target and can_spare(shelf, dumps, pressure)
   }
 
-  claim if shelf.has_true_holdings() {
-    result is :enough(_) or can_fall_short(shelf, target, pressure)
+  claim if result is :short(reach) {
+    shelf.used - reach.bytes > target and can_reach(shelf, pressure, reach)
   }
-
-  claim if result is :too_many_steps and pressure == utmost { can_go_further(shelf) }
 
   var trial = copy shelf, chosen = List<Candidate>()
   while trial.used > target {
@@ -180,20 +225,19 @@ fn choose(shelf: Shelf, target: Int, pressure: Pressure) -> Choice {
 
     invariant is_fair(shelf, trial, pressure) and can_spare(shelf, chosen, pressure)
     invariant trial.used - trial.stored_bytes() == shelf.used - shelf.stored_bytes()
-    invariant trial.dumps.size() == shelf.dumps.size() - chosen.size
+    invariant trial.dumps.size() == shelf.dumps.size() - chosen.size and chosen.size <= max_chosen
     invariant if shelf.has_true_holdings() { trial.has_true_holdings() }
 
-    // Where it gives up, the dumps that are left show that a fair choice can fall short.
-    prove if chosen.size == max_chosen or not has_spare(trial, pressure) {
-      falls_short(shelf, trial, target, pressure)
+    found = next_to_choose(trial, pressure)
+    if found is some(next) and chosen.size < max_chosen {
+      // allow(lost-edit): this is a dry run, so that a dump that stays is never touched.
+      trial.discard(next.id)
+      chosen.push(next)
+    } else {
+      reach = Reach { bytes: shelf.used - trial.used, has_more: found is not none }
+      prove gives_up_at(shelf, trial, pressure, reach)
+      return :short(reach)
     }
-
-    next = next_to_choose(trial, pressure) else return :too_few_spare
-    if chosen.size == max_chosen { return :too_many_steps }
-
-    // allow(lost-edit): this is a dry run, so that a dump that stays is never touched.
-    trial.discard(next.id)
-    chosen.push(next)
   }
 
   :enough(chosen)

@@ -74,7 +74,10 @@ test "at most a thousand dumps are displaced at once" {
   set_time_limit(120s)
   ids = List.filled_by(1_002, i => "a air {i}")
   var shelf = shelf_of(ids.map(id => id[..]))
-  expect shrink(edit shelf, 1, utmost) == :too_many_steps and shelf.used == 1_002
+  for _ in 0..2 {
+    expect shrink(edit shelf, 1, utmost) == :too_many_steps and shelf.used == 1_002
+  }
+
   expect shrink(edit shelf, 2, utmost) == :made and shelf.used == 2
 }
 
@@ -103,6 +106,11 @@ type Small = Int where 1 <= it <= 9
 type Shortfall = Int where 0 <= it <= 30
 
 data Drawn { group: Few, bytes: Small, is_extra: Bool }
+data DrawnPressure { share: Few, takes_extras: Bool, exempt: Few? }
+
+fn DrawnPressure.pressure(self) -> Pressure {
+  Pressure { leave: @share + 1, takes_extras: @takes_extras, exempt: @exempt.map(it => "{it}") }
+}
 
 // The rule in NOTES.md, for dumps of different models, with the oldest first. Returns the positions
 // of those that go, or none if there can't be room.
@@ -137,9 +145,9 @@ fn plainly_displaced(dumps: [Drawn], shortfall: Int, pressure: Pressure) -> List
 test "dumps of any sizes go just as a plain version of the rule says" (
   dumps: [Drawn; 10],
   shortfall: Shortfall,
-  share: Few,
-  takes_extras: Bool,
-  exempt: Few?,
+  drawn: DrawnPressure,
+  earlier: List<DrawnPressure>,
+  has_failed_before: Bool,
 ) {
   var shelf = Shelf(limit: dumps.sum(it => it.bytes))
   for at, dump in dumps {
@@ -156,7 +164,14 @@ test "dumps of any sizes go just as a plain version of the rule says" (
   }
 
   before = shelf.dumps.all().to_list()
-  pressure = Pressure { leave: share + 1, takes_extras, exempt: exempt.map(group => "{group}") }
+  pressure = drawn.pressure()
+
+  // Searches that have failed are remembered, which mustn't change the answer.
+  if has_failed_before { expect shrink(edit shelf, 0, pressure) == :too_few_spare }
+  for other in earlier {
+    expect shrink(edit shelf, 0, other.pressure()) == :too_few_spare
+  }
+
   expected = plainly_displaced(dumps, shortfall, pressure)
   room = shrink(edit shelf, shelf.used - shortfall, pressure)
   expect room == if expected is none { :too_few_spare } else { :made }

@@ -4,7 +4,7 @@ import server/attachments
 import server/saved_state { Tx }
 import ./access { administrator_role }
 import ./displacement {
-  Pressure, can_fall_short, is_fair, none_gone_fits, pressure_for, shrink, utmost,
+  Pressure, can_fall_short, has_true_reaches, is_fair, none_gone_fits, pressure_for, shrink, utmost,
 }
 import ./extras { RequestId }
 import ./report { DumpSize, Fingerprint, Report }
@@ -82,7 +82,7 @@ pub fn record(edit state: State, edit tx: Tx, crash: Crash) -> Outcome {
     } else {
       result.decision == :declined(if is_wanted { :no_room } else { :nothing_new })
         and not (is_wanted and fits)
-        and identical(state.shelf, was.shelf)
+        and state.shelf.is_same_as(was.shelf)
     }
   }
 
@@ -93,9 +93,11 @@ pub fn record(edit state: State, edit tx: Tx, crash: Crash) -> Outcome {
     is_requested = any id: RequestId { would_answer(was, id, result.group, crash.report) }
     pressure = due_pressure(was.shelf, result.group, is_requested)
     is_fair(was.shelf, state.shelf, pressure)
-      and if result.decision is :declined(:no_room) and was.shelf.has_true_holdings() {
-        can_fall_short(was.shelf, was.shelf.limit - crash.report.dump_bytes, pressure)
-      }
+      and if result.decision is :declined(:no_room)
+          and was.shelf.has_true_holdings()
+          and has_true_reaches(was.shelf) {
+            can_fall_short(was.shelf, was.shelf.limit - crash.report.dump_bytes, pressure)
+          }
   }
 
   // Whatever is decided, the report's own group keeps every dump that it has.
@@ -138,6 +140,7 @@ pub fn record(edit state: State, edit tx: Tx, crash: Crash) -> Outcome {
 
   claim if (old state).tally.adds_up() { state.tally.adds_up() }
   claim if (old state).shelf.has_true_holdings() { state.shelf.has_true_holdings() }
+  claim if has_true_reaches((old state).shelf) { has_true_reaches(state.shelf) }
   claim is_fair((old state).shelf, state.shelf, utmost)
   claim none_gone_fits((old state).shelf, state.shelf, state.shelf.limit - state.shelf.used)
   claim if (old state).shelf.is_within_limit() { state.shelf.is_within_limit() }
@@ -222,14 +225,16 @@ fn decide(edit state: State, edit tx: Tx, sample: Sample) -> Decision {
   spec is_wanted =
     sample.is_extra() or (old state).shelf.lacks(sample.group, sample.model, sample.build)
   spec fits = (old state).shelf.used + sample.bytes <= (old state).shelf.limit
-  claim if result is :invited(_) { is_wanted } else { identical(state.shelf, old state.shelf) }
+  claim if result is :invited(_) { is_wanted } else { state.shelf.is_same_as(old state.shelf) }
   claim if is_wanted and fits {
     result is :invited(_) and identical(state.shelf.dumps, old state.shelf.dumps)
   }
 
   spec due = due_pressure((old state).shelf, sample.group, sample.is_extra())
   claim is_fair((old state).shelf, state.shelf, due)
-  claim if result is :declined(:no_room) and (old state).shelf.has_true_holdings() {
+  claim if result is :declined(:no_room)
+      and (old state).shelf.has_true_holdings()
+      and has_true_reaches((old state).shelf) {
     can_fall_short((old state).shelf, (old state).shelf.limit - sample.bytes, due)
   }
 

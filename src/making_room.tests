@@ -3,8 +3,8 @@ import tasks
 import server/scenarios { power_loss, start, wait }
 import ./report { Report }
 import ./scenes {
-  crash, dump_count, engineer, invited, put_dump, reason_for, send, set_limit, used_bytes,
-  with_limit,
+  admin, crash, dump_count, engineer, invited, merge_groups, put_dump, reason_for, reports_in, send,
+  set_limit, used_bytes, with_limit, withdraw,
 }
 
 with scenarios
@@ -150,5 +150,31 @@ test "a dump that stays downloads while a report and a lower limit make room at 
     expect replies[0].text_at("reason") == "first_dump" and replies[1].status() == 200
     expect replies[2].body == held[0].contents
     expect gone(held) == [3] and used_bytes() == 64
+  })
+}
+
+test "a dump that had no room is invited as soon as anything makes some" {
+  with_limit(70, () => {
+    (a, b) = (hold("a", [8, 12, 20]), hold("b", [20]))
+    due = invited(offer("due", "a", 10))
+    for name in ["first", "again"] { expect reason_for(offer(name, "c", 21)) == "no_room" }
+    change = match each(0..5) {
+      0 => put_dump(due)
+      1 => withdraw(admin(), due)
+      2 => merge_groups(b[0].group, a[0].group)
+      3 => admin().delete(a[2].path)
+      else => set_limit(71)
+    }
+
+    expect change.status() < 300 and reason_for(offer("later", "c", 21)) == "first_dump"
+  })
+}
+
+test "of reports that arrive at once, the one that there's room for is invited" {
+  with_limit(24, () => {
+    held = hold("a", [8, 8, 8])
+    replies = simulate(only: [], () => tasks.map_index(3, i => send(offer("{i}", "b", 18 - i))))
+    expect replies.map(it => it.text_at("reason")) == ["no_room", "no_room", "first_dump"]
+    expect gone(held) == [0, 1] and reports_in(replies[0].text_at("group")) == 3
   })
 }

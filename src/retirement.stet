@@ -1,5 +1,6 @@
 // Deletes the dumps of retired builds.
 import json { Json }
+import ./displacement { has_true_reaches }
 import ./shelf { Dump, DumpId }
 import ./state { Retired, State }
 
@@ -92,6 +93,7 @@ pub fn clear(edit state: State, ids: [DumpId]) -> Cleared {
   claim state.shelf.cleared > old state.shelf.cleared or identical(state.shelf, old state.shelf)
   claim if (old state).shelf.is_within_limit() { state.shelf.is_within_limit() }
   claim if (old state).shelf.has_true_holdings() { state.shelf.has_true_holdings() }
+  claim if has_true_reaches((old state).shelf) { has_true_reaches(state.shelf) }
 
   var cleared = Cleared {}
   for done, id in ids {
@@ -102,6 +104,7 @@ pub fn clear(edit state: State, ids: [DumpId]) -> Cleared {
       or identical(state.shelf, old state.shelf)
     invariant if (old state).shelf.is_within_limit() { state.shelf.is_within_limit() }
     invariant if (old state).shelf.has_true_holdings() { state.shelf.has_true_holdings() }
+    invariant if has_true_reaches((old state).shelf) { has_true_reaches(state.shelf) }
 
     dump = state.shelf.dumps.get(id) else continue
     (group, build) = (dump.sample.group, dump.sample.build)

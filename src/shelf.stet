@@ -3,6 +3,7 @@ part proofs/shelf_counts
 
 import server/attachments
 import server/store
+import ./displacement { PressureKey, Reach }
 import ./extras { RequestId }
 import ./report { ByteCount, DumpSize, Label, max_bytes }
 import ./tally { GroupId, after_merge }
@@ -105,6 +106,9 @@ pub type Shelf {
     store.Table(),
   pub dumps: store.Table<DumpId, Dump, store.InMemory, DumpIndexes> = store.Table(),
   pub holdings: store.Table<GroupId, Holding, store.InMemory, HoldingIndexes> = store.Table(),
+
+  // How far each search for room got, of those that have given up since the dumps last changed.
+  pub reaches: store.Table<PressureKey, Reach, store.Unsaved> = store.Table(),
 }
 
 pub Shelf is store.Tables
@@ -115,6 +119,11 @@ pub fn Shelf.new(limit: ByteCount = 0) -> Shelf { Shelf { limit } }
 // others count as displaced.
 pub fn Shelf.deleted_since(self, before: Shelf) -> DumpId? {
   if @deletions == before.deletions { none } else { @last_deleted }
+}
+
+// Nothing that's saved has changed.
+pub spec fn Shelf.is_same_as(self, before: Shelf) -> Bool {
+  identical(self, Shelf { ..before, reaches: @reaches })
 }
 
 pub spec fn Shelf.stored_bytes(self) -> Int { @dumps.sum(it => it.sample.bytes) }
@@ -230,6 +239,7 @@ pub fn Shelf.store(edit self, id: DumpId, take file: attachments.File, now: Mome
   @invitations.remove(id)
   @dumps.insert(id, Dump { sample: invitation.sample, file, stored_at: now })
   @add_to_holding(invitation.sample, 1)
+  @reaches.clear()
   true
 }
 
@@ -249,6 +259,7 @@ pub fn Shelf.discard(edit self, id: DumpId) {
   @dumps.remove(id)
   proof counts_are_of_rows(self, dump.sample.group)
   @add_to_holding(dump.sample, -1)
+  @reaches.clear()
 }
 
 // Removes a dump at the administrator's word, even if it's its group's only one.
@@ -275,6 +286,7 @@ pub fn Shelf.merge(edit self, source: GroupId, target: GroupId) {
 
   @move_invitations(source, target)
   @move_dumps(source, target)
+  @reaches.clear()
 }
 
 // It has the same dumps as `before`. Those of `source` are in `target`, and nothing else about any

@@ -2,6 +2,7 @@
 import server/saved_state { Tx }
 import server/store
 import ./access { administrator_role, engineer_role }
+import ./displacement { has_true_reaches }
 import ./extras { ExtraRequest, Extras, RequestId }
 import ./report { Fingerprint }
 import ./shelf { Dump, DumpId, Invitation, Sample, Shelf }
@@ -117,6 +118,11 @@ pub State is saved_state.Stored {
       proved require if before.shelf.has_true_holdings() { shelf.has_true_holdings() }
     }
 
+    // No dump is declined because of a search for room that's out of date.
+    if not tx.skips_proof {
+      proved require if has_true_reaches(before.shelf) { has_true_reaches(shelf) }
+    }
+
     // A dump is what its invited laptop sent, and stays in its group.
     kept_dumps = tx.keeps_rule(
       "a dump comes from its invited laptop, and only a merge changes it",
@@ -207,6 +213,7 @@ pub State is saved_state.Stored {
 pub proof fn new_state_is_within_limit() { claim State {}.shelf.is_within_limit() }
 pub proof fn new_state_adds_up() { claim State {}.tally.adds_up() }
 pub proof fn new_state_has_true_holdings() { claim State {}.shelf.has_true_holdings() }
+pub proof fn new_state_has_true_reaches() { claim has_true_reaches(State {}.shelf) }
 
 fn buckets_add_up(before: State, after: State) -> Bool {
   after.receipts.totals_match(
