@@ -1,0 +1,53 @@
+#!/usr/bin/env python3
+"""Retires a build of 300,000 dumps while reports arrive. Storing them takes some minutes.
+
+After `stet build`, run it as: PROGRAM=$PWD/tmp/main PORT=8099 slow/large_build.py
+"""
+import os
+import sys
+import tempfile
+import time
+from concurrent.futures import ThreadPoolExecutor
+from pathlib import Path
+
+sys.path.insert(0, str(Path(__file__).resolve().parent.parent / "test"))
+from harness import call, crash, report, server, set_limit, store_all, timed
+
+DUMPS = int(os.environ.get("DUMPS", 300_000))
+
+
+def retire(build, dry_run):
+    waits = []
+    with timed(f"{'a dry run of' if dry_run else 'retiring'} {build}"), ThreadPoolExecutor(1) as pool:
+        reply = pool.submit(call, "admin", "POST", "/builds/retire", {"build": build, "dry_run": dry_run})
+        while not waits or not reply.done():
+            sent = time.monotonic()
+            report(f"meanwhile-{sent}", ["meanwhile"], 0, build="new")
+            waits.append(time.monotonic() - sent)
+    print(f"{len(waits)} reports meanwhile, of which the slowest took {max(waits):.2f} s")
+    assert max(waits) < 5
+    return reply.result()
+
+
+def listed(build):
+    [found] = [it for it in call("engineer", "GET", "/builds")["builds"] if it["build"] == build]
+    return found["retired"], found["dumps"]
+
+
+def check_retiring(build, deleted, emptied):
+    totals = {"dumps_deleted": deleted, "bytes_freed": deleted, "groups_emptied": emptied}
+    assert retire(build, dry_run=True) == totals and listed(build) == (False, DUMPS)
+    assert retire(build, dry_run=False) == totals and listed(build) == (True, DUMPS - deleted)
+
+
+def small_groups():
+    store_all([crash(str(i), [f"site_{i // 5}"], 1, "b1", f"m{i % 5}") for i in range(DUMPS)])
+    check_retiring("b1", deleted=DUMPS, emptied=DUMPS // 5)
+
+
+for scene in [small_groups]:
+    with tempfile.TemporaryDirectory() as folder:
+        os.chdir(folder)
+        with server():
+            set_limit(DUMPS)
+            scene()
