@@ -4,6 +4,7 @@
 After `stet build`, run it as: PROGRAM=$PWD/tmp/main PORT=8099 slow/large_build.py
 """
 import os
+import random
 import sys
 import tempfile
 import time
@@ -11,7 +12,7 @@ from concurrent.futures import ThreadPoolExecutor
 from pathlib import Path
 
 sys.path.insert(0, str(Path(__file__).resolve().parent.parent / "test"))
-from harness import call, crash, report, server, set_limit, store_all, timed
+from harness import call, crash, report, report_all, server, set_limit, store_all, timed
 
 DUMPS = int(os.environ.get("DUMPS", 300_000))
 
@@ -45,7 +46,18 @@ def small_groups():
     check_retiring("b1", deleted=DUMPS, emptied=DUMPS // 5)
 
 
-for scene in [small_groups]:
+def drawn_groups():
+    """One group has half of the dumps, and others have from one to thousands. Some are live."""
+    draw = random.Random(1)
+    sites = [str(draw.randrange(draw.choice([1, 1, 1, 10, 1_000, DUMPS]))) for _ in range(DUMPS)]
+    groups = sorted(set(sites))
+    live = draw.sample(groups, len(groups) // 3)
+    store_all([crash(str(i), [site], 1, "b1", f"m{i}") for i, site in enumerate(sites)])
+    report_all(crash(f"new-{site}", [site], 0, "new") for site in live)
+    check_retiring("b1", deleted=DUMPS - len(live), emptied=len(groups) - len(live))
+
+
+for scene in [small_groups, drawn_groups]:
     with tempfile.TemporaryDirectory() as folder:
         os.chdir(folder)
         with server():

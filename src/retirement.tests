@@ -7,13 +7,19 @@ fn report(edit state: State, group: Str, build: Str) {
   _ = state.tally.count(group, Signature { calls: [] }, build, Moment.epoch())
 }
 
-// Stores a dump of the build "old".
-fn add_dump(edit state: State, id: Str, group: Str, second: Int) {
+fn add_dump(
+  edit state: State,
+  id: Str,
+  group: Str,
+  second: Int,
+  build: Str = "old",
+  bytes: Int = 1,
+) {
   now = Moment.from_seconds(second)
-  sample = Sample { group, laptop: "lap1", model: "air", build: "old", bytes: 1 }
-  report(edit state, group, "old")
+  sample = Sample { group, laptop: "lap1", model: "air", build, bytes }
+  report(edit state, group, build)
   state.shelf.invite(id, Invitation { sample, need: :first_dump, expires_at: now })
-  expect state.shelf.store(id, fake_file("x"), now)
+  expect state.shelf.store(id, fake_file("x".repeat(bytes)), now)
 }
 
 // The group "a" has the dumps "0", "1" and so on, which were stored at these seconds.
@@ -65,4 +71,27 @@ test "a later batch goes by what has happened since the first" {
   }
 
   expect clear(edit state, ids[2..]).groups_emptied == 0 and held(state) == left
+}
+
+type Few = Int where 0 <= it < 3
+
+data Drawn { group: Few, build: Few, second: Few, bytes: Few }
+
+test "a dry run gives the totals that retiring then does, in batches of any size" (
+  dumps: [Drawn; 7],
+  retired_before: Few?,
+  batch: Few,
+) {
+  var state = State { shelf: Shelf(limit: 99) }
+  for at, dump in dumps {
+    add_dump(edit state, "{at}", "{dump.group}", dump.second, "{dump.build}", dump.bytes + 1)
+  }
+
+  for group in ["0", "1"] { report(edit state, group, "new") }
+  if retired_before is some(build) { state.retired.put("{build}", Retired {}) }
+  planned = rehearse(state, "0")
+  state.retired.put("0", Retired {})
+  var cleared = Cleared {}
+  for ids in candidates(state).chunks(batch + 1) { cleared = cleared.plus(clear(edit state, ids)) }
+  expect planned == cleared
 }
