@@ -134,6 +134,7 @@ Retiring:
   as they are then, so restoring a build stops the deletion of its dumps.
 - Nothing goes on deleting by itself. A retirement that was cut short, a dump that's uploaded later
   and a kept dump that's no longer needed all wait for the next retirement of any build.
+- A retirement or a dry run has no limit of its own on time or memory. Both grow with the dumps.
 - Each call's reply counts only what that call deleted. It runs again even if it repeats an
   `idempotency-key`.
 - A retired build's dump that's still held is like any other, for variety, displacement and downloads.

@@ -3,6 +3,7 @@ import json { Json }
 import ./displacement { has_true_reaches }
 import ./shelf { Dump, DumpId }
 import ./state { Retired, State }
+import ./tally { GroupId }
 
 // Every other writer waits for a change.
 pub const max_per_change = 250
@@ -119,14 +120,28 @@ pub fn clear(edit state: State, ids: [DumpId]) -> Cleared {
   cleared
 }
 
-// What retiring this build would delete. It does just that to a copy, so the two can't disagree.
+// What retiring this build would delete. It only counts, since each deletion from a copy of the
+// tables would be slower than the last.
 pub fn rehearse(state: State, build: Str) -> Cleared {
   var trial = copy state
 
   // allow(lost-edit): this is a dry run.
   trial.retired.put(build, Retired {})
-  ids = candidates(trial)
-  clear(edit trial, ids)
+  var cleared = Cleared {}, dumps_left = Map<GroupId, Int>()
+  for id in candidates(trial) {
+    sample = trial.shelf.dumps.get(id)?.sample else panic("the dump was just listed")
+    edit left =
+      dumps_left.get_or_insert_by(sample.group, () => trial.shelf.dump_count(sample.group))
+
+    // The oldest come first, so if a group is down to one, that's its newest.
+    if left == 1 and trial.is_live(sample.group) { continue }
+    left -= 1
+    cleared.dumps_deleted += 1
+    cleared.bytes_freed += sample.bytes
+    if left == 0 { cleared.groups_emptied += 1 }
+  }
+
+  cleared
 }
 
 // Whether this dump's group has one that's newer, or whose build isn't retired.

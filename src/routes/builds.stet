@@ -1,6 +1,7 @@
 // The routes by which engineers see what each build has brought, and the administrator retires one.
 import error
 import json { Json }
+import system
 import server/http { Request, Response }
 import server/rules
 import server/verbs { Verbs }
@@ -11,13 +12,17 @@ import ../state { database, Retired, State }
 import ./groups { find_group }
 import ./paging { WantedPage, cursor_of, place_in }
 
-// Retiring takes as long as there are dumps to delete.
-const retiring_limits = http.Options { time_limit: forever }
+// Retiring takes time and memory in step with the dumps, so any limit would fail on some store. It
+// holds nobody up, since its reads share the core and each of its changes is small.
+const retiring_limits = http.Options { time_limit: forever, memory: system.no_limit }
 
 pub fn add_routes(edit router: http.Router<Text>) {
   router.read("GET /builds", list)
   router.read("GET /groups/:id/builds", list_of_group)
-  router.with(retiring_limits, group => group.write("POST /builds/retire", retire))
+  router.any_cpu(unlimited => {
+    unlimited.with(retiring_limits, group => group.write("POST /builds/retire", retire))
+  })
+
   router.write("POST /builds/restore", restore)
 }
 
