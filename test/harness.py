@@ -99,6 +99,15 @@ def store_all(crashes):
     call_all("PUT", ((f"/dumps/{answer['dump_id']}", b"x" * each["dump_bytes"]) for answer, each in invited), 204, 64)
 
 
+def all_groups(query=""):
+    groups, cursor = [], ""
+    while cursor is not None:
+        page = call("engineer", "GET", f"/groups?{query}limit=200&from={cursor}")
+        groups += page["groups"]
+        cursor = page.get("next")
+    return groups
+
+
 def set_limit(size, status=200):
     return call("admin", "PUT", "/storage", {"limit_bytes": size}, status)
 

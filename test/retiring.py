@@ -7,7 +7,7 @@ import time
 from concurrent.futures import ThreadPoolExecutor
 from contextlib import contextmanager
 
-from harness import call, dump_files, report, server, set_limit, timed, upload, wait_for
+from harness import all_groups, call, dump_files, report, server, set_limit, timed, upload, wait_for
 
 # Half are in one group, and the rest in groups of two. Half of the small groups are live.
 DUMPS = int(os.environ.get("DUMPS", 20_000))
@@ -54,21 +54,12 @@ def reports_meanwhile():
     print(f"{len(waits)} reports meanwhile, of which the slowest took {max(waits):.2f} s")
 
 
-def all_groups_of(build):
-    ids, cursor = [], ""
-    while cursor is not None:
-        page = call("engineer", "GET", f"/groups?build={build}&limit=200&from={cursor}")
-        ids += [group["id"] for group in page["groups"]]
-        cursor = page.get("next")
-    return ids
-
-
 with ThreadPoolExecutor(16) as pool, server():
     set_limit(DUMPS)
     with timed(f"{DUMPS} reports and uploads"):
         list(pool.map(add, range(DUMPS)))
     with timed("paging through their groups, which nearly all tie"):
-        ids = all_groups_of("old")
+        ids = [group["id"] for group in all_groups("build=old&")]
     assert len(ids) == len(set(ids)) == PAIRS + 1
 
     with reports_meanwhile(), timed("a dry run"):
