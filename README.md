@@ -208,5 +208,6 @@ simulate crashes and disk faults.
 test/large.py runs the built server with the largest reports, a large dump, and a withdrawal and a
 correction during an upload. test/retiring.py retires 20,000 dumps while reports arrive, with a kill
 partway through, and test/old_data.py opens data that was saved before there were counts by build.
-test/bursts.py times bursts of 2,000 reports that get `no_room`. slow/large_build.py retires 300,000
-dumps. It takes minutes, so run it by hand, as its first lines say.
+test/bursts.py times bursts of 2,000 reports that get `no_room`, and test/ranking.py the lists of 200,000
+groups by build. slow/large_build.py retires 300,000 dumps. It takes minutes, so run it by hand, as its
+first lines say.

@@ -110,21 +110,55 @@ pub type Rank = (Int, Int, GroupId)
 // The `limit` highest ranks among a build's groups, or among those that are below `last`.
 //
 // A group's total isn't in the index, or each report would rewrite a key for every build of its
-// group. So this reads to the end of a tie, and then sorts.
+// group. So this takes one tie at a time, and puts it in order in whichever way is quicker.
 pub fn Tally.ranking(self, build: Label, last: Rank?, limit: Size) -> List<Rank> {
-  most = last?.0 else Int.max_value()
+  var ranks = List<Rank>(), most = last?.0 else Int.max_value()
+  while ranks.size < limit {
+    counts = @by_build.all_by(it => it.reports).under(build).through((build, most))
+    [tie] = counts.reversed().limit(1).values() else break
+    above_tie: Rank = (tie.reports, Int.max_value(), "")
+    bound = if last is some(rank) and rank.0 == tie.reports { rank } else { above_tie }
+    wanted = limit - ranks.size
+    ranks.append(@sift_tie(build, bound, wanted) else @sort_tie(build, bound, wanted))
+    most = tie.reports - 1
+  }
+
+  ranks
+}
+
+// The `limit` highest ranks below `bound` that have just as many reports of the build. It reads the
+// whole tie.
+fn Tally.sort_tie(self, build: Label, bound: Rank, limit: Size) -> List<Rank> {
   var ranks = List<Rank>()
-  for row in @by_build.all_by(it => it.reports).under(build).through((build, most)).reversed() {
-    (id, reports) = (row.key().0, row.value().reports)
-    if ranks.size >= limit and ranks.last()?.0 != reports { break }
+  for (id, _) in @by_build.all_with_key(it => it.reports, (build, bound.0)).keys() {
     total = @groups.read(id, group => group.reports) else panic("a count's group exists")
-    rank: Rank = (reports, total, id)
-    if last is some(bound) and rank >= bound { continue }
-    ranks.push(rank)
+    rank: Rank = (bound.0, total, id)
+    if rank < bound { ranks.push(rank) }
   }
 
   ranks.sort()
   ranks.last_items(limit).reversed()
+}
+
+// Picks the same ranks out of the list of all groups, which has them in order, so the pages of a
+// large tie read that list once between them. It gives up once it has read as many as the tie has.
+fn Tally.sift_tie(self, build: Label, bound: Rank, limit: Size) -> List<Rank>? {
+  (reports, last_total, last_id) = bound
+  var ranks = List<Rank>(), reads_left = @by_build.count_by(it => it.reports, (build, reports))
+  var total = last_total, below: GroupId? = last_id
+  loop {
+    for row in @groups.all_with_key(it => it.reports, total).before(below).reversed() {
+      if ranks.size == limit { return ranks }
+      if reads_left == 0 { return none }
+      reads_left -= 1
+      id = row.key()
+      if @by_build.get((id, build))?.reports == reports { ranks.push((reports, total, id)) }
+    }
+
+    [next] =
+      @groups.all_by(it => it.reports).before(total).reversed().limit(1).values() else return ranks
+    (total, below) = (next.reports, none)
+  }
 }
 
 // Where something that was in `group` belongs, once `source` has been merged into `target`.
