@@ -2,11 +2,7 @@
 
 ## Open questions about the spec
 
-- What should a correction get if its larger size doesn't fit in the free room? It may neither pass
-  the limit (rule 2) nor displace a dump (rule 12), so it gets 409 `no_room`. In a full store, a dump
-  that packs larger than its estimate may then never be uploaded, even if it's its group's first.
-- May a correction raise an invitation past the largest size? It's taken not to (rule 9), and gets 409
-  `too_large`, or a small estimate would get any dump past that bound.
+None.
 
 ## Rules that must always hold
 

@@ -92,6 +92,11 @@ gets 409 `too_large` if it's over `max_dump_bytes`, or 409 `no_room` if the incr
 free room, since a correction displaces nothing. So estimate a little high, but only a little: dumps that
 are displaced for the estimate don't come back.
 
+A laptop whose correction is refused should withdraw. Otherwise its invitation holds the room, and
+stands for its model and build, until it lapses:
+
+    api $LAPTOP /invitations/$dump -X DELETE
+
 ## Retiring a build
 
     api $ADMIN /builds/retire --json '{"build": "24A1", "dry_run": true}'
