@@ -12,6 +12,7 @@ const oldest_considered = 32
 pub data Pressure { leave: Int, takes_extras: Bool = false, exempt: GroupId? = none }
   where leave >= 1
 
+// A table's key can't have an optional in it.
 pub type PressureKey = (Int, Bool, Bool, GroupId)
 
 fn Pressure.key(self) -> PressureKey { (@leave, @takes_extras, @exempt is none, @exempt else "") }
@@ -128,6 +129,7 @@ spec fn can_reach(shelf: Shelf, pressure: Pressure, reach: Reach) -> Bool {
   any rest: Shelf { gives_up_at(shelf, rest, pressure, reach) }
 }
 
+// `rest` is what a fair choice of that size leaves, and the choice goes as far as it may.
 spec fn gives_up_at(shelf: Shelf, rest: Shelf, pressure: Pressure, reach: Reach) -> Bool {
   is_fair(shelf, rest, pressure)
     and shelf.stored_bytes() - rest.stored_bytes() == reach.bytes

@@ -157,6 +157,9 @@ pub fn record(edit state: State, edit tx: Tx, crash: Crash) -> Outcome {
   }
 
   group = state.tally.count(crash.signature_id, crash.signature, report.build, tx.now)
+
+  // The claim on buckets is slow to prove without this.
+  prove state.tally.buckets.differs_only_at((old state).tally.buckets, bucket)
   proof counts_are_of_rows(state.shelf, group)
   decision: Decision = if report.dump_bytes == 0 {
     :declined(:no_dump)

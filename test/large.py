@@ -56,7 +56,7 @@ def oversized_reports():
 
     call("admin", "PUT", "/storage", {"max_dump_bytes": 1_000})
     usual = seconds_for("nothing_new", ["crowded_0"], 1)
-    # The margin is for a busy machine. A search for room would take some 6 s in all.
+    # The margin is for a busy machine.
     assert seconds_for("too_large", ["oversized"], 1_500) < 2 * usual + 2
     call("admin", "PUT", "/storage", {"max_dump_bytes": MAX_BYTES})
 
