@@ -72,9 +72,12 @@ A new report gets 201, and a repeat gets 200. The answer has its `group`, `dump_
 
 - **Wanted:** `first_dump`, `requested`, `new_model` or `new_build`. The laptop then has until
   `expires_at`, six hours later, to finish uploading to `dump_id`.
-- **Not wanted:** `no_dump` if `dump_bytes` is 0, `too_large` if it's over `max_dump_bytes`,
-  `retired_build`, `nothing_new` or `no_room`, or for a repeat, `already_uploaded` or
+- **Not wanted:** the first that applies of `no_dump` if `dump_bytes` is 0, `too_large` if it's over
+  `max_dump_bytes`, `retired_build`, `nothing_new` and `no_room`, or for a repeat, `already_uploaded` or
   `invitation_closed`.
+
+Reports share a group if the calls that aren't generic are the same, in order. A dump adds variety if its
+group has neither a dump nor an invitation for its model, or for its build. A report may be 1 MiB.
 
 When the store is full, dumps are chosen from the groups that have the most, until there is room. Those
 that still fit then stay, and the rest are displaced. NOTES.md has the details.
