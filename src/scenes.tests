@@ -60,11 +60,16 @@ pub fn put_slowly(path: Str, over: Duration) -> Reply {
   laptop().with_slow_body(over).put(path, "0123456789", :text)
 }
 
+// The names that begin with a hyphen are the store's own.
+fn is_dump_file(path: Str) -> Bool { path.contains("/blobs/") and not path.contains("/blobs/-") }
+
 // How many dumps are on the disk, whether whole or still arriving.
 pub fn dump_files() -> Int {
-  main_host().edit_disk(disk => disk.files.count((path, _) => {
-    path.contains("/blobs/") and not path.contains("/blobs/-")  // Those are the store's own.
-  }))
+  main_host().edit_disk(disk => disk.files.count((path, _) => is_dump_file(path)))
+}
+
+pub fn lose_dump_files() {
+  main_host().edit_disk(disk => disk.files.retain((path, _) => not is_dump_file(path)))
 }
 
 pub fn dump_count() -> Int { engineer().get("/storage").int_at("dumps") }

@@ -3,8 +3,8 @@ import server/scenarios {
   becomes_true, connect_to, write, count_files_containing, move_clock, power_loss, start, wait,
 }
 import ../scenes {
-  admin, client, crash, dump_count, engineer, invited, is_held, send, stored, laptop, put_dump,
-  dump_files, put_slowly, reason_for, used_bytes, with_limit, withdraw,
+  admin, client, crash, dump_count, dump_files, engineer, group_with, invited, is_held, laptop,
+  lose_dump_files, put_dump, put_slowly, reason_for, send, stored, used_bytes, with_limit, withdraw,
 }
 
 with scenarios
@@ -279,5 +279,32 @@ test "a download of a dump that's being removed gets all of it or a 404" {
 
     expect replies[0].status() == 204
     expect replies[1].status() == 404 or replies[1].body == "0123456789"
+  })
+}
+
+test "a dump whose file is lost fails to download, and counts as held until it's deleted" {
+  with_limit(100, () => {
+    a = group_with([crash("1", "a", "air", "b1")])
+    lose_dump_files()
+    expect engineer().get(a.dumps[0]).status() == 503
+    expect engineer().get("/groups/{a.id}/dumps").int_at("dumps.size") == 1
+    expect reason_for(crash("2", "a", "air", "b1")) == "nothing_new"
+    expect admin().delete(a.dumps[0]).status() == 204
+    expect reason_for(crash("3", "a", "air", "b1")) == "first_dump"
+  })
+}
+
+test "resuming a download takes both Range and If-Range" {
+  with_limit(100, () => {
+    path = stored(crash("1", "a", "air", "b1"))
+    whole = engineer().with_header("range", "bytes=4-").get(path)
+    expect whole.status() == 200 and whole.body == "0123456789"
+
+    resumed = [engineer(), laptop()].map(by => {
+      by.with_header("range", "bytes=4-").with_header("if-range", whole.header("etag")).get(path)
+    })
+
+    expect resumed[0].status() == 206 and resumed[0].body == "456789"
+    expect resumed[1].status() == 403
   })
 }

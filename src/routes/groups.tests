@@ -1,9 +1,11 @@
+import json
 import tasks
-import server/scenarios { kill, start }
+import time
+import server/scenarios { kill, start, wait }
 import ../report { Report }
 import ../scenes {
-  crash, engineer, invited, is_held, laptop, merge_groups, put_dump, reason_for, send, stored,
-  with_limit, with_server,
+  crash, engineer, invited, is_held, laptop, merge_groups, put_dump, reason_for, send, sized,
+  stored, with_limit, with_server,
 }
 
 with scenarios
@@ -34,6 +36,61 @@ test "reports with no calls left are counted together" {
   })
 }
 
+fn recursion(id: Str, call: Str, depth: Size) -> Report {
+  with_calls(id, List.filled(depth, Text(call)) + ["main"])
+}
+
+test "recursions of different depths make different groups, and one over 1 MiB isn't counted" {
+  with_limit(100, () => {
+    answers = [500, 501].map(depth => send(recursion("{depth}", "walk", depth)))
+    expect answers[0].text_at("group") != answers[1].text_at("group")
+    expect answers.all(answer => answer.text_at("reason") == "first_dump")
+
+    long_name = "x".repeat(18)
+    expect send(recursion("deep", long_name, 60_000)).status() == 413
+    expect engineer().get("/groups").int_at("groups.size") == 2
+    expect send(recursion("deep", long_name, 100)).status() == 201
+  })
+}
+
+fn title_of(report: Report) -> Text {
+  engineer().get("/groups/{group_of(report)}").text_at("title")
+}
+
+test "a title is the innermost call that isn't generic, cut to 200 bytes between characters" {
+  with_limit(100, () => {
+    expect title_of(with_calls("1", ["abort", "x".repeat(199) + "é"])) == "x".repeat(199)
+    expect title_of(with_calls("2", ["x".repeat(201)])) == "x".repeat(200)
+    expect title_of(with_calls("3", ["abort"])) == ""
+  })
+}
+
+fn time_at(reply: scenarios.Reply, field: Str) -> Moment {
+  time.parse(reply.text_at(field)) else panic("the field is a time")
+}
+
+// When the group was first and last seen.
+fn times_of(group: Str) -> (Moment, Moment) {
+  shown = engineer().get("/groups/{group}")
+  (time_at(shown, "first_seen"), time_at(shown, "last_seen"))
+}
+
+test "a group's times are those of its first and last new reports, also after a merge" {
+  with_limit(100, () => {
+    var sent_at = List<Moment>(), groups = List<Text>()
+    for report in [crash("1", "a"), crash("2", "b"), crash("3", "a"), crash("1", "a")] {
+      sent_at.push(Moment.from_ms(Clock.now().ms()))  // The store keeps whole milliseconds.
+      groups.push(group_of(report))
+      wait(1s)
+    }
+
+    (first, last) = times_of(groups[0])
+    expect sent_at[0] <= first < sent_at[1] and sent_at[2] <= last < sent_at[3]
+    expect merge_groups(groups[0], groups[1]).status() == 200
+    expect times_of(groups[1]) == (first, last)
+  })
+}
+
 test "a new list of generic calls applies to new reports, and not to repeats" {
   with_server(() => {
     first = with_calls("1", ["log_fatal", "draw", "main"])
@@ -56,6 +113,20 @@ test "groups are listed in pages, with the most reported first" {
     expect second.int_at("groups.size") == 1 and second.text_at("groups.0.title") == "a"
     expect engineer().get("/groups/nothing").status() == 404
     expect laptop().get("/groups").status() == 403
+  })
+}
+
+test "a page has 50 groups by default, and a limit out of range or a repeated name is refused" {
+  with_limit(100, () => {
+    for i in 0..51 { _ = send(sized(crash("{i}", "f{i}"), 0)) }
+    first = engineer().get("/groups")
+    last = engineer().get("/groups?from={first.text_at("next")}")
+    expect first.int_at("groups.size") == 50 and last.int_at("groups.size") == 1
+    expect not first.contains(last.text_at("groups.0.id"))
+    expect json.parse(last.body).at("next").opt_text() is none
+    for query in ["limit=0", "limit=201", "build=b1&build=b2"] {
+      expect engineer().get("/groups?{query}").status() == 400
+    }
   })
 }
 

@@ -1,7 +1,8 @@
 import tasks
 import server/scenarios { anonymous, becomes_true, move_clock, power_loss, start }
 import ../scenes {
-  client, crash, engineer, laptop, reason_for, send, set_limit, used_bytes, with_limit, with_server,
+  client, crash, engineer, laptop, put_dump, reason_for, reports_in, send, set_limit, used_bytes,
+  with_limit, with_server, withdraw,
 }
 
 with scenarios
@@ -78,6 +79,24 @@ test "a repeat gets the first answer, and reserves nothing more" {
     expect send(crash("1", "draw")).body == invited.body
     expect send(crash("2", "paint")).body == declined.body
     expect used_bytes() == 10
+  })
+}
+
+test "a repeat under the same idempotency key gets the first reply, even once that's out of date" {
+  with_limit(100, () => {
+    report = crash("1", "draw", "air", "b1")
+    keyed = laptop().with_header("idempotency-key", "report-0123456789")
+    first = keyed.post("/reports", json.encode(report))
+    expect first.status() == 201 and first.text_at("reason") == "first_dump"
+    path = "/dumps/{first.text_at("dump_id")}"
+    expect withdraw(laptop(), path).status() == 204
+
+    again = keyed.post("/reports", json.encode(report))
+    expect again.status() == 201 and again.body == first.body
+    expect put_dump(path).status() == 404
+    unkeyed = send(report)
+    expect unkeyed.status() == 200 and unkeyed.text_at("reason") == "invitation_closed"
+    expect reports_in(first.text_at("group")) == 1 and used_bytes() == 0
   })
 }
 

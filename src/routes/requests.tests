@@ -1,8 +1,9 @@
 import tasks
 import server/scenarios { Reply, becomes_true, move_clock }
 import ../scenes {
-  FullGroup, admin, crash, dump_count, engineer, group_with, invited, is_held, laptop, put_dump,
-  reason_for, remaining_for, reports_in, send, set_limit, sized, stored, used_bytes, with_limit,
+  FullGroup, admin, all_pages, crash, dump_count, engineer, group_with, invited, is_held, laptop,
+  merge_groups, put_dump, reason_for, remaining_for, reports_in, send, set_limit, sized, stored,
+  used_bytes, with_limit,
 }
 
 with scenarios
@@ -80,6 +81,26 @@ test "a request has to be an engineer's, for a group that exists, and within the
     }
 
     expect ask(`{"count":1}`).text_at("error") == "too_many_requests"
+  })
+}
+
+fn request_ids(group: Str) -> List<Text> {
+  all_pages("/groups/{group}/requests?", "requests", ["id"])
+}
+
+test "a merge keeps every request, even past the quota, and the oldest is still served first" {
+  with_limit(100, () => {
+    (a, b) = (group_with([crash("a", "a")]), group_with([crash("b", "b")]))
+    made = [a.id, b.id].flat_map(group => List.filled_by(60, _ => {
+      engineer().post("/groups/{group}/requests", `{"count":1}`).text_at("id")
+    }))
+
+    expect merge_groups(a.id, b.id).status() == 200 and request_ids(b.id) == made
+    refused = ask(`{"count":1}`)
+    expect refused.status() == 409 and refused.text_at("error") == "too_many_requests"
+    expect reason_for(crash("more", "b")) == "requested"
+    _ = stored(crash("more", "b"))
+    expect request_ids(b.id) == made[1..]
   })
 }
 
