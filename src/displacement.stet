@@ -1,145 +1,16 @@
 // Chooses the dumps that make way when the shelf is full.
+part proofs/displacement_terms
+
+import ./failed_searches { Reach }
+import ./pressure { Pressure, utmost }
 import ./shelf { DumpId, Sample, Shelf, counts_are_of_rows, max_count }
 import ./tally { GroupId }
-import ./variety { Need }
 
 // Every other writer waits while dumps are displaced, and these two bound that work.
 pub const max_chosen = 1_000
 const oldest_considered = 32
 
-// How hard to press for room. A group gives up a dump only if it has more than `leave`, and isn't
-// `exempt`.
-pub data Pressure { leave: Int, takes_extras: Bool = false, exempt: GroupId? = none }
-  where leave >= 1
-
-// A table's key can't have an optional in it.
-pub type PressureKey = (Int, Bool, Bool, GroupId)
-
-fn Pressure.key(self) -> PressureKey { (@leave, @takes_extras, @exempt is none, @exempt else "") }
-
-// Takes any dump but a group's only one.
-pub const utmost = Pressure { leave: 1, takes_extras: true }
-
-pub fn pressure_for(need: Need, group: GroupId, samples_held: Int) -> Pressure {
-  match need {
-    :first_dump => utmost
-    :requested => Pressure { leave: 1, exempt: group }
-
-    // A group that gives way is left with at least as many as the group that it gives way to, so
-    // two groups never take turns at displacing each other, and none gives way to itself.
-    :new_model | :new_build => Pressure { leave: samples_held + 1 }
-  }
-}
-
 pub type Room = made | too_few_spare | too_many_steps
-
-// How far a search got before it gave up: the size of all that it chose, and whether more was
-// spare. The choices don't depend on how much room is wanted, so any search for more would end
-// there too.
-pub data Reach { bytes: Int, has_more: Bool }
-
-fn Reach.refusal(self) -> Room {
-  if @has_more { :too_many_steps } else { :too_few_spare }
-}
-
-// A dump that's chosen to make way, though it may yet stay.
-data Candidate { id: DumpId, sample: Sample }
-
-// Whether the pressure allows this dump to go, if no other does.
-spec fn may_take(shelf: Shelf, sample: Sample, pressure: Pressure) -> Bool {
-  min(shelf.dumps_in(sample.group), max_count) > pressure.leave
-    and (sample.request is none or pressure.takes_extras)
-    and pressure.exempt != sample.group
-}
-
-// Each dump is either as it was, or was free to go and has left its group its share.
-pub spec fn is_fair(before: Shelf, after: Shelf, pressure: Pressure) -> Bool {
-  every id: DumpId {
-    if before.dumps.row(id) is some(dump) and after.dumps.row(id) is none {
-      after.dumps_in(dump.sample.group) >= pressure.leave
-        and may_take(before, dump.sample, pressure)
-    } else {
-      identical(after.dumps.row(id), before.dumps.row(id))
-    }
-  }
-}
-
-pub spec fn none_gone_fits(before: Shelf, after: Shelf, room: Int) -> Bool {
-  every id: DumpId {
-    if before.dumps.row(id) is some(dump) and after.dumps.row(id) is none {
-      dump.sample.bytes > room
-    }
-  }
-}
-
-// These dumps are all stored, and their groups would keep their shares even if they all went.
-spec fn can_spare(shelf: Shelf, chosen: [Candidate], pressure: Pressure) -> Bool {
-  every each in chosen {
-    shelf.dumps.row(each.id)?.sample == each.sample
-      and may_take(shelf, each.sample, pressure)
-      and shelf.dumps_in(each.sample.group) - count_in(chosen, each.sample.group) >= pressure.leave
-  }
-}
-
-spec fn count_in(chosen: [Candidate], group: GroupId) -> Int {
-  chosen.count(it => it.sample.group == group)
-}
-
-// Whether any dump may be displaced under this pressure. An extra only counts under the utmost,
-// since the code uses no other that takes extras.
-pub spec fn has_spare(shelf: Shelf, pressure: Pressure) -> Bool {
-  any id: DumpId {
-    shelf.dumps.row(id) is some(dump)
-      and may_take(shelf, dump.sample, pressure)
-      and (dump.sample.request is none or pressure == utmost)
-  }
-}
-
-// More than `target` bytes are still in use after some fair choice of dumps that goes as far as it
-// may: it leaves none to spare, or takes a thousand.
-pub spec fn can_fall_short(shelf: Shelf, target: Int, pressure: Pressure) -> Bool {
-  target < 0 or any rest: Shelf { falls_short(shelf, rest, target, pressure) }
-}
-
-spec fn falls_short(shelf: Shelf, rest: Shelf, target: Int, pressure: Pressure) -> Bool {
-  is_fair(shelf, rest, pressure)
-    and shelf.used - shelf.stored_bytes() + rest.stored_bytes() > target
-    and (not has_spare(rest, pressure) or rest.dumps.size() == shelf.dumps.size() - 1_000)
-}
-
-// A fair choice of a thousand dumps can leave another to spare.
-spec fn can_go_further(shelf: Shelf) -> Bool {
-  any rest: Shelf { stops_early(shelf, rest) }
-}
-
-spec fn stops_early(shelf: Shelf, rest: Shelf) -> Bool {
-  is_fair(shelf, rest, utmost)
-    and rest.dumps.size() == shelf.dumps.size() - 1_000
-    and has_spare(rest, utmost)
-}
-
-// Each reach that's remembered is one that a search could have now.
-pub spec fn has_true_reaches(shelf: Shelf) -> Bool {
-  every pressure: Pressure {
-    if shelf.reaches.row(pressure.key()) is some(reach) { can_reach(shelf, pressure, reach) }
-  }
-}
-
-spec fn can_reach(shelf: Shelf, pressure: Pressure, reach: Reach) -> Bool {
-  any rest: Shelf { gives_up_at(shelf, rest, pressure, reach) }
-}
-
-// `rest` is what a fair choice of that size leaves, and the choice goes as far as it may.
-spec fn gives_up_at(shelf: Shelf, rest: Shelf, pressure: Pressure, reach: Reach) -> Bool {
-  is_fair(shelf, rest, pressure)
-    and shelf.stored_bytes() - rest.stored_bytes() == reach.bytes
-    and if reach.has_more {
-      rest.dumps.size() == shelf.dumps.size() - 1_000
-        and (pressure != utmost or has_spare(rest, utmost))
-    } else {
-      not shelf.has_true_holdings() or not has_spare(rest, pressure)
-    }
-}
 
 // Displaces dumps until at most `target` bytes are in use. If it can't get there, it displaces
 // none.
@@ -165,17 +36,15 @@ pub fn shrink(edit shelf: Shelf, target: Int, pressure: Pressure) -> Room {
 
   if shelf.used <= target { return :made }
   if target < 0 { return :too_few_spare }
-
-  // A search that fails displaces nothing, so each report of a burst would repeat it.
-  if shelf.reaches.get(pressure.key()) is some(known) and shelf.used - known.bytes > target {
-    return known.refusal()
+  if shelf.failed_searches.recall(pressure) is some(known) and shelf.used - known.bytes > target {
+    return refusal_at(known)
   }
 
   chosen = match choose(shelf, target, pressure) {
     :enough(dumps) => dumps
     :short(reach) => {
-      shelf.reaches.put(pressure.key(), reach)
-      return reach.refusal()
+      shelf.failed_searches.remember(pressure, reach)
+      return refusal_at(reach)
     }
   }
 
@@ -205,6 +74,13 @@ pub fn shrink(edit shelf: Shelf, target: Int, pressure: Pressure) -> Room {
 
   :made
 }
+
+fn refusal_at(reach: Reach) -> Room {
+  if reach.has_more { :too_many_steps } else { :too_few_spare }
+}
+
+// A dump that's chosen to make way, though it may yet stay.
+data Candidate { id: DumpId, sample: Sample }
 
 type Choice = enough(List<Candidate>) | short(Reach)
 

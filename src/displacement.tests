@@ -1,4 +1,5 @@
 import server/attachments { fake_file }
+import ./pressure { pressure_for }
 import ./shelf { Invitation }
 
 // Stores a dump that's newer than all the others.

@@ -3,10 +3,9 @@ import error
 import server/attachments
 import server/saved_state { Tx }
 import ./access { administrator_role }
-import ./displacement {
-  Pressure, can_fall_short, has_true_reaches, is_fair, none_gone_fits, pressure_for, shrink, utmost,
-}
+import ./displacement { can_fall_short, has_true_reaches, is_fair, none_gone_fits, shrink }
 import ./extras { RequestId }
+import ./pressure { Pressure, pressure_for, utmost }
 import ./report { DumpSize, Fingerprint, Report }
 import ./signature { GenericCalls, Signature, SignatureId, signature_of }
 import ./shelf { DumpId, Invitation, Sample, Shelf, counts_are_of_rows }

@@ -3,9 +3,10 @@
 import error
 import server/attachments { fake_file }
 import server/saved_state
-import ./displacement { shrink, utmost }
+import ./displacement { shrink }
 import ./extras { ExtraRequest }
 import ./intake { Crash }
+import ./pressure { utmost }
 import ./report { Report }
 import ./retirement { Cleared, candidates, clear, rehearse }
 import ./signature { GenericCalls }

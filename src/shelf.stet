@@ -3,8 +3,8 @@ part proofs/shelf_counts
 
 import server/attachments
 import server/store
-import ./displacement { PressureKey, Reach }
 import ./extras { RequestId }
+import ./failed_searches { FailedSearches }
 import ./report { ByteCount, DumpSize, Label, max_bytes }
 import ./tally { GroupId, after_merge }
 import ./variety { Coverage, Need }
@@ -107,8 +107,9 @@ pub type Shelf {
   pub dumps: store.Table<DumpId, Dump, store.InMemory, DumpIndexes> = store.Table(),
   pub holdings: store.Table<GroupId, Holding, store.InMemory, HoldingIndexes> = store.Table(),
 
-  // How far each search for room got, of those that have given up since the dumps last changed.
-  pub reaches: store.Table<PressureKey, Reach, store.Unsaved> = store.Table(),
+  // These are only true of the dumps as they are. So each method that stores, removes or moves a
+  // dump forgets them, or a report could get `no_room` when there now is some.
+  pub failed_searches: FailedSearches = FailedSearches(),
 }
 
 pub Shelf is store.Tables
@@ -123,7 +124,7 @@ pub fn Shelf.deleted_since(self, before: Shelf) -> DumpId? {
 
 // Nothing that's saved has changed.
 pub spec fn Shelf.is_same_as(self, before: Shelf) -> Bool {
-  identical(self, Shelf { ..before, reaches: @reaches })
+  identical(self, Shelf { ..before, failed_searches: @failed_searches })
 }
 
 pub spec fn Shelf.stored_bytes(self) -> Int { @dumps.sum(it => it.sample.bytes) }
@@ -239,7 +240,7 @@ pub fn Shelf.store(edit self, id: DumpId, take file: attachments.File, now: Mome
   @invitations.remove(id)
   @dumps.insert(id, Dump { sample: invitation.sample, file, stored_at: now })
   @add_to_holding(invitation.sample, 1)
-  @reaches.clear()
+  @failed_searches.forget_all()
   true
 }
 
@@ -259,7 +260,7 @@ pub fn Shelf.discard(edit self, id: DumpId) {
   @dumps.remove(id)
   proof counts_are_of_rows(self, dump.sample.group)
   @add_to_holding(dump.sample, -1)
-  @reaches.clear()
+  @failed_searches.forget_all()
 }
 
 // Removes a dump at the administrator's word, even if it's its group's only one.
@@ -286,7 +287,7 @@ pub fn Shelf.merge(edit self, source: GroupId, target: GroupId) {
 
   @move_invitations(source, target)
   @move_dumps(source, target)
-  @reaches.clear()
+  @failed_searches.forget_all()
 }
 
 // It has the same dumps as `before`. Those of `source` are in `target`, and nothing else about any

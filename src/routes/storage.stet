@@ -4,8 +4,9 @@ import json { Json }
 import server/http { Request, Response }
 import server/verbs { Verbs }
 import ../access { Administrator, Engineer }
-import ../displacement { max_chosen, shrink, utmost }
+import ../displacement { max_chosen, shrink }
 import ../lapsing
+import ../pressure { utmost }
 import ../report { ByteCount, DumpSize }
 import ../shelf { Shelf }
 import ../state { database }
