@@ -9,4 +9,4 @@ limits src/main.stet
   // The proofs in src/state.stet leave out any change that calls either of these.
   nobody may use saved_state.Tx.skip_proof
   only src/routes/dumps may use src/shelf.Shelf.delete
-  only src/retirement may use src/shelf.Shelf.clear
+  only src/retirement may use src/shelf.Shelf.delete_retired

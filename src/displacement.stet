@@ -10,17 +10,18 @@ import ./tally { GroupId }
 pub const max_chosen = 1_000
 const oldest_considered = 32
 
-pub type Room = made | too_few_spare | too_many_steps
+// Whether what's held now fits in the target, and if not, why.
+pub type Verdict = fits | too_few_spare | too_many_steps
 
 // Displaces dumps until at most `target` bytes are in use. If it can't get there, it displaces
 // none.
-pub fn shrink(edit shelf: Shelf, target: Int, pressure: Pressure) -> Room {
-  claim if result is :made { shelf.used <= target } else { shelf.is_same_as(old shelf) }
-  claim if old shelf.used <= target { result is :made and identical(shelf, old shelf) }
+pub fn shrink(edit shelf: Shelf, target: Int, pressure: Pressure) -> Verdict {
+  claim if result is :fits { shelf.used <= target } else { shelf.is_same_as(old shelf) }
+  claim if old shelf.used <= target { result is :fits and identical(shelf, old shelf) }
   claim if (old shelf).has_true_holdings() { shelf.has_true_holdings() }
   claim if has_true_reaches(old shelf) { has_true_reaches(shelf) }
   claim if (old shelf).has_true_holdings() and has_true_reaches(old shelf) {
-    result is :made or can_fall_short(old shelf, target, pressure)
+    result is :fits or can_fall_short(old shelf, target, pressure)
   }
 
   // The administrator is only told to take smaller steps if more than one step's worth is spare.
@@ -34,7 +35,7 @@ pub fn shrink(edit shelf: Shelf, target: Int, pressure: Pressure) -> Room {
   claim shelf.limit == old shelf.limit and shelf.deletions == old shelf.deletions
   claim identical(shelf.invitations, old shelf.invitations)
 
-  if shelf.used <= target { return :made }
+  if shelf.used <= target { return :fits }
   if target < 0 { return :too_few_spare }
   if shelf.failed_searches.recall(pressure) is some(known) and shelf.used - known.bytes > target {
     return refusal_at(known)
@@ -72,10 +73,10 @@ pub fn shrink(edit shelf: Shelf, target: Int, pressure: Pressure) -> Room {
     }
   }
 
-  :made
+  :fits
 }
 
-fn refusal_at(reach: Reach) -> Room {
+fn refusal_at(reach: Reach) -> Verdict {
   if reach.has_more { :too_many_steps } else { :too_few_spare }
 }
 

@@ -21,17 +21,17 @@ fn shelf_of(dumps: [Str]) -> Shelf {
   shelf
 }
 
-fn left_after(dumps: [Str], target: Int, pressure: Pressure = utmost) -> (Room, List<Text>) {
+fn left_after(dumps: [Str], target: Int, pressure: Pressure = utmost) -> (Verdict, List<Text>) {
   var shelf = shelf_of(dumps)
-  room = shrink(edit shelf, target, pressure)
-  (room, shelf.dumps.all().keys())
+  verdict = shrink(edit shelf, target, pressure)
+  (verdict, shelf.dumps.all().keys())
 }
 
 test "the group with the most dumps gives way first, with its oldest" {
   dumps = ["a air 1", "a air 2", "b air 1", "b air 2", "b air 3", "b air 4"]
   expect left_after(dumps, 6).1.size == 6
-  expect left_after(dumps, 4) == (:made, ["a air 1", "a air 2", "b air 3", "b air 4"])
-  expect left_after(dumps, 2) == (:made, ["a air 2", "b air 4"])
+  expect left_after(dumps, 4) == (:fits, ["a air 1", "a air 2", "b air 3", "b air 4"])
+  expect left_after(dumps, 2) == (:fits, ["a air 2", "b air 4"])
 }
 
 test "a group keeps its last dump of a model, and then of a build" {
@@ -60,7 +60,7 @@ test "if too few are spare, none is displaced" {
 test "a group's second only displaces another's third" {
   expect left_after(["a air 1", "a air 2"], 1, pressure_for(:new_model, "b", 1)).0 == :too_few_spare
   expect left_after(["a air 1", "a air 2", "a air 3"], 2, pressure_for(:new_model, "b", 1)).0
-    == :made
+    == :fits
 }
 
 test "an invitation doesn't make a group's only dump spare" {
@@ -79,7 +79,7 @@ test "at most a thousand dumps are displaced at once" {
     expect shrink(edit shelf, 1, utmost) == :too_many_steps and shelf.used == 1_002
   }
 
-  expect shrink(edit shelf, 2, utmost) == :made and shelf.used == 2
+  expect shrink(edit shelf, 2, utmost) == :fits and shelf.used == 2
 }
 
 test "if the thousand are all that can be spared, smaller steps wouldn't help" {
@@ -98,7 +98,7 @@ test "the thousand are the dumps that are chosen, even if most of them then stay
 
   expect shrink(edit shelf, 1_001, utmost) == :too_many_steps and shelf.used == 3_001
   shelf.delete("0")
-  expect shrink(edit shelf, 1_000, utmost) == :made and shelf.used == 1_000
+  expect shrink(edit shelf, 1_000, utmost) == :fits and shelf.used == 1_000
   expect not shelf.dumps.has("1000")
 }
 
@@ -174,8 +174,8 @@ test "dumps of any sizes go just as a plain version of the rule says" (
   }
 
   expected = plainly_displaced(dumps, shortfall, pressure)
-  room = shrink(edit shelf, shelf.used - shortfall, pressure)
-  expect room == if expected is none { :too_few_spare } else { :made }
+  verdict = shrink(edit shelf, shelf.used - shortfall, pressure)
+  expect verdict == if expected is none { :too_few_spare } else { :fits }
   gone = (expected else []).map(at => "{at}")
   expect shelf.dumps.all().to_list() == before.filter(((id, _)) => not gone.has(id))
 }

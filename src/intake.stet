@@ -244,7 +244,7 @@ fn decide(edit state: State, edit tx: Tx, sample: Sample) -> Decision {
   need = need_for(coverage, sample.is_extra()) else return :declined(:nothing_new)
   target = state.shelf.limit - sample.bytes
   pressure = pressure_for(need, sample.group, coverage.samples)
-  if shrink(edit state.shelf, target, pressure) is not :made { return :declined(:no_room) }
+  if shrink(edit state.shelf, target, pressure) is not :fits { return :declined(:no_room) }
 
   id = tx.new_id()
   state.shelf.invite(id, Invitation { sample, need, expires_at: tx.now + invitation_lifetime })
@@ -308,7 +308,7 @@ pub fn withdraw_invitation(edit state: State, tx: Tx, id: DumpId) {
   if state.shelf.invitations.get(id) is some(invitation)
       and invitation.is_open(tx.now)
       and (invitation.sample.laptop == tx.user_id or tx.role >= administrator_role) {
-    state.shelf.withdraw(id)
+    state.shelf.release(id)
   } else {
     fail error.not_found()
   }

@@ -1,4 +1,4 @@
-// Withdraws the invitations that weren't taken up in time.
+// Frees the room of invitations that have lapsed, because their dumps didn't arrive in time.
 import server/http
 import server/jobs
 import server/rules
@@ -11,7 +11,11 @@ const max_per_change = 250
 
 pub fn add_job(edit router: http.Router<Text>) {
   router.background(() => {
-    jobs.when_due(database, state => state.shelf.invitations.times(it => it.expires), expire)
+    jobs.when_due(
+      database,
+      state => state.shelf.invitations.times(it => it.expires),
+      release_if_lapsed,
+    )
   })
 }
 
@@ -19,7 +23,7 @@ pub fn add_job(edit router: http.Router<Text>) {
 // the invitations. It saves nothing unless one has lapsed.
 pub fn catch_up() {
   while not lapsed(database.state().shelf, Clock.now()).is_empty() {
-    withdrawn = database.change(rules.no_caller(), (state, tx) => {
+    released = database.change(rules.no_caller(), (state, tx) => {
       ids = lapsed(state.shelf, tx.now)
       spec was = copy state.shelf.invitations
       for id in ids {
@@ -27,13 +31,13 @@ pub fn catch_up() {
           if state.shelf.invitations.row(key) is some(kept) { was.row(key) == kept }
         }
 
-        expire(edit state, edit tx, id)
+        release_if_lapsed(edit state, edit tx, id)
       }
 
       ids.size
     })
 
-    if withdrawn < max_per_change { return }
+    if released < max_per_change { return }
   }
 }
 
@@ -42,8 +46,8 @@ fn lapsed(shelf: Shelf, now: Moment) -> List<DumpId> {
 }
 
 // If the clock has just been set back, the invitation is open again, and the job tries it later.
-fn expire(edit state: State, edit tx: Tx, id: Str) {
+fn release_if_lapsed(edit state: State, edit tx: Tx, id: Str) {
   if state.shelf.invitations.get(id) is some(invitation) and not invitation.is_open(tx.now) {
-    state.shelf.withdraw(id)
+    state.shelf.release(id)
   }
 }

@@ -1,4 +1,4 @@
-// What callers are told once an invitation has lapsed, but before the job has withdrawn it, and
+// What callers are told once an invitation has lapsed, but before the job has released it, and
 // that it's the same if a caller has withdrawn it.
 import tasks
 import server/scenarios { kill, move_clock, start }

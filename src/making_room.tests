@@ -11,8 +11,8 @@ with scenarios
 
 data Upload { group: Text, path: Text, contents: Text }
 
-// Each name is a model of its own.
-fn offer(name: Str, call: Str, bytes: Int) -> Report {
+// A report whose name is both its id and its model, so that its dump adds variety.
+fn new_model(name: Str, call: Str, bytes: Int) -> Report {
   Report { ..crash(name, call, name), dump_bytes: bytes }
 }
 
@@ -20,7 +20,7 @@ fn offer(name: Str, call: Str, bytes: Int) -> Report {
 fn hold(call: Str, sizes: [Int]) -> List<Upload> {
   sizes.map(size => {
     name = "dump{dump_count()}"
-    report = offer(name, call, size)
+    report = new_model(name, call, size)
     (path, contents) = (invited(report), name.pad_end(size, '.'))
     expect put_dump(path, contents).status() == 204
     wait(1s)
@@ -49,7 +49,7 @@ test "small dumps stay if a larger one makes all the room, and are still there a
   with_limit(96, () => {
     held = hold("a", [8, 8, 8, 64, 8])
     before = listed(held[0].group)
-    expect reason_for(offer("new", "b", 32)) == "first_dump"
+    expect reason_for(new_model("new", "b", 32)) == "first_dump"
     expect gone(held) == [3] and used_bytes() == 64
     wait(1h)  // long enough for the files of removed dumps to be deleted
     power_loss()
@@ -70,7 +70,7 @@ test "a lower limit also leaves the dumps that fit" {
 test "a dump that fits exactly stays" {
   with_limit(96, () => {
     held = hold("a", [8, 16, 64, 8])
-    expect reason_for(offer("new", "b", 64)) == "first_dump"
+    expect reason_for(new_model("new", "b", 64)) == "first_dump"
     expect gone(held) == [2] and used_bytes() == 96
   })
 }
@@ -78,7 +78,7 @@ test "a dump that fits exactly stays" {
 test "if only one of two fits, the one that was chosen later stays" {
   with_limit(96, () => {
     held = hold("a", [8, 16, 64, 8])
-    expect reason_for(offer("new", "b", 65)) == "first_dump"
+    expect reason_for(new_model("new", "b", 65)) == "first_dump"
     expect gone(held) == [0, 2] and used_bytes() == 89
   })
 }
@@ -86,7 +86,7 @@ test "if only one of two fits, the one that was chosen later stays" {
 test "the group with the most dumps loses none if another's makes all the room" {
   with_limit(104, () => {
     held = hold("a", [8, 8, 8, 8]) + hold("b", [64, 8])
-    expect reason_for(offer("new", "c", 40)) == "first_dump"
+    expect reason_for(new_model("new", "c", 40)) == "first_dump"
     expect gone(held) == [4] and used_bytes() == 80
   })
 }
@@ -94,7 +94,7 @@ test "the group with the most dumps loses none if another's makes all the room" 
 test "a group's second dump also leaves the dumps that fit" {
   with_limit(104, () => {
     held = hold("a", [8, 8, 64, 8, 8]) + hold("b", [8])
-    expect reason_for(offer("new", "b", 32)) == "new_model"
+    expect reason_for(new_model("new", "b", 32)) == "new_model"
     expect gone(held) == [2] and used_bytes() == 72
   })
 }
@@ -111,7 +111,7 @@ test "an ordinary dump is chosen before an extra, but may stay while the extra g
   (offered, displaced, used) = each((32, 1, 48), (8, 0, 80))
   with_limit(80, () => {
     held = hold_with_extras([8], [64, 8])
-    expect reason_for(offer("new", "b", offered)) == "first_dump"
+    expect reason_for(new_model("new", "b", offered)) == "first_dump"
     expect gone(held) == [displaced] and used_bytes() == used
   })
 }
@@ -121,7 +121,7 @@ test "an extra that stays is still an extra, and as old as it was" {
     held = hold_with_extras([8], [8, 64, 8])
     before = listed(held[0].group)
     expect before[1].contains(`"is_extra":true`)
-    expect reason_for(offer("new", "b", 32)) == "first_dump"
+    expect reason_for(new_model("new", "b", 32)) == "first_dump"
     expect listed(held[0].group) == before[..2] + before[3..]
     expect set_limit(40).status() == 200
     expect gone(held) == [0, 1, 2]
@@ -131,9 +131,9 @@ test "an extra that stays is still an extra, and as old as it was" {
 test "a report that's one byte too large displaces nothing" {
   with_limit(24, () => {
     held = hold("a", [8, 8, 8])
-    expect reason_for(offer("large", "b", 17)) == "no_room"
+    expect reason_for(new_model("large", "b", 17)) == "no_room"
     expect gone(held).is_empty() and used_bytes() == 24
-    expect reason_for(offer("small", "b", 16)) == "first_dump"
+    expect reason_for(new_model("small", "b", 16)) == "first_dump"
     expect gone(held) == [0, 1] and used_bytes() == 24
   })
 }
@@ -142,7 +142,7 @@ test "a dump that stays downloads while a report and a lower limit make room at 
   with_limit(96, () => {
     held = hold("a", [8, 8, 8, 64, 8])
     replies = simulate(only: [], () => tasks.map_index(3, i => match i {
-      0 => send(offer("new", "b", 32))
+      0 => send(new_model("new", "b", 32))
       1 => set_limit(64)
       else => engineer().get(held[0].path)
     }))
@@ -156,8 +156,8 @@ test "a dump that stays downloads while a report and a lower limit make room at 
 test "a dump that had no room is invited as soon as anything makes some" {
   with_limit(70, () => {
     (a, b) = (hold("a", [8, 12, 20]), hold("b", [20]))
-    due = invited(offer("due", "a", 10))
-    for name in ["first", "again"] { expect reason_for(offer(name, "c", 21)) == "no_room" }
+    due = invited(new_model("due", "a", 10))
+    for name in ["first", "again"] { expect reason_for(new_model(name, "c", 21)) == "no_room" }
     change = match each(0..5) {
       0 => put_dump(due)
       1 => withdraw(admin(), due)
@@ -166,14 +166,14 @@ test "a dump that had no room is invited as soon as anything makes some" {
       else => set_limit(71)
     }
 
-    expect change.status() < 300 and reason_for(offer("later", "c", 21)) == "first_dump"
+    expect change.status() < 300 and reason_for(new_model("later", "c", 21)) == "first_dump"
   })
 }
 
 test "of reports that arrive at once, the one that there's room for is invited" {
   with_limit(24, () => {
     held = hold("a", [8, 8, 8])
-    replies = simulate(only: [], () => tasks.map_index(3, i => send(offer("{i}", "b", 18 - i))))
+    replies = simulate(only: [], () => tasks.map_index(3, i => send(new_model("{i}", "b", 18 - i))))
     expect replies.map(it => it.text_at("reason")) == ["no_room", "no_room", "first_dump"]
     expect gone(held) == [0, 1] and reports_in(replies[0].text_at("group")) == 3
   })

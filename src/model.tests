@@ -8,7 +8,7 @@ import ./extras { ExtraRequest }
 import ./intake { Crash }
 import ./pressure { utmost }
 import ./report { Report }
-import ./retirement { Cleared, candidates, clear, rehearse }
+import ./retirement { Totals, candidates, delete_batch, rehearse }
 import ./signature { GenericCalls }
 import ./state { Retired, State }
 
@@ -201,7 +201,7 @@ fn World.is_live(self, site: Site) -> Bool {
 
 fn World.retire(edit self, build: Kind) {
   @retired.push_unique(build)
-  var expected = Cleared {}
+  var expected = Totals {}
   for leader in Set.of(@leaders).keys() {
     dumps = @dumps_of(leader)
     var going = dumps.filter(it => @retired.has(it.offer.build)).sorted_by(it => it.upload else 0)
@@ -214,7 +214,7 @@ fn World.retire(edit self, build: Kind) {
 
   expect rehearse(@state, "b{build}") == expected
   @state.retired.put("b{build}", Retired {})
-  expect clear(edit @state, candidates(@state)) == expected
+  expect delete_batch(edit @state, candidates(@state)) == expected
 }
 
 fn World.take_step(edit self, step: Step) {
@@ -230,7 +230,7 @@ fn World.take_step(edit self, step: Step) {
     :correct(pick, bytes) => @correct(pick, bytes)
     :upload(at) => @upload(at)
     :lapse(at) => if @held.get(at) is some(held) and not held.is_stored() {
-      @state.shelf.withdraw(@held.remove(at).id)
+      @state.shelf.release(@held.remove(at).id)
     }
     :delete(at) => if @held.get(at) is some(held) and held.is_stored() {
       @state.shelf.delete(@held.remove(at).id)
@@ -259,9 +259,9 @@ fn World.take_step(edit self, step: Step) {
       @leaders = @leaders.map(leader => if leader == @leaders[a] { @leaders[b] } else { leader })
     }
     :limit(limit) => {
-      is_made = @make_room(limit, 1, takes_extras: true)
-      expect (shrink(edit @state.shelf, limit, utmost) is :made) == is_made
-      if is_made { (@state.shelf.limit, @limit) = (limit, limit) }
+      fits = @make_room(limit, 1, takes_extras: true)
+      expect (shrink(edit @state.shelf, limit, utmost) is :fits) == fits
+      if fits { (@state.shelf.limit, @limit) = (limit, limit) }
     }
     :largest(size) => (@state.shelf.largest_dump, @largest) = (size + 1, size + 1)
     :retire(build) => @retire(build)

@@ -8,12 +8,12 @@ import ./tally { GroupId }
 // Every other writer waits for a change.
 pub const max_per_change = 250
 
-// `groups_emptied` counts the groups that lost their last dump.
-pub data Cleared { dumps_deleted: Int = 0, bytes_freed: Int = 0, groups_emptied: Int = 0 }
-pub Cleared is Json
+// What retiring deleted, or would. `groups_emptied` counts the groups that lost their last dump.
+pub data Totals { dumps_deleted: Int = 0, bytes_freed: Int = 0, groups_emptied: Int = 0 }
+pub Totals is Json
 
-pub fn Cleared.plus(self, more: Cleared) -> Cleared {
-  Cleared {
+pub fn Totals.plus(self, more: Totals) -> Totals {
+  Totals {
     dumps_deleted: @dumps_deleted + more.dumps_deleted,
     bytes_freed: @bytes_freed + more.bytes_freed,
     groups_emptied: @groups_emptied + more.groups_emptied,
@@ -21,7 +21,7 @@ pub fn Cleared.plus(self, more: Cleared) -> Cleared {
 }
 
 // The stored dumps of all retired builds. The oldest come first, so that a group that becomes live
-// partway through still has its newest, and so that `clear` never has far to look for a better one.
+// partway through still has its newest, and so that a batch never has far to look for a better one.
 pub fn candidates(state: State) -> List<DumpId> {
   claim every id: DumpId {
     if state.shelf.dumps.row(id) is some(dump)
@@ -83,7 +83,7 @@ spec fn has_none_to_go(state: State, ids: [DumpId]) -> Bool {
 }
 
 // Deletes those of these dumps that can go. Anything may have changed since they were listed.
-pub fn clear(edit state: State, ids: [DumpId]) -> Cleared {
+pub fn delete_batch(edit state: State, ids: [DumpId]) -> Totals {
   claim lost_only_what_may_go(old state, state) and has_none_to_go(state, ids)
   claim result.dumps_deleted == (old state).shelf.dumps.size() - state.shelf.dumps.size()
   claim result.bytes_freed == (old state).shelf.stored_bytes() - state.shelf.stored_bytes()
@@ -91,17 +91,18 @@ pub fn clear(edit state: State, ids: [DumpId]) -> Cleared {
   claim identical(state.shelf.invitations, old state.shelf.invitations)
 
   // The proofs of `State.rules` rest on these.
-  claim state.shelf.cleared > old state.shelf.cleared or identical(state.shelf, old state.shelf)
+  claim state.shelf.retired_deletions > old state.shelf.retired_deletions
+    or identical(state.shelf, old state.shelf)
   claim if (old state).shelf.is_within_limit() { state.shelf.is_within_limit() }
   claim if (old state).shelf.has_true_holdings() { state.shelf.has_true_holdings() }
   claim if has_true_reaches((old state).shelf) { has_true_reaches(state.shelf) }
 
-  var cleared = Cleared {}
+  var totals = Totals {}
   for done, id in ids {
     invariant lost_only_what_may_go(old state, state) and has_none_to_go(state, ids[..done])
-    invariant cleared.dumps_deleted == (old state).shelf.dumps.size() - state.shelf.dumps.size()
-    invariant cleared.bytes_freed == (old state).shelf.stored_bytes() - state.shelf.stored_bytes()
-    invariant state.shelf.cleared > old state.shelf.cleared
+    invariant totals.dumps_deleted == (old state).shelf.dumps.size() - state.shelf.dumps.size()
+    invariant totals.bytes_freed == (old state).shelf.stored_bytes() - state.shelf.stored_bytes()
+    invariant state.shelf.retired_deletions > old state.shelf.retired_deletions
       or identical(state.shelf, old state.shelf)
     invariant if (old state).shelf.is_within_limit() { state.shelf.is_within_limit() }
     invariant if (old state).shelf.has_true_holdings() { state.shelf.has_true_holdings() }
@@ -111,23 +112,23 @@ pub fn clear(edit state: State, ids: [DumpId]) -> Cleared {
     (group, build) = (dump.sample.group, dump.sample.build)
     if not state.retired.has(build) { continue }
     if not has_better(state, id, dump) and state.is_live(group) { continue }
-    state.shelf.clear(id)
-    cleared.dumps_deleted += 1
-    cleared.bytes_freed += dump.sample.bytes
-    if state.shelf.dump_count(group) == 0 { cleared.groups_emptied += 1 }
+    state.shelf.delete_retired(id)
+    totals.dumps_deleted += 1
+    totals.bytes_freed += dump.sample.bytes
+    if state.shelf.dump_count(group) == 0 { totals.groups_emptied += 1 }
   }
 
-  cleared
+  totals
 }
 
 // What retiring this build would delete. It only counts, since each deletion from a copy of the
 // tables would be slower than the last.
-pub fn rehearse(state: State, build: Str) -> Cleared {
+pub fn rehearse(state: State, build: Str) -> Totals {
   var trial = copy state
 
   // allow(lost-edit): this is a dry run.
   trial.retired.put(build, Retired {})
-  var cleared = Cleared {}, dumps_left = Map<GroupId, Int>()
+  var totals = Totals {}, dumps_left = Map<GroupId, Int>()
   for id in candidates(trial) {
     sample = trial.shelf.dumps.get(id)?.sample else panic("the dump was just listed")
     edit left =
@@ -136,12 +137,12 @@ pub fn rehearse(state: State, build: Str) -> Cleared {
     // The oldest come first, so if a group is down to one, that's its newest.
     if left == 1 and trial.is_live(sample.group) { continue }
     left -= 1
-    cleared.dumps_deleted += 1
-    cleared.bytes_freed += sample.bytes
-    if left == 0 { cleared.groups_emptied += 1 }
+    totals.dumps_deleted += 1
+    totals.bytes_freed += sample.bytes
+    if left == 0 { totals.groups_emptied += 1 }
   }
 
-  cleared
+  totals
 }
 
 // Whether this dump's group has one that's newer, or whose build isn't retired.

@@ -36,14 +36,14 @@ test "of dumps that were stored at the same moment, the one with the greatest id
   var state = retired_with([1, 2, 2, 1])
   report(edit state, "a", "new")
   ids = if each(true, false) { candidates(state) } else { candidates(state).reversed() }
-  expect clear(edit state, ids) == Cleared { dumps_deleted: 3, bytes_freed: 3 }
+  expect delete_batch(edit state, ids) == Totals { dumps_deleted: 3, bytes_freed: 3 }
   expect held(state) == ["2"]
 }
 
 test "a later batch goes by what has happened since the first" {
   var state = retired_with([4, 3, 2, 1])
   ids = candidates(state)
-  expect clear(edit state, ids[..2]).dumps_deleted == 2
+  expect delete_batch(edit state, ids[..2]).dumps_deleted == 2
   left: List<Text> = match each(0..5) {
     0 => {
       report(edit state, "a", "new")
@@ -70,7 +70,7 @@ test "a later batch goes by what has happened since the first" {
     }
   }
 
-  expect clear(edit state, ids[2..]).groups_emptied == 0 and held(state) == left
+  expect delete_batch(edit state, ids[2..]).groups_emptied == 0 and held(state) == left
 }
 
 type Few = Int where 0 <= it < 3
@@ -91,7 +91,10 @@ test "a dry run gives the totals that retiring then does, in batches of any size
   if retired_before is some(build) { state.retired.put("{build}", Retired {}) }
   planned = rehearse(state, "0")
   state.retired.put("0", Retired {})
-  var cleared = Cleared {}
-  for ids in candidates(state).chunks(batch + 1) { cleared = cleared.plus(clear(edit state, ids)) }
-  expect planned == cleared
+  var totals = Totals {}
+  for ids in candidates(state).chunks(batch + 1) {
+    totals = totals.plus(delete_batch(edit state, ids))
+  }
+
+  expect planned == totals
 }

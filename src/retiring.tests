@@ -1,7 +1,7 @@
 import tasks
 import server/scenarios { main_host, power_loss, start, wait }
 import ./scenes {
-  FullGroup, admin, all_builds, builds_of, crash, dry_run, dump_files, engineer, invited, is_held,
+  StoredGroup, admin, all_builds, builds_of, crash, dry_run, dump_files, engineer, invited, is_held,
   laptop, merge_groups, put_dump, reason_for, remaining_for, reports_in, request_one_more, restore,
   retire, retired_builds, send, set_largest, sized, stored, used_bytes, with_full_group, with_limit,
   with_three_groups,
@@ -168,10 +168,10 @@ test "a dry run gives the reply that retiring would, and changes nothing" {
 }
 
 // The group of "a" has two dumps of b1, and no other report.
-fn with_two_dumps(scene: fn(FullGroup)) {
+fn with_two_dumps(scene: fn(StoredGroup)) {
   with_limit(100, () => {
     dumps = ["air", "pro"].map(model => stored(crash(model, "a", model, "b1")))
-    scene(FullGroup { id: engineer().get("/groups").text_at("groups.0.id"), dumps })
+    scene(StoredGroup { id: engineer().get("/groups").text_at("groups.0.id"), dumps })
   })
 }
 
@@ -199,7 +199,7 @@ test "two retirements at once delete each dump once" {
 
 test "reports that race a retirement are counted, and one that makes its group live in time saves a dump" {
   with_two_dumps(a => {
-    (cleared, old_build, _) = simulate(
+    (deleted, old_build, _) = simulate(
       only: [],
       () => tasks.all(
         () => totals(retire("b1")),
@@ -208,10 +208,10 @@ test "reports that race a retirement are counted, and one that makes its group l
       ),
     )
 
-    if cleared == (1, 10, 0) {
+    if deleted == (1, 10, 0) {
       expect a.held() == a.dumps[1..]
     } else {
-      expect cleared == (2, 20, 1) and a.held().is_empty()
+      expect deleted == (2, 20, 1) and a.held().is_empty()
     }
 
     expect builds_of(a.id) == ["b1 3", "b2 1"]

@@ -100,15 +100,15 @@ pub fn remaining_for(group: Str) -> Int {
 }
 
 // `dumps` has their paths, with the oldest first.
-pub data FullGroup { id: Text, dumps: List<Text> }
+pub data StoredGroup { id: Text, dumps: List<Text> }
 
-pub fn FullGroup.held(self) -> List<Text> { @dumps.filter(path => is_held(path)) }
+pub fn StoredGroup.held(self) -> List<Text> { @dumps.filter(path => is_held(path)) }
 
 // Runs a scene on a limit of 100, which the group of "a" fills with dumps of the models m0 to m9.
-pub fn with_full_group(scene: fn(FullGroup)) {
+pub fn with_full_group(scene: fn(StoredGroup)) {
   with_limit(100, () => {
     dumps = List.filled_by(10, i => stored(crash("a{i}", "a", "m{i}")))
-    scene(FullGroup { id: engineer().get("/groups").text_at("groups.0.id"), dumps })
+    scene(StoredGroup { id: engineer().get("/groups").text_at("groups.0.id"), dumps })
   })
 }
 
@@ -132,12 +132,12 @@ pub fn paths_in(page: Reply) -> List<Text> {
 }
 
 // The groups' ids, and the paths of their dumps with the oldest first.
-pub data ThreeGroups { a: FullGroup, b: FullGroup, c: FullGroup }
+pub data ThreeGroups { a: StoredGroup, b: StoredGroup, c: StoredGroup }
 
 // Stores a dump for each of these reports, which are of one crash.
-pub fn group_with(reports: [Report]) -> FullGroup {
+pub fn group_with(reports: [Report]) -> StoredGroup {
   dumps = reports.map(report => stored(report))
-  FullGroup { id: send(reports[0]).text_at("group"), dumps }
+  StoredGroup { id: send(reports[0]).text_at("group"), dumps }
 }
 
 // Runs a scene on a limit of 100, with 70 in use. Each group has dumps of an air and a pro on b1.

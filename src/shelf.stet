@@ -93,15 +93,15 @@ pub HoldingIndexes is store.Indexes<GroupId, Holding> {
 
 // `used` is the size of all the dumps and invitations. The limit is 0 until it's been set.
 // `largest_dump` only bounds invitations as they go out or grow, so a dump that's held may be
-// larger. `deletions`, `last_deleted` and `cleared` let the rules tell a dump that's deleted from
-// one that's displaced.
+// larger. `deletions` counts the dumps that were deleted by id, and `retired_deletions` those that
+// retiring deleted. With `last_deleted`, they let the rules tell those from displaced ones.
 pub type Shelf {
   pub limit: ByteCount = 0,
   pub largest_dump: DumpSize = max_bytes,
   pub used: ByteCount = 0,
   pub readonly deletions: Int = 0,
   pub readonly last_deleted: DumpId? = none,
-  pub readonly cleared: Int = 0,
+  pub readonly retired_deletions: Int = 0,
   pub invitations: store.Table<DumpId, Invitation, store.InMemory, InvitationIndexes> =
     store.Table(),
   pub dumps: store.Table<DumpId, Dump, store.InMemory, DumpIndexes> = store.Table(),
@@ -112,7 +112,7 @@ pub type Shelf {
   pub failed_searches: FailedSearches = FailedSearches(),
 }
 
-pub Shelf is store.Tables
+pub Shelf is store.Tables { retired_deletions as "cleared" }
 
 pub fn Shelf.new(limit: ByteCount = 0) -> Shelf { Shelf { limit } }
 
@@ -244,8 +244,8 @@ pub fn Shelf.store(edit self, id: DumpId, take file: attachments.File, now: Mome
   true
 }
 
-// Frees the room of an invitation that wasn't taken up.
-pub fn Shelf.withdraw(edit self, id: DumpId) {
+// Frees the room of an invitation that has lapsed or is withdrawn.
+pub fn Shelf.release(edit self, id: DumpId) {
   invitation = @invitations.get(id) else panic("the invitation is outstanding")
   @used -= invitation.sample.bytes
   @invitations.remove(id)
@@ -271,9 +271,9 @@ pub fn Shelf.delete(edit self, id: DumpId) {
 }
 
 // Removes a dump because its build is retired. A change that does this can displace none.
-pub fn Shelf.clear(edit self, id: DumpId) {
+pub fn Shelf.delete_retired(edit self, id: DumpId) {
   @discard(id)
-  @cleared += 1
+  @retired_deletions += 1
 }
 
 // Moves a group's dumps and invitations to another group. They're all kept, even if some are now

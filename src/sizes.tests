@@ -21,7 +21,7 @@ fn is_declined(reply: Reply, status: Int, reason: Str) -> Bool {
 }
 
 // Sends a report with this in place of its size, which a Report might not hold.
-fn offer(report: Report, size: Int?) -> Reply {
+fn send_with_size(report: Report, size: Int?) -> Reply {
   field = if size is some(bytes) { ",\"dump_bytes\":{bytes}" } else { "" }
   laptop().post("/reports", json.encode(report).replace(",\"dump_bytes\":10", field))
 }
@@ -87,17 +87,20 @@ test "the limit and the largest size change together, or not at all" {
 
 test "a crash that left no dump is counted once, and takes nothing" {
   with_full_group(a => {
-    answer = offer(crash("0", "b"), 0)
+    answer = send_with_size(crash("0", "b"), 0)
     expect is_declined(answer, 201, "no_dump")
     b = answer.text_at("group")
     listed = engineer().get("/groups")
     expect listed.text_at("groups.1.id") == b and a.held() == a.dumps
     expect listed.int_at("groups.1.reports") == 1 and listed.int_at("groups.1.dumps") == 0
 
-    expect is_declined(offer(crash("0", "b"), 0), 200, "no_dump")
-    reused = offer(crash("0", "b"), 10)
+    expect is_declined(send_with_size(crash("0", "b"), 0), 200, "no_dump")
+    reused = send_with_size(crash("0", "b"), 10)
     expect reused.status() == 409 and reused.text_at("error") == "id_reused"
-    for size in [some(-1), none] { expect offer(crash("bad", "b"), size).status() == 400 }
+    for size in [some(-1), none] {
+      expect send_with_size(crash("bad", "b"), size).status() == 400
+    }
+
     expect reports_in(b) == 1
     expect reason_for(crash("10", "b")) == "first_dump"
   })
@@ -108,7 +111,7 @@ test "a request brings neither a dump over the largest size nor an empty one" {
     _ = set_largest(10)
     request_one_more(a.id)
     expect reason_for(sized(crash("11", "a"), 11)) == "too_large"
-    expect is_declined(offer(crash("0", "a"), 0), 201, "no_dump")
+    expect is_declined(send_with_size(crash("0", "a"), 0), 201, "no_dump")
     expect reports_in(a.id) == 12 and a.held() == a.dumps and remaining_for(a.id) == 1
   })
 }
@@ -134,7 +137,7 @@ test "every size from 0 to the bound is counted once, and only one in range take
     var counted = 1, used = 1
     for at, offered in offers {
       bytes = offered.bytes()
-      replies = List.filled_by(2, _ => offer(crash("{at}", "a", "m{at}"), bytes))
+      replies = List.filled_by(2, _ => send_with_size(crash("{at}", "a", "m{at}"), bytes))
       is_valid = 0 <= bytes <= 1125899906842624
       expect replies.map(it => it.status()) == if is_valid { [201, 200] } else { [400, 400] }
       if is_valid { counted += 1 }

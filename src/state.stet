@@ -183,7 +183,7 @@ pub State is saved_state.Stored {
     // Retiring is the one way to delete many dumps at once.
     kept_live = tx.keeps_rule(
       "retiring deletes only dumps of retired builds, and never a live group's last",
-      cleared_dumps_may_go(before.shelf, after),
+      retired_dumps_may_go(before.shelf, after),
     )
     proved require kept_live
 
@@ -201,7 +201,8 @@ pub State is saved_state.Stored {
     tx.guard_rule(
       "only the administrator deletes a dump",
       is_administrator
-        or (shelf.deletions == before.shelf.deletions and shelf.cleared == before.shelf.cleared),
+        or (shelf.deletions == before.shelf.deletions
+          and shelf.retired_deletions == before.shelf.retired_deletions),
     )
     tx.guard_rule(
       "only the administrator retires or restores a build",
@@ -262,9 +263,9 @@ fn room_adds_up(before: Shelf, after: Shelf) -> Bool {
 }
 
 // Tests each dump that a change has removed, apart from the one that the administrator deleted. A
-// change that clears dumps answers to `cleared_dumps_may_go` instead, for all that it removes.
+// batch of retiring answers to `retired_dumps_may_go` instead, for all that it removes.
 inline fn all_displaced(before: Shelf, after: Shelf, rule: fn(Sample) -> Bool) -> Bool {
-  if after.cleared != before.cleared { return true }
+  if after.retired_deletions != before.retired_deletions { return true }
   deleted = after.deleted_since(before)
   after.dumps.all_changes(before.dumps, (id, old_dump, new_dump) => {
     gone = old_dump else return true
@@ -287,8 +288,8 @@ fn invitations_spare_their_groups(before: Shelf, after: Shelf) -> Bool {
   })
 }
 
-fn cleared_dumps_may_go(before: Shelf, after: State) -> Bool {
-  if after.shelf.cleared == before.cleared { return true }
+fn retired_dumps_may_go(before: Shelf, after: State) -> Bool {
+  if after.shelf.retired_deletions == before.retired_deletions { return true }
   after.shelf.dumps.all_changes(before.dumps, (_, old_dump, new_dump) => {
     if new_dump is not none { return true }
     gone = old_dump?.sample else return true

@@ -18,10 +18,10 @@ fn count(edit state: State, signature: Str = "a") {
 const first_sample = Sample { group: "a", laptop: "lap1", model: "air", build: "1", bytes: 1 }
 
 fn invite(edit state: State, id: Str) {
-  offer(edit state, id, Sample { ..first_sample, build: id })
+  invite_sample(edit state, id, Sample { ..first_sample, build: id })
 }
 
-fn offer(edit state: State, id: Str, sample: Sample) {
+fn invite_sample(edit state: State, id: Str, sample: Sample) {
   state.shelf.invite(id, Invitation { sample, need: :new_build, expires_at: epoch + 1h })
 }
 
@@ -125,9 +125,11 @@ test "only the administrator sets the largest size, which only holds back new in
     Sample { ..first_sample, build: "4", bytes: 3 },
   )
 
-  expect change.rule_broken_by(state => offer(edit state, "4", largest)) == ""
-  expect change.rule_broken_by(state => offer(edit state, "4", larger)).contains("largest size")
-  offer(edit change.before, "4", larger)
+  expect change.rule_broken_by(state => invite_sample(edit state, "4", largest)) == ""
+  expect change
+    .rule_broken_by(state => invite_sample(edit state, "4", larger))
+    .contains("largest size")
+  invite_sample(edit change.before, "4", larger)
   expect change.rule_broken_by(state => state.merge("a", "b")) == ""
 }
 
@@ -146,7 +148,7 @@ test "only the administrator retires or restores a build, which only holds back 
 fn displace_for(edit state: State, ids: [Str], group: Str = "b") {
   state.shelf.discard("1")
   for id in ids {
-    offer(edit state, id, Sample { ..first_sample, group, build: id })
+    invite_sample(edit state, id, Sample { ..first_sample, group, build: id })
   }
 }
 
@@ -182,28 +184,30 @@ fn delete_and_discard(edit state: State) {
   state.shelf.discard("2")
 }
 
-fn clear(edit state: State, ids: [Str]) {
-  for id in ids { state.shelf.clear(id) }
+fn delete_retired(edit state: State, ids: [Str]) {
+  for id in ids { state.shelf.delete_retired(id) }
 }
 
 test "retiring takes only retired builds' dumps, and a group's last only if it isn't live" {
   var change = Change { before: two_dumps(), role: administrator_role }
   change.before.retired.put("1", Retired {})
-  expect change.rule_broken_by(state => clear(edit state, ["1"])) == ""
-  expect change.rule_broken_by(state => clear(edit state, ["2"])).contains("retiring deletes")
+  expect change.rule_broken_by(state => delete_retired(edit state, ["1"])) == ""
+  expect change
+    .rule_broken_by(state => delete_retired(edit state, ["2"]))
+    .contains("retiring deletes")
   expect change
     .rule_broken_by(state => {
-      clear(edit state, ["1"])
+      delete_retired(edit state, ["1"])
       state.shelf.discard("2")
     })
     .contains("retiring deletes")
   expect change.rule_broken_by(state => state.shelf.discard("1")).contains("a dump that fits")
   expect Change { ..copy change, role: engineer_role }
-    .rule_broken_by(state => clear(edit state, ["1"]))
+    .rule_broken_by(state => delete_retired(edit state, ["1"]))
     .contains("only the administrator")
 
   change.before.retired.put("2", Retired {})
-  expect change.rule_broken_by(state => clear(edit state, ["1", "2"])) == ""
+  expect change.rule_broken_by(state => delete_retired(edit state, ["1", "2"])) == ""
   if each(true, false) {
     change.before.extras.requests.insert("r", request)
   } else {
@@ -211,7 +215,7 @@ test "retiring takes only retired builds' dumps, and a group's last only if it i
   }
 
   expect change
-    .rule_broken_by(state => clear(edit state, ["1", "2"]))
+    .rule_broken_by(state => delete_retired(edit state, ["1", "2"]))
     .contains("a live group's last")
 }
 
@@ -270,7 +274,7 @@ test "only its laptop or the administrator withdraws an invitation before it lap
     Change { ..copy open, by: "ada", role: administrator_role },
     Change { ..copy open, by: "", now: epoch + 1h },
   ] {
-    expect change.rule_broken_by(state => state.shelf.withdraw("3")) == ""
+    expect change.rule_broken_by(state => state.shelf.release("3")) == ""
   }
 
   for change in [
@@ -278,7 +282,7 @@ test "only its laptop or the administrator withdraws an invitation before it lap
     Change { ..copy open, by: "erin", role: engineer_role },
     Change { ..copy open, by: "" },
   ] {
-    expect change.rule_broken_by(state => state.shelf.withdraw("3")).contains("invitation stands")
+    expect change.rule_broken_by(state => state.shelf.release("3")).contains("invitation stands")
   }
 }
 
@@ -326,7 +330,7 @@ test "a correction can't touch a dump, a count, a request or another invitation"
       match each(0..5) {
         0 => state.shelf.delete("1")
         1 => state.extras.requests.remove("r")
-        2 => state.shelf.withdraw("4")
+        2 => state.shelf.release("4")
         3 => state.shelf.resize("4", 2)
         else => {
           count(edit state)
@@ -351,7 +355,7 @@ test "an invitation can't grow past the limit or the largest size, but can alway
 test "not even the administrator can remove a dump along with an invitation" {
   expect Change { before: one_invited(), role: administrator_role }
     .rule_broken_by(state => {
-      state.shelf.withdraw("3")
+      state.shelf.release("3")
       state.shelf.delete("1")
     })
     .contains("touches no dump")
@@ -359,10 +363,11 @@ test "not even the administrator can remove a dump along with an invitation" {
 
 test "a dump that nobody requested has to bring a new model or build" {
   for sample in [Sample { ..first_sample, model: "pro" }, Sample { ..first_sample, group: "b" }] {
-    expect rule_broken_by(state => offer(edit state, "3", sample)) == ""
+    expect rule_broken_by(state => invite_sample(edit state, "3", sample)) == ""
   }
 
-  expect rule_broken_by(state => offer(edit state, "3", first_sample)).contains("adds variety")
+  expect rule_broken_by(state => invite_sample(edit state, "3", first_sample))
+    .contains("adds variety")
 }
 
 const request = ExtraRequest {
@@ -380,14 +385,14 @@ fn requested(invited: [Str]) -> Change {
   var before = two_dumps()
   before.shelf.limit = 9
   before.extras.requests.insert("r", request)
-  for id in invited { offer(edit before, id, extra) }
+  for id in invited { invite_sample(edit before, id, extra) }
   Change { before }
 }
 
 test "an extra has to match a request that hasn't been promised all that it needs" {
-  expect requested(["3"]).rule_broken_by(state => offer(edit state, "4", extra)) == ""
+  expect requested(["3"]).rule_broken_by(state => invite_sample(edit state, "4", extra)) == ""
   expect requested(["3", "4"])
-    .rule_broken_by(state => offer(edit state, "5", extra))
+    .rule_broken_by(state => invite_sample(edit state, "5", extra))
     .contains("matches a request")
   for other in [
     Sample { ..extra, group: "b" },
@@ -396,7 +401,7 @@ test "an extra has to match a request that hasn't been promised all that it need
     Sample { ..extra, request: "unknown" },
   ] {
     expect requested([])
-      .rule_broken_by(state => offer(edit state, "3", other))
+      .rule_broken_by(state => invite_sample(edit state, "3", other))
       .contains("matches a request")
   }
 }

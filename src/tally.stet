@@ -110,7 +110,8 @@ pub type Rank = (Int, Int, GroupId)
 // The `limit` highest ranks among a build's groups, or among those that are below `last`.
 //
 // A group's total isn't in the index, or each report would rewrite a key for every build of its
-// group. So this takes one tie at a time, and puts it in order in whichever way is quicker.
+// group. So this takes one tie at a time. It first tries to sift the tie out of the list of all
+// groups, and if that gives up, it sorts the whole tie.
 pub fn Tally.ranking(self, build: Label, last: Rank?, limit: Size) -> List<Rank> {
   var ranks = List<Rank>(), most = last?.0 else Int.max_value()
   while ranks.size < limit {

@@ -7,7 +7,7 @@ import server/rules
 import server/verbs { Verbs }
 import ../access { Administrator, Engineer }
 import ../report { Label }
-import ../retirement { Cleared, candidates, clear, max_per_change, rehearse }
+import ../retirement { Totals, candidates, delete_batch, max_per_change, rehearse }
 import ../state { database, Retired, State }
 import ./groups { find_group }
 import ./paging { WantedPage, cursor_of, place_in }
@@ -102,7 +102,7 @@ data Retiring is Json { build: Label, dry_run: Bool = false }
 
 // This takes many changes, and a repeat has to finish what's left. So none of them is a
 // `database.write`, which an idempotency key would skip.
-fn retire(admin: Administrator, request: Request, wanted: Retiring) -> Cleared {
+fn retire(admin: Administrator, request: Request, wanted: Retiring) -> Totals {
   if wanted.dry_run {
     now = Clock.now()
     return database.read(request, state => {
@@ -119,12 +119,12 @@ fn retire(admin: Administrator, request: Request, wanted: Retiring) -> Cleared {
   })
 
   ids = database.read(request, state => candidates(state))
-  var cleared = Cleared {}
+  var totals = Totals {}
   for batch in ids.chunks(max_per_change) {
-    cleared = cleared.plus(database.change(by, (state, _) => clear(edit state, batch)))
+    totals = totals.plus(database.change(by, (state, _) => delete_batch(edit state, batch)))
   }
 
-  cleared
+  totals
 }
 
 data Restoring is Json { build: Label }

@@ -106,6 +106,7 @@ fn merge(engineer: Engineer, request: Request, id: Str, wanted: Merge) -> Respon
         fail error.conflict("The group has been merged into another.", code: "already_merged")
       }
 
+      // allow(slow-guard): its `require` looks up one bucket, far less work than the merge itself.
       state.merge(source, target)
     }
 

@@ -48,7 +48,7 @@ test "invitations are paged with the soonest to lapse first, and leave the list 
     second = "/invitations?limit=2&from={first.text_at("next")}"
     expect paths_in(first) == paths[..2] and paths_in(engineer().get(second)) == paths[2..4]
 
-    move_clock(8h)  // The job hasn't yet withdrawn the three that this lapses.
+    move_clock(8h)  // The job hasn't yet released the three that this lapses.
     expect paths_in(engineer().get("/invitations")) == paths[3..]
     expect paths_in(engineer().get(second)) == paths[3..]
     expect withdraw(admin(), paths[2]).status() == 404

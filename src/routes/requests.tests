@@ -1,7 +1,7 @@
 import tasks
 import server/scenarios { Reply, becomes_true, move_clock }
 import ../scenes {
-  FullGroup, admin, all_pages, crash, dump_count, engineer, group_with, invited, is_held, laptop,
+  StoredGroup, admin, all_pages, crash, dump_count, engineer, group_with, invited, is_held, laptop,
   merge_groups, put_dump, reason_for, remaining_for, reports_in, send, set_limit, sized, stored,
   used_bytes, with_limit,
 }
@@ -132,7 +132,7 @@ test "an extra makes way for another group's first dump, but not for its second"
   })
 }
 
-fn group_of_models(call: Str, models: [Str]) -> FullGroup {
+fn group_of_models(call: Str, models: [Str]) -> StoredGroup {
   group_with(models.map(model => crash("{call}-{model}", call, model)))
 }
 

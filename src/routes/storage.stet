@@ -57,7 +57,7 @@ fn change_limits(admin: Administrator, request: Request, new: NewLimits) -> Resp
 
 fn apply_limit(edit shelf: Shelf, limit: ByteCount) {
   match shrink(edit shelf, limit, utmost) {
-    :made => shelf.limit = limit
+    :fits => shelf.limit = limit
     :too_few_spare => fail error.conflict(
       "The invitations and the one dump that each group would keep don't fit in that limit.",
       code: "limit_too_low",
