@@ -1,6 +1,7 @@
 # Notes
 
-README.md explains the terms that are used here.
+README.md explains the terms that are used here. `State.rules` in src/state.stet leads from each numbered
+rule to the code that enforces it.
 
 ## Rules that must always hold
 

@@ -6,7 +6,8 @@ limits src/main.stet
   may read $BACKUP_SENT, $TOKENS
   // `including` lets an operator link a subfolder to another disk, which they name in MORE_DATA.
   may edit ($DATA or data) including $MORE_DATA
-  // The proofs in src/state.stet leave out any change that calls either of these.
+  // The proofs of `State.rules` leave out any change that calls this.
   nobody may use saved_state.Tx.skip_proof
+  // The rules on displacing don't cover a dump that one of these deletes.
   only src/routes/dumps may use src/shelf.Shelf.delete
   only src/retirement may use src/shelf.Shelf.delete_retired
