@@ -1,12 +1,10 @@
-// What happens to a report, a dump, a withdrawal or a correction when it arrives.
+// Counts each report, and decides whether to invite its dump.
 import error
-import server/attachments
 import server/saved_state { Tx }
-import ./access { administrator_role }
 import ./displacement { can_fall_short, has_true_reaches, is_fair, none_gone_fits, shrink }
 import ./extras { RequestId }
 import ./pressure { Pressure, pressure_for, utmost }
-import ./report { DumpSize, Fingerprint, Report }
+import ./report { Fingerprint, Report }
 import ./signature { GenericCalls, Signature, SignatureId, signature_of }
 import ./shelf { DumpId, Invitation, Sample, Shelf, counts_are_of_rows }
 import ./state { Decision, Receipt, Refusal, State }
@@ -249,114 +247,4 @@ fn decide(edit state: State, edit tx: Tx, sample: Sample) -> Decision {
   id = tx.new_id()
   state.shelf.invite(id, Invitation { sample, need, expires_at: tx.now + invitation_lifetime })
   :invited(id)
-}
-
-// Fails unless this laptop may upload this dump now.
-pub fn open_invitation(shelf: Shelf, id: Str, laptop: Str, now: Moment) -> Invitation {
-  if shelf.dumps.get(id) is some(dump) and dump.sample.laptop == laptop {
-    fail error.conflict("The dump has been uploaded.", code: "already_uploaded")
-  }
-
-  if shelf.invitations.get(id) is some(invitation)
-      and invitation.sample.laptop == laptop
-      and invitation.is_open(now) {
-    return invitation
-  }
-
-  fail error.new(404, "You have no open invitation with this id.", code: "invitation_closed")
-}
-
-// Stores the dump of an open invitation.
-pub fn store_dump(edit state: State, tx: Tx, id: DumpId, take file: attachments.File) {
-  // The laptop can't be refused if it was invited, is in time and sends the size that's reserved.
-  claim if (old state).shelf.invitations.row(id) is some(due)
-      and (old state).shelf.dumps.row(id) is none
-      and due.sample.laptop == tx.user_id
-      and tx.now < due.expires_at
-      and due.sample.bytes == (old file).blob.size {
-    succeeds
-  }
-
-  claim if succeeds { state.shelf.dumps.row(id)?.file == old file }
-
-  request = open_invitation(state.shelf, id, tx.user_id, tx.now).sample.request
-  if not state.shelf.store(id, file, tx.now) {
-    fail error.bad_request("The dump isn't the size that's reserved for it.", code: "wrong_size")
-  }
-
-  if request is some(request_id) { state.extras.count_upload(request_id) }
-}
-
-// Ends an open invitation as if it had lapsed. Someone else's is refused just as an unknown id is.
-pub fn withdraw_invitation(edit state: State, tx: Tx, id: DumpId) {
-  claim succeeds
-    == ((old state).shelf.invitations.row(id) is some(due)
-      and tx.now < due.expires_at
-      and (due.sample.laptop == tx.user_id or tx.role >= administrator_role))
-
-  // Just that invitation goes, and just its room is freed.
-  claim if succeeds {
-    was = (old state).shelf
-    state.shelf.invitations.row(id) is none
-      and state.shelf.invitations.differs_only_at(was.invitations, id)
-      and was.invitations.row(id)?.sample.bytes == was.used - state.shelf.used
-  }
-
-  claim identical(state.shelf.dumps, old state.shelf.dumps)
-  claim identical(state.tally, old state.tally) and identical(state.extras, old state.extras)
-
-  if state.shelf.invitations.get(id) is some(invitation)
-      and invitation.is_open(tx.now)
-      and (invitation.sample.laptop == tx.user_id or tx.role >= administrator_role) {
-    state.shelf.release(id)
-  } else {
-    fail error.not_found()
-  }
-}
-
-// Sets the size of the caller's open invitation, and returns the invitation. It only grows into
-// free room, since a correction displaces nothing.
-pub fn correct_size(edit state: State, tx: Tx, id: DumpId, bytes: DumpSize) -> Invitation {
-  spec was = (old state).shelf
-  claim succeeds
-    == (was.invitations.row(id) is some(due)
-      and due.sample.laptop == tx.user_id
-      and tx.now < due.expires_at
-      and (bytes <= due.sample.bytes
-        or (bytes <= was.largest_dump and was.used - due.sample.bytes + bytes <= was.limit)))
-
-  // Just that invitation's size changes, and the room in use by as much.
-  claim if succeeds {
-    was.invitations.row(id) is some(due)
-      and result == Invitation { ..due, sample: Sample { ..due.sample, bytes } }
-      and state.shelf.invitations.row(id) == result
-      and state.shelf.invitations.differs_only_at(was.invitations, id)
-      and state.shelf.used == was.used - due.sample.bytes + bytes
-  } else {
-    identical(state, old state)
-  }
-
-  // It costs nobody a dump, a count or a request, and never overfills the store.
-  claim identical(state.shelf.dumps, was.dumps)
-  claim identical(state, State { ..old state, shelf: state.shelf })
-  claim if was.is_within_limit() { state.shelf.is_within_limit() }
-
-  invitation = error.found(state.shelf.invitations.get(id))
-  if invitation.sample.laptop != tx.user_id or not invitation.is_open(tx.now) {
-    fail error.not_found()
-  }
-
-  growth = bytes - invitation.sample.bytes
-  if growth > 0 {
-    if bytes > state.shelf.largest_dump {
-      fail error.conflict("That's over the largest size of a dump.", code: "too_large")
-    }
-
-    if state.shelf.used + growth > state.shelf.limit {
-      fail error.conflict("There's too little free room for that size.", code: "no_room")
-    }
-  }
-
-  state.shelf.resize(id, bytes)
-  state.shelf.invitations.get(id) else panic("the invitation was just resized")
 }

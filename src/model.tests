@@ -5,6 +5,7 @@ import server/attachments { fake_file }
 import server/saved_state
 import ./displacement { shrink }
 import ./extras { ExtraRequest }
+import ./follow_ups { correct_size, store_dump }
 import ./intake { Crash }
 import ./pressure { utmost }
 import ./report { Report }
@@ -177,9 +178,9 @@ fn World.correct(edit self, pick: Pick, bytes: CorrectedSize) {
   at = open[pick % open.size]
   (id, had) = (@held[at].id, @held[at].offer.bytes)
   if @used() - had + bytes > @limit or bytes > max(had, @largest) {
-    expect intake.correct_size(edit @state, @tx, id, bytes) fails error.Error { status: 409, .. }
+    expect correct_size(edit @state, @tx, id, bytes) fails error.Error { status: 409, .. }
   } else {
-    expect intake.correct_size(edit @state, @tx, id, bytes).sample.bytes == bytes
+    expect correct_size(edit @state, @tx, id, bytes).sample.bytes == bytes
     @held[at].offer.bytes = bytes
   }
 }
@@ -188,7 +189,7 @@ fn World.upload(edit self, at: Int) {
   held = @held.get(at) else return
   if held.is_stored() { return }
   tx = saved_state.fake_tx("lap1", Moment.from_ms(@uploads))
-  intake.store_dump(edit @state, tx, held.id, fake_file("x".repeat(held.offer.bytes)))
+  store_dump(edit @state, tx, held.id, fake_file("x".repeat(held.offer.bytes)))
   if held.request is some(wish) and @wishes[wish].remaining > 0 { @wishes[wish].remaining -= 1 }
   @held[at].upload = @uploads
   @uploads += 1

@@ -8,7 +8,8 @@ import server/rules
 import server/slots
 import server/verbs { Verbs }
 import ../access { Administrator, Engineer, engineer_role }
-import ../intake { invitation_lifetime, open_invitation }
+import ../follow_ups { invitation_to_upload, store_dump }
+import ../intake { invitation_lifetime }
 import ../report { max_bytes }
 import ../shelf { Dump, DumpId, Shelf }
 import ../state { database }
@@ -34,7 +35,8 @@ pub fn add_routes(edit router: http.Router<Text>) {
 // turns, and are cut off then.
 fn upload(laptop: SignedIn<Text>, edit out: http.Stream, id: Str, request: Request) {
   now = Clock.now()
-  invitation = database.read(request, state => open_invitation(state.shelf, id, laptop.id, now))
+  invitation =
+    database.read(request, state => invitation_to_upload(state.shelf, id, laptop.id, now))
   tasks.limit_waits(invitation.expires_at - now, () => {
     tasks.cancel_when(
       () => slots.run_when_free("upload of {id}", () => 1, forever, () => {
@@ -45,7 +47,7 @@ fn upload(laptop: SignedIn<Text>, edit out: http.Stream, id: Str, request: Reque
   }) catch e {
     // If the invitation has closed meanwhile, a retry won't help.
     if e.had_no_effect() {
-      _ = open_invitation(database.state().shelf, id, laptop.id, Clock.now())
+      _ = invitation_to_upload(database.state().shelf, id, laptop.id, Clock.now())
     }
 
     fail e
@@ -85,9 +87,9 @@ fn receive(laptop: SignedIn<Text>, edit out: http.Stream, id: Str, request: Requ
     edit out,
     database,
     // This runs before the body is read and again after it, since the invitation may have closed.
-    (state, tx) => open_invitation(state.shelf, id, tx.user_id, tx.now).sample.laptop,
+    (state, tx) => invitation_to_upload(state.shelf, id, tx.user_id, tx.now).sample.laptop,
     (state, tx, file) => {
-      intake.store_dump(edit state, tx, id, file)
+      store_dump(edit state, tx, id, file)
       http.empty(204)
     },
   )

@@ -4,7 +4,7 @@ import tasks
 import server/http { Request, Response, SignedIn }
 import server/verbs { Verbs }
 import ../access { Engineer }
-import ../intake { correct_size, withdraw_invitation }
+import ../follow_ups { correct_size, withdraw_invitation }
 import ../lapsing
 import ../report { DumpSize }
 import ../shelf { DumpId, Invitation, Shelf }
