@@ -21,6 +21,7 @@ import ./routes/invitations
 import ./routes/reports
 import ./routes/requests
 import ./routes/storage
+import ./routes/uploads
 import ./signature { GenericCalls, usual_generic_calls }
 import ./state { database }
 
@@ -44,6 +45,7 @@ fn add_routes(edit router: http.Router<Text>) {
   reports.add_routes(edit router)
   groups.add_routes(edit router)
   builds.add_routes(edit router)
+  uploads.add_routes(edit router)
   dumps.add_routes(edit router)
   invitations.add_routes(edit router)
   requests.add_routes(edit router)

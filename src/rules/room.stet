@@ -2,7 +2,7 @@
 part of state
 
 // Rule 2: stored dumps and outstanding invitations together never exceed the limit.
-// routes/dumps.stet holds an upload that's still arriving to its invitation.
+// routes/uploads.stet holds an upload that's still arriving to its invitation.
 inline fn check_limit_holds(before: State, after: State, edit tx: Tx) {
   tx.guard_rule("the room in use adds up", room_adds_up(before.shelf, after.shelf))
   tx.guard_rule("the limit is never exceeded", after.shelf.used <= after.shelf.limit)
