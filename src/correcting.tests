@@ -1,12 +1,13 @@
 // What a laptop's correction of its dump's size does, and when it's refused.
 import json
 import tasks
-import server/scenarios { Reply, connect_to, move_clock, power_loss, start, wait, write_bytes }
+import server/scenarios { Reply, move_clock, power_loss, start, wait }
 import ./report { Report }
 import ./scenes {
-  admin, all_builds, client, correct, crash, dump_files, engineer, invited, laptop, paths_in,
-  put_dump, put_slowly, reason_for, remaining_for, reports_in, request_one_more, retire, send,
-  set_largest, size_path, sized, used_bytes, with_full_group, with_limit, withdraw,
+  admin, all_builds, begin_upload, client, correct, crash, dump_files, engineer, invited,
+  is_refused, laptop, paths_in, put_dump, put_slowly, reason_for, remaining_for, reports_in,
+  request_one_more, retire, send, send_more, set_largest, size_path, sized, used_bytes,
+  with_full_group, with_limit, withdraw,
 }
 
 with scenarios
@@ -17,10 +18,6 @@ fn estimate() -> Report { sized(crash("estimate", "a", "air", "b1"), 40) }
 fn with_estimate(scene: fn(Str)) { with_limit(100, () => scene(invited(estimate()))) }
 
 fn put_bytes(path: Str, bytes: Int) -> Reply { put_dump(path, "x".repeat(bytes)) }
-
-fn is_refused(reply: Reply, status: Int, code: Str) -> Bool {
-  reply.status() == status and reply.text_at("error") == code
-}
 
 test "a corrected invitation changes only in size, and takes a dump of just that size" {
   with_estimate(path => {
@@ -192,17 +189,6 @@ test "whatever fails, an acknowledged correction stands, and any other can be se
     expect correct(path, 25).status() == 200 and put_bytes(path, 25).status() == 204
   })
 }
-
-// Begins an upload on a connection that stays open. `framing` is the header that says where its
-// body ends.
-fn begin_upload(path: Str, framing: Str, first_part: Str) {
-  connect_to("slow", scenarios.port)
-  head = "PUT {path} HTTP/1.1\r\nhost: localhost\r\nauthorization: Bearer [REDACTED]"
-  expect send_more("{head}\r\n{framing}\r\n\r\n{first_part}").end is :gave_up
-  expect dump_files() == 1
-}
-
-fn send_more(text: Str) -> Reply { write_bytes("slow", text, 100ms) }
 
 test "an upload that may no longer fit is cut off at once, and can be sent again" {
   (framing, chunk_head) = each(("content-length: 40", ""), ("transfer-encoding: chunked", "28\r\n"))

@@ -1,13 +1,6 @@
-import server/attachments { fake_file }
 import ./pressure { pressure_for }
 import ./shelf { Invitation }
-
-// Stores a dump that's newer than all the others.
-fn add_dump(edit shelf: Shelf, id: Str, sample: Sample) {
-  now = Moment.from_seconds(shelf.dumps.size())
-  shelf.invite(id, Invitation { sample, need: :first_dump, expires_at: now })
-  expect shelf.store(id, fake_file("x".repeat(sample.bytes)), now)
-}
+import ./shelves { add_dump }
 
 // Builds a shelf from dumps that are written as "group model build", with the oldest first. Each
 // takes one byte, and has its text as its id.

@@ -1,31 +1,26 @@
 // What happens between one batch and the next, and to dumps that were stored at the same moment.
-import server/attachments { fake_file }
-import ./shelf { Invitation, Sample, Shelf }
+import ./shelf { Sample, Shelf }
+import ./shelves { add_dump }
 import ./signature { Signature }
 
 fn report(edit state: State, group: Str, build: Str) {
   _ = state.tally.count(group, Signature { calls: [] }, build, Moment.epoch())
 }
 
-fn add_dump(
-  edit state: State,
-  id: Str,
-  group: Str,
-  second: Int,
-  build: Str = "old",
-  bytes: Int = 1,
-) {
-  now = Moment.from_seconds(second)
-  sample = Sample { group, laptop: "lap1", model: "air", build, bytes }
+// Counts a report, and returns the sample of its dump.
+fn reported(edit state: State, group: Str, build: Str = "old", bytes: Int = 1) -> Sample {
   report(edit state, group, build)
-  state.shelf.invite(id, Invitation { sample, need: :first_dump, expires_at: now })
-  expect state.shelf.store(id, fake_file("x".repeat(bytes)), now)
+  Sample { group, laptop: "lap1", model: "air", build, bytes }
 }
 
 // The group "a" has the dumps "0", "1" and so on, which were stored at these seconds.
 fn retired_with(seconds: [Int]) -> State {
   var state = State { shelf: Shelf(limit: 9) }
-  for at, second in seconds { add_dump(edit state, "{at}", "a", second) }
+  for at, second in seconds {
+    sample = reported(edit state, "a")
+    add_dump(edit state.shelf, "{at}", sample, second)
+  }
+
   state.retired.put("old", Retired {})
   state
 }
@@ -65,7 +60,8 @@ test "a later batch goes by what has happened since the first" {
     }
     else => {
       report(edit state, "a", "new")
-      add_dump(edit state, "4", "a", 5)
+      sample = reported(edit state, "a")
+      add_dump(edit state.shelf, "4", sample, 5)
       ["4"]
     }
   }
@@ -84,7 +80,8 @@ test "a dry run gives the totals that retiring then does, in batches of any size
 ) {
   var state = State { shelf: Shelf(limit: 99) }
   for at, dump in dumps {
-    add_dump(edit state, "{at}", "{dump.group}", dump.second, "{dump.build}", dump.bytes + 1)
+    sample = reported(edit state, "{dump.group}", "{dump.build}", dump.bytes + 1)
+    add_dump(edit state.shelf, "{at}", sample, dump.second)
   }
 
   for group in ["0", "1"] { report(edit state, group, "new") }

@@ -1,6 +1,6 @@
 // Helpers for the tests that run the real server on a simulated network, disk and clock.
 import json
-import server/scenarios { Reply, TestClient, as_user, main_host, wait }
+import server/scenarios { Reply, TestClient, as_user, connect_to, main_host, wait, write_bytes }
 import ./main
 import ./report { Report }
 
@@ -35,6 +35,10 @@ pub fn send(report: Report) -> Reply { laptop().post("/reports", json.encode(rep
 
 pub fn reason_for(report: Report) -> Text { send(report).text_at("reason") }
 
+pub fn is_refused(reply: Reply, status: Int, code: Str) -> Bool {
+  reply.status() == status and reply.text_at("error") == code
+}
+
 pub fn set_limit(bytes: Int) -> Reply { admin().put("/storage", "\{\"limit_bytes\":{bytes}}") }
 
 pub fn set_largest(bytes: Int) -> Reply { admin().put("/storage", "\{\"max_dump_bytes\":{bytes}}") }
@@ -58,6 +62,20 @@ pub fn put_dump(path: Str, contents: Str = "0123456789") -> Reply {
 
 pub fn put_slowly(path: Str, over: Duration) -> Reply {
   laptop().with_slow_body(over).put(path, "0123456789", :text)
+}
+
+// Begins an upload on a connection that stays open. `framing` is the header that says where its
+// body ends.
+pub fn begin_upload(path: Str, framing: Str, first_part: Str) {
+  connect_to("slow", scenarios.port)
+  head = "PUT {path} HTTP/1.1\r\nhost: localhost\r\nauthorization: Bearer [REDACTED]"
+  expect send_more("{head}\r\n{framing}\r\n\r\n{first_part}").end is :gave_up
+  expect dump_files() == 1
+}
+
+// Goes on with that upload, and waits this long for a reply.
+pub fn send_more(text: Str, timeout: Duration = 100ms) -> Reply {
+  write_bytes("slow", text, timeout)
 }
 
 // The names that begin with a hyphen are the store's own.

@@ -1,17 +1,14 @@
 import json
 import tasks
-import server/scenarios { connect_to, kill, move_clock, power_loss, start, wait, write_bytes }
+import server/scenarios { kill, move_clock, power_loss, start, wait }
 import ../scenes {
-  admin, client, crash, dump_files, engineer, invited, is_held, laptop, merge_groups, paths_in,
-  put_dump, put_slowly, reason_for, remaining_for, reports_in, request_one_more, send, set_limit,
-  sized, used_bytes, with_full_group, with_limit, withdraw,
+  admin, begin_upload, client, crash, dump_files, engineer, invited, is_held, is_refused, laptop,
+  merge_groups, paths_in, put_dump, put_slowly, reason_for, remaining_for, reports_in,
+  request_one_more, send, send_more, set_limit, sized, used_bytes, with_full_group, with_limit,
+  withdraw,
 }
 
 with scenarios
-
-fn is_closed(reply: scenarios.Reply) -> Bool {
-  reply.status() == 404 and reply.text_at("error") == "invitation_closed"
-}
 
 test "engineers see whose invitations are open, and which group each is for now" {
   with_full_group(a => {
@@ -68,7 +65,7 @@ test "the administrator withdraws an invitation, which frees its room and its gr
     expect used_bytes() == 10 and a.held() == a.dumps[9..]
     expect paths_in(engineer().get("/invitations")).is_empty()
     expect withdraw(admin(), path).status() == 404
-    expect is_closed(put_dump(path, "x".repeat(90)))
+    expect is_refused(put_dump(path, "x".repeat(90)), 404, "invitation_closed")
     repeat = send(wrong)
     expect repeat.status() == 200 and repeat.text_at("reason") == "invitation_closed"
     expect reason_for(crash("10", "b")) == "first_dump"
@@ -95,17 +92,13 @@ test "a laptop withdraws its own invitation, which doesn't use up a request" {
 test "an upload that's still arriving is cut off when its invitation is withdrawn" {
   with_limit(100, () => {
     path = invited(sized(crash("1", "b"), 100))
-    connect_to("slow", scenarios.port)
-    head = "PUT {path} HTTP/1.1\r\nhost: localhost\r\ncontent-length: 100\r\n"
-    _ = write_bytes("slow", "{head}authorization: Bearer [REDACTED]\r\n\r\n", 1s)
-    for size in [60, 1, 1] {
-      expect write_bytes("slow", "x".repeat(size), 10s).end is :gave_up
-    }
+    begin_upload(path, "content-length: 100", "")
+    for size in [60, 1, 1] { expect send_more("x".repeat(size), 10s).end is :gave_up }
 
     expect dump_files() == 1
 
     expect withdraw(admin(), path).status() == 204
-    reply = write_bytes("slow", "", 100ms)
+    reply = send_more("")
     expect reply.body.starts_with("HTTP/1.1 404") and reply.contains("invitation_closed")
     expect dump_files() == 0 and used_bytes() == 0
   })
@@ -127,7 +120,10 @@ test "of an upload and a withdrawal at once, exactly one succeeds" (lag: Lag) {
       ),
     )
     if withdrawal.status() == 204 {
-      expect is_closed(upload) and not is_held(path) and used_bytes() == 0 and dump_files() == 0
+      expect is_refused(upload, 404, "invitation_closed")
+        and not is_held(path)
+        and used_bytes() == 0
+        and dump_files() == 0
     } else {
       expect withdrawal.status() == 404 and upload.status() == 204
       expect engineer().get(path).body == "0123456789" and used_bytes() == 10
@@ -152,7 +148,7 @@ test "whatever fails, an acknowledged withdrawal stands, and any other can be se
     first = simulate(() => withdraw(laptop(), path))
     status = withdraw(laptop(), path).status()
     expect status == 404 or (status == 204 and first.end is not :status(204))
-    expect is_closed(put_dump(path)) and used_bytes() == 0
+    expect is_refused(put_dump(path), 404, "invitation_closed") and used_bytes() == 0
   })
 }
 
@@ -168,7 +164,7 @@ test "an upload that's waiting for its turn is cut off too" {
       },
     )
 
-    expect replies.all(reply => is_closed(reply)) and dump_files() == 0
+    expect replies.all(reply => is_refused(reply, 404, "invitation_closed")) and dump_files() == 0
     expect Clock.now() - began < 21s
   })
 }

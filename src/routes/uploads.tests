@@ -1,10 +1,8 @@
 import tasks
-import server/scenarios {
-  becomes_true, connect_to, count_files_containing, move_clock, wait, write,
-}
+import server/scenarios { becomes_true, count_files_containing, move_clock, wait }
 import ../scenes {
-  admin, client, crash, dump_count, dump_files, engineer, invited, is_held, laptop, put_dump,
-  put_slowly, stored, used_bytes, with_limit, withdraw,
+  admin, begin_upload, client, crash, dump_count, dump_files, engineer, invited, is_held, laptop,
+  put_dump, put_slowly, stored, used_bytes, with_limit, withdraw,
 }
 
 with scenarios
@@ -89,10 +87,7 @@ test "an upload gives up its room on the disk when its invitation lapses" {
 test "a retry takes over from an upload that has gone silent" {
   with_limit(10, () => {
     path = invited(crash("1", "draw"))
-    connect_to("dropped", scenarios.port)
-    head = "PUT {path} HTTP/1.1\r\nhost: localhost\r\ncontent-length: 10\r\n"
-    _ = write("dropped", "{head}authorization: Bearer [REDACTED]\r\n\r\n987", 1s)
-    expect dump_files() == 1
+    begin_upload(path, "content-length: 10", "987")
     expect laptop().with_timeout(2m).put(path, "0123456789", :text).status() == 204
     expect engineer().get(path).body == "0123456789" and dump_files() == 1
   })
