@@ -7,7 +7,7 @@ import ./scenes {
   admin, all_builds, begin_upload, client, correct, crash, dump_files, engineer, invited,
   is_refused, laptop, paths_in, put_dump, put_slowly, reason_for, remaining_for, reports_in,
   request_one_more, retire, send, send_more, set_largest, size_path, sized, used_bytes,
-  with_full_group, with_limit, withdraw,
+  with_full_store, with_limit, withdraw,
 }
 
 with scenarios
@@ -119,7 +119,7 @@ test "a corrected invitation still answers its request" {
 }
 
 test "a correction grows only into free room, even if there are dumps to spare" {
-  with_full_group(a => {
+  with_full_store(a => {
     path = invited(sized(crash("15", "b"), 15))
     expect a.held() == a.dumps[2..] and used_bytes() == 95
     for bytes in [21, 1125899906842624] {

@@ -1,10 +1,10 @@
 import tasks
 import server/scenarios { main_host, power_loss, start, wait }
 import ./scenes {
-  StoredGroup, admin, all_builds, builds_of, crash, dry_run, dump_files, engineer, invited, is_held,
-  laptop, merge_groups, put_dump, reason_for, remaining_for, reports_in, request_one_more, restore,
-  retire, retired_builds, send, set_largest, sized, stored, used_bytes, with_full_group, with_limit,
-  with_three_groups,
+  admin, all_builds, builds_of, crash, dry_run, dump_files, engineer, group_with, invited, is_held,
+  laptop, merge_groups, of_models, put_dump, reason_for, remaining_for, reports_in,
+  request_one_more, restore, retire, retired_builds, send, set_largest, sized, stored, used_bytes,
+  with_full_store, with_limit, with_three_groups,
 }
 
 with scenarios
@@ -57,7 +57,7 @@ test "a report of a retired build is counted and declined, after no_dump and too
 }
 
 test "a report of a retired build displaces nothing" {
-  with_full_group(a => {
+  with_full_store(a => {
     _ = send(sized(crash("empty", "b", build: "old"), 0))
     _ = retire("old")
     expect reason_for(crash("first", "b", build: "old")) == "retired_build"
@@ -167,16 +167,9 @@ test "a dry run gives the reply that retiring would, and changes nothing" {
   })
 }
 
-// The group of "a" has two dumps of b1, and no other report.
-fn with_two_dumps(scene: fn(StoredGroup)) {
-  with_limit(100, () => {
-    dumps = ["air", "pro"].map(model => stored(crash(model, "a", model, "b1")))
-    scene(StoredGroup { id: engineer().get("/groups").text_at("groups.0.id"), dumps })
-  })
-}
-
 test "whatever fails, repeating a retirement finishes it, even under the same idempotency key" {
-  with_two_dumps(a => {
+  with_limit(100, () => {
+    a = group_with(of_models("a", ["air", "pro"], "b1"))
     request_one_more(a.id)
     keyed = admin().with_header("idempotency-key", "retire-b1-0123456789")
     first = simulate(() => keyed.post("/builds/retire", `{"build":"b1"}`))
@@ -191,14 +184,16 @@ test "whatever fails, repeating a retirement finishes it, even under the same id
 }
 
 test "two retirements at once delete each dump once" {
-  with_two_dumps(_ => {
+  with_limit(100, () => {
+    _ = group_with(of_models("a", ["air", "pro"], "b1"))
     both = simulate(only: [], () => tasks.map_index(2, _ => totals(retire("b1"))))
     expect both.sorted() == [(0, 0, 0), (2, 20, 1)] and used_bytes() == 0
   })
 }
 
 test "reports that race a retirement are counted, and one that makes its group live in time saves a dump" {
-  with_two_dumps(a => {
+  with_limit(100, () => {
+    a = group_with(of_models("a", ["air", "pro"], "b1"))
     (deleted, old_build, _) = simulate(
       only: [],
       () => tasks.all(

@@ -93,9 +93,9 @@ pub fn lose_dump_files() {
 pub fn dump_count() -> Int { engineer().get("/storage").int_at("dumps") }
 
 // Sends a report and uploads its dump, and returns the dump's path.
-pub fn stored(report: Report) -> Text {
+pub fn stored(report: Report, contents: Str = "0123456789") -> Text {
   path = invited(report)
-  expect put_dump(path).status() == 204
+  expect put_dump(path, contents).status() == 204
   wait(1s)  // so that the next dump is newer
   path
 }
@@ -117,19 +117,6 @@ pub fn remaining_for(group: Str) -> Int {
   engineer().get("/groups/{group}/requests").int_at("requests.0.remaining")
 }
 
-// `dumps` has their paths, with the oldest first.
-pub data StoredGroup { id: Text, dumps: List<Text> }
-
-pub fn StoredGroup.held(self) -> List<Text> { @dumps.filter(path => is_held(path)) }
-
-// Runs a scene on a limit of 100, which the group of "a" fills with dumps of the models m0 to m9.
-pub fn with_full_group(scene: fn(StoredGroup)) {
-  with_limit(100, () => {
-    dumps = List.filled_by(10, i => stored(crash("a{i}", "a", "m{i}")))
-    scene(StoredGroup { id: engineer().get("/groups").text_at("groups.0.id"), dumps })
-  })
-}
-
 // Withdraws the invitation for the dump at this path.
 pub fn withdraw(by: TestClient, path: Str) -> Reply {
   by.delete(path.replace("/dumps/", "/invitations/"))
@@ -149,14 +136,49 @@ pub fn paths_in(page: Reply) -> List<Text> {
   })
 }
 
-// The groups' ids, and the paths of their dumps with the oldest first.
-pub data ThreeGroups { a: StoredGroup, b: StoredGroup, c: StoredGroup }
+// `dumps` has the paths of those that it was given, with the oldest first, and `contents` has what
+// was uploaded to each.
+pub data StoredGroup { id: Text, dumps: List<Text>, contents: List<Text> }
 
-// Stores a dump for each of these reports, which are of one crash.
-pub fn group_with(reports: [Report]) -> StoredGroup {
-  dumps = reports.map(report => stored(report))
-  StoredGroup { id: send(reports[0]).text_at("group"), dumps }
+// The positions of the dumps that are gone. Each of the others has to download with its own bytes.
+pub fn StoredGroup.gone(self) -> List<Int> {
+  var positions = List<Int>()
+  for at, path in @dumps {
+    reply = engineer().get(path)
+    if reply.status() == 404 {
+      positions.push(at)
+    } else {
+      expect reply.status() == 200 and reply.body == @contents[at]
+    }
+  }
+
+  positions
 }
+
+// The paths of the dumps that are left.
+pub fn StoredGroup.held(self) -> List<Text> {
+  gone = @gone().map(at => @dumps[at])
+  @dumps.filter(path => not gone.has(path))
+}
+
+// Stores a dump for each of these reports, which are of one crash. Each holds its report's id.
+pub fn group_with(reports: [Report]) -> StoredGroup {
+  contents = reports.map(report => report.id.pad_end(report.dump_bytes, '.'))
+  dumps = List.filled_by(reports.size, at => stored(reports[at], contents[at]))
+  StoredGroup { id: send(reports[0]).text_at("group"), dumps, contents }
+}
+
+// A report of the crash in `call` from each of these models.
+pub fn of_models(call: Str, models: [Str], build: Str = "1") -> List<Report> {
+  models.map(model => crash("{call}-{model}", call, model, build))
+}
+
+// Runs a scene on a limit of 100, which the group of "a" fills with dumps of the models m0 to m9.
+pub fn with_full_store(scene: fn(StoredGroup)) {
+  with_limit(100, () => scene(group_with(List.filled_by(10, i => crash("a{i}", "a", "m{i}")))))
+}
+
+pub data ThreeGroups { a: StoredGroup, b: StoredGroup, c: StoredGroup }
 
 // Runs a scene on a limit of 100, with 70 in use. Each group has dumps of an air and a pro on b1.
 // "a" also has a dump of b2, "b" two reports of b2 with no dump, and "c" three more reports of b1.

@@ -4,7 +4,7 @@ import server/scenarios { Reply, power_loss, start }
 import ./report { Report }
 import ./scenes {
   admin, crash, engineer, invited, laptop, put_dump, reason_for, remaining_for, reports_in,
-  request_one_more, send, set_largest, set_limit, sized, used_bytes, with_full_group, with_limit,
+  request_one_more, send, set_largest, set_limit, sized, used_bytes, with_full_store, with_limit,
 }
 
 with scenarios
@@ -27,7 +27,7 @@ fn send_with_size(report: Report, size: Int?) -> Reply {
 }
 
 test "a dump over the largest size is counted, but displaces nothing" {
-  with_full_group(a => {
+  with_full_store(a => {
     expect settings_in(set_largest(40)) == (100, 40)
     for bytes in [90, 41] {
       expect is_declined(send(sized(crash("{bytes}", "b"), bytes)), 201, "too_large")
@@ -41,7 +41,7 @@ test "a dump over the largest size is counted, but displaces nothing" {
 }
 
 test "a new largest size changes no earlier answer, dump or invitation, and is saved" {
-  with_full_group(a => {
+  with_full_store(a => {
     _ = set_largest(40)
     large = sized(crash("90", "b"), 90)
     b = send(large).text_at("group")
@@ -61,7 +61,7 @@ test "a new largest size changes no earlier answer, dump or invitation, and is s
 }
 
 test "the limit and the largest size change together, or not at all" {
-  with_full_group(a => {
+  with_full_store(a => {
     refused = admin().put("/storage", `{"limit_bytes":5,"max_dump_bytes":5}`)
     expect refused.status() == 409 and refused.text_at("error") == "limit_too_low"
     for bad in [
@@ -86,7 +86,7 @@ test "the limit and the largest size change together, or not at all" {
 }
 
 test "a crash that left no dump is counted once, and takes nothing" {
-  with_full_group(a => {
+  with_full_store(a => {
     answer = send_with_size(crash("0", "b"), 0)
     expect is_declined(answer, 201, "no_dump")
     b = answer.text_at("group")
@@ -107,7 +107,7 @@ test "a crash that left no dump is counted once, and takes nothing" {
 }
 
 test "a request brings neither a dump over the largest size nor an empty one" {
-  with_full_group(a => {
+  with_full_store(a => {
     _ = set_largest(10)
     request_one_more(a.id)
     expect reason_for(sized(crash("11", "a"), 11)) == "too_large"

@@ -4,14 +4,14 @@ import server/scenarios { kill, move_clock, power_loss, start, wait }
 import ../scenes {
   admin, begin_upload, client, crash, dump_files, engineer, invited, is_held, is_refused, laptop,
   merge_groups, paths_in, put_dump, put_slowly, reason_for, remaining_for, reports_in,
-  request_one_more, send, send_more, set_limit, sized, used_bytes, with_full_group, with_limit,
+  request_one_more, send, send_more, set_limit, sized, used_bytes, with_full_store, with_limit,
   withdraw,
 }
 
 with scenarios
 
 test "engineers see whose invitations are open, and which group each is for now" {
-  with_full_group(a => {
+  with_full_store(a => {
     answer = send(sized(crash("90", "b"), 90))
     expect a.held().size == 1
     expected = json.object()
@@ -53,7 +53,7 @@ test "invitations are paged with the soonest to lapse first, and leave the list 
 }
 
 test "the administrator withdraws an invitation, which frees its room and its group for good" {
-  with_full_group(a => {
+  with_full_store(a => {
     wrong = sized(crash("90", "b"), 90)
     path = invited(wrong)
     for other in [client("lap2"), engineer()] { expect withdraw(other, path).status() == 404 }
@@ -74,7 +74,7 @@ test "the administrator withdraws an invitation, which frees its room and its gr
 }
 
 test "a laptop withdraws its own invitation, which doesn't use up a request" {
-  with_full_group(a => {
+  with_full_store(a => {
     _ = set_limit(200)
     request_one_more(a.id)
     expect reason_for(crash("lost", "a")) == "requested"

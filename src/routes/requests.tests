@@ -1,8 +1,8 @@
 import tasks
 import server/scenarios { Reply, becomes_true, move_clock }
 import ../scenes {
-  StoredGroup, admin, all_pages, crash, dump_count, engineer, group_with, invited, is_held, laptop,
-  merge_groups, put_dump, reason_for, remaining_for, reports_in, send, set_limit, sized, stored,
+  admin, all_pages, crash, dump_count, engineer, group_with, invited, is_held, laptop, merge_groups,
+  of_models, put_dump, reason_for, remaining_for, reports_in, send, set_limit, sized, stored,
   used_bytes, with_limit,
 }
 
@@ -132,13 +132,9 @@ test "an extra makes way for another group's first dump, but not for its second"
   })
 }
 
-fn group_of_models(call: Str, models: [Str]) -> StoredGroup {
-  group_with(models.map(model => crash("{call}-{model}", call, model)))
-}
-
 test "a request waits for room, and doesn't take it from its own group" {
   with_limit(30, () => {
-    a = group_of_models("a", ["air", "pro", "mini"])
+    a = group_with(of_models("a", ["air", "pro", "mini"]))
     _ = ask(`{"count":3}`)
     for at, model in ["air", "air", "air", "max"] {
       expect reason_for(crash("{at}", "a", model)) == "no_room"
@@ -153,9 +149,9 @@ test "a request waits for room, and doesn't take it from its own group" {
 
 test "a request finds room among the other groups, and its own still gives way to a new one" {
   with_limit(80, () => {
-    a = group_of_models("a", ["air", "pro", "mini", "max"])
+    a = group_with(of_models("a", ["air", "pro", "mini", "max"]))
     b = group_with(["b1", "b2", "b3"].map(build => crash(build, "b", build: build)))
-    c = group_of_models("c", ["air"])
+    c = group_with(of_models("c", ["air"]))
     _ = ask(`{"count":3}`)
     for sent in 1..=2 {
       expect reason_for(crash("{sent}", "a")) == "requested"
@@ -172,8 +168,8 @@ test "a request finds room among the other groups, and its own still gives way t
 
 test "a request displaces nothing if the other groups can't give all that it needs" {
   with_limit(60, () => {
-    a = group_of_models("a", ["air", "pro", "mini", "max"])
-    b = group_of_models("b", ["air", "pro"])
+    a = group_with(of_models("a", ["air", "pro", "mini", "max"]))
+    b = group_with(of_models("b", ["air", "pro"]))
     _ = ask(`{"count":1}`)
     expect reason_for(sized(crash("large", "a"), 11)) == "no_room" and dump_count() == 6
     expect reason_for(crash("small", "a")) == "requested"
