@@ -1,7 +1,9 @@
 // What happens between one batch and the next, and to dumps that were stored at the same moment.
+import ./retirement { Totals, candidates, delete_batch, rehearse }
 import ./shelf { Sample, Shelf }
 import ./shelves { add_dump }
 import ./signature { Signature }
+import ./state { Retired, State }
 
 fn report(edit state: State, group: Str, build: Str) {
   _ = state.tally.count(group, Signature { calls: [] }, build, Moment.epoch())

@@ -1,3 +1,4 @@
+// What callers see when the administrator retires or restores a build, or makes a dry run.
 import tasks
 import server/scenarios { main_host, power_loss, start, wait }
 import ./scenes {
