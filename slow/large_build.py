@@ -3,31 +3,26 @@
 
 After `stet build`, run it as: PROGRAM=$PWD/tmp/main PORT=8099 slow/large_build.py
 """
+import itertools
 import os
 import random
 import sys
 import tempfile
-import time
-from concurrent.futures import ThreadPoolExecutor
 from pathlib import Path
 
 sys.path.insert(0, str(Path(__file__).resolve().parent.parent / "test"))
-from harness import call, crash, report, report_all, server, set_limit, store_all, timed
+from harness import call, crash, meanwhile, report, report_all, retire, server, set_limit, store_all, timed, totals
 
 DUMPS = int(os.environ.get("DUMPS", 300_000))
+numbers = itertools.count()
 
 
-def retire(build, dry_run):
-    waits = []
-    with timed(f"{'a dry run of' if dry_run else 'retiring'} {build}"), ThreadPoolExecutor(1) as pool:
-        reply = pool.submit(call, "admin", "POST", "/builds/retire", {"build": build, "dry_run": dry_run})
-        while not waits or not reply.done():
-            sent = time.monotonic()
-            report(f"meanwhile-{sent}", ["meanwhile"], 0, build="new")
-            waits.append(time.monotonic() - sent)
-    print(f"{len(waits)} reports meanwhile, of which the slowest took {max(waits):.2f} s")
+def retire_amid_reports(build, dry_run):
+    with meanwhile("reports", lambda: report(f"meanwhile-{next(numbers)}", ["meanwhile"], 0, build="new")) as waits:
+        with timed(f"{'a dry run of' if dry_run else 'retiring'} {build}"):
+            reply = retire(build, dry_run)
     assert max(waits) < 5
-    return reply.result()
+    return reply
 
 
 def listed(build):
@@ -36,9 +31,9 @@ def listed(build):
 
 
 def check_retiring(build, deleted, emptied):
-    totals = {"dumps_deleted": deleted, "bytes_freed": deleted, "groups_emptied": emptied}
-    assert retire(build, dry_run=True) == totals and listed(build) == (False, DUMPS)
-    assert retire(build, dry_run=False) == totals and listed(build) == (True, DUMPS - deleted)
+    expected = totals(deleted, deleted, emptied)
+    assert retire_amid_reports(build, dry_run=True) == expected and listed(build) == (False, DUMPS)
+    assert retire_amid_reports(build, dry_run=False) == expected and listed(build) == (True, DUMPS - deleted)
 
 
 def small_groups():

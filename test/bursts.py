@@ -2,26 +2,20 @@
 """Sends 2,000 reports at once, whose dumps a store full of small ones has no room for."""
 import itertools
 import random
-import time
-from concurrent.futures import ThreadPoolExecutor
 
-from harness import call, crash, report, report_all, server, set_limit, store_all, timed, upload
+from harness import call, crash, dump_count, meanwhile, report, report_all, server, set_limit, store_all, timed, upload
 
 BURST = 2_000
 ids = map(str, itertools.count())
 
 
-def stored():
-    return call("engineer", "GET", "/storage")["dumps"]
-
-
 def seconds_for(what, site, sizes, reason):
     group = f"/groups/{report(next(ids), [site], 0)['group']}"
-    counted, dumps = call("engineer", "GET", group)["reports"], stored()
+    counted, dumps = call("engineer", "GET", group)["reports"], dump_count()
     with timed(f"a burst of {what}") as took:
         answers = report_all([crash(next(ids), [site], size) for size in sizes], connections=BURST)
     assert {answer["reason"] for answer in answers} == {reason}
-    assert call("engineer", "GET", group)["reports"] == counted + BURST and stored() == dumps
+    assert call("engineer", "GET", group)["reports"] == counted + BURST and dump_count() == dumps
     return took.seconds
 
 
@@ -31,6 +25,10 @@ def no_room(what, site, sizes):
 
 def fill(name, groups):
     store_all([crash(next(ids), [f"{name}_{i % groups}"], 100, build=str(i // groups)) for i in range(10 * groups)])
+
+
+def store_another():
+    upload(report(next(ids), [f"other_{next(ids)}"], 1), b"x", 1)
 
 
 def bursts_of_every_kind():
@@ -56,15 +54,9 @@ def bursts_of_every_kind():
             crash(next(ids), [site], draw.randrange(150_000, 300_000), build, model)
             for site, build, model in draw.choices(offers, k=BURST)
         ]
-        waits = []
-        with timed(f"a burst of {what}, amid uploads") as took, ThreadPoolExecutor(1) as pool:
-            burst = pool.submit(report_all, crashes, BURST)
-            while not waits or not burst.done():
-                sent = time.monotonic()
-                upload(report(next(ids), [f"other_{next(ids)}"], 1), b"x", 1)
-                waits.append(time.monotonic() - sent)
-        print(f"{len(waits)} other reports and uploads, of which the slowest took {max(waits):.2f} s")
-        assert {answer["reason"] for answer in burst.result()} == {"no_room"}
+        with timed(f"a burst of {what}, amid uploads") as took, meanwhile("reports and uploads", store_another):
+            answers = report_all(crashes, BURST)
+        assert {answer["reason"] for answer in answers} == {"no_room"}
         assert took.seconds < allowed
 
 
@@ -82,5 +74,5 @@ with server():
 
     set_limit(550_000)
     assert report(next(ids), ["common"], 150_000)["reason"] == "first_dump"
-    assert stored() == 2_001
+    assert dump_count() == 2_001
     bursts_of_every_kind()

@@ -6,7 +6,9 @@ import os
 import re
 import resource
 import subprocess
+import threading
 import time
+from concurrent.futures import ThreadPoolExecutor
 from contextlib import closing, contextmanager
 from types import SimpleNamespace
 
@@ -112,6 +114,19 @@ def set_limit(size, status=200):
     return call("admin", "PUT", "/storage", {"limit_bytes": size}, status)
 
 
+def dump_count():
+    return call("engineer", "GET", "/storage")["dumps"]
+
+
+def retire(build, dry_run=False):
+    return call("admin", "POST", "/builds/retire", {"build": build, "dry_run": dry_run})
+
+
+def totals(dumps_deleted, bytes_freed, groups_emptied):
+    """What `retire` should reply."""
+    return {"dumps_deleted": dumps_deleted, "bytes_freed": bytes_freed, "groups_emptied": groups_emptied}
+
+
 @contextmanager
 def timed(what):
     """Prints how long the block took, and then has that in the `seconds` of what it yields."""
@@ -119,6 +134,28 @@ def timed(what):
     yield took
     took.seconds = time.monotonic() - began
     print(f"{what}: {took.seconds:.2f} s", flush=True)
+
+
+@contextmanager
+def meanwhile(what, act, callers=1):
+    """Has each caller repeat `act` without a pause during the block. Yields a list of the seconds that each took."""
+    done, waits = threading.Event(), []
+
+    def repeat(_):
+        while not done.is_set():
+            began = time.monotonic()
+            act()
+            waits.append(time.monotonic() - began)
+
+    with ThreadPoolExecutor(callers) as pool:
+        results = pool.map(repeat, range(callers))
+        try:
+            wait_for(lambda: waits)
+            yield waits
+        finally:
+            done.set()
+        list(results)  # This raises any caller's failure.
+    print(f"{len(waits)} {what} meanwhile, of which the slowest took {max(waits):.2f} s")
 
 
 def dump_files():

@@ -7,17 +7,12 @@ store's two files of spare room are left out.
 import subprocess
 from pathlib import Path
 
-from harness import call, report, request, server
+from harness import call, report, request, retire, server, totals
 
 
 def builds():
     listed = call("engineer", "GET", "/builds")["builds"]
     return [(it["build"], it["retired"], it["reports"], it["dumps"], it["bytes"]) for it in listed]
-
-
-def retire(build, dry_run=False):
-    reply = call("admin", "POST", "/builds/retire", {"build": build, "dry_run": dry_run})
-    return reply["dumps_deleted"], reply["bytes_freed"], reply["groups_emptied"]
 
 
 subprocess.run(["tar", "xzf", Path(__file__).parent / "old_data/before_builds.tar.gz"], check=True)
@@ -32,10 +27,10 @@ with server():
     assert call("engineer", "GET", "/groups?build=b1")["groups"] == []
     assert builds() == [("b1", False, 0, 6, 60), ("b2", False, 0, 1, 10)]
 
-    assert retire("b1", dry_run=True) == (6, 60, 2)
+    assert retire("b1", dry_run=True) == totals(6, 60, 2)
     b = report("b5", ["b", "main"], 0, build="b2")["group"]
-    assert retire("b1", dry_run=True) == (5, 50, 1)
-    assert retire("b1") == (5, 50, 1)
+    assert retire("b1", dry_run=True) == totals(5, 50, 1)
+    assert retire("b1") == totals(5, 50, 1)
 
 with server():
     assert builds() == [("b1", True, 0, 1, 10), ("b2", False, 1, 1, 10)]
