@@ -1,32 +1,54 @@
 # Crash Dump Sampling Store
 
-An HTTP service that groups laptop crash reports, and asks for a full memory dump only when it would
-add variety to the samples already held. Engineers download dumps, request extras and merge groups,
-and an administrator sets the storage limit and the largest size of a dump, and retires the builds
-that are no longer tested.
+An operating system team's test laptops crash far more often than it can keep memory dumps for. This HTTP
+service counts every crash, and asks for a dump only when that would add variety to those it already
+holds, within a limit on storage.
+
+A laptop first sends a short *report*, with its model, its build, its dump's size and the function calls
+that were active. The service discards the generic calls, such as `abort` and `malloc`. Reports whose
+other calls are the same, in order, form a *group*, which stands for one kind of crash. An engineer can
+merge two groups that turn out to be the same.
+
+If the service wants the dump, it answers with an *invitation*, which reserves room for that laptop to
+upload it. An invitation *lapses* after six hours, or can be *withdrawn* sooner. A dump *adds variety* if
+its group has no dump or invitation of its model, or none of its build. An engineer can also *request*
+more dumps of a group, and a dump that answers a request is an *extra*.
+
+When the store is full, the service makes room by deleting, or *displacing*, dumps from the groups that
+have the most. It only takes *spare* dumps, which are those that can go and still leave their group with
+one. NOTES.md says just which, and has the other detailed rules.
 
 ## Running it
 
+The examples on this page run in order, in one shell, starting with no data.
+
 Each line of the tokens file has a name, a role and a token. The role is 0 for a laptop, 1 for an
-engineer and 2 for the administrator, and each may do all that the lower ones may.
+engineer and 2 for the administrator, and each may do all that the lower ones may. Build the server,
+start it, and wait until it's ready:
 
     stet build
     LAPTOP=$(openssl rand -hex 16) ENGINEER=$(openssl rand -hex 16) ADMIN=$(openssl rand -hex 16)
     printf 'lab-1 0 %s\nerin 1 %s\nada 2 %s\n' $LAPTOP $ENGINEER $ADMIN > tokens
     TOKENS=tokens tmp/main &
+    curl -s --retry 5 --retry-connrefused 127.0.0.1:8080/healthz
 
-Once it's listening, set a limit, since no dump is invited until there is one. Set a largest size too,
-or one report with a wrong size can displace most of the dumps. Then report a crash, upload its dump
-and download it:
+Set a limit, since no dump is invited until there is one. Set a largest size for a dump too, or one
+report with a wrong size can displace most of the dumps:
 
-    api() { token=$1 path=$2; shift 2; curl -s -H "Authorization: Bearer $token" "127.0.0.1:8080$path" "$@"; }
+    api() { token=$1 route=$2; shift 2; curl -s -w '\n' -H "Authorization: Bearer $token" "127.0.0.1:8080$route" "$@"; }
     api $ADMIN /storage -X PUT --json '{"limit_bytes": 1000000000, "max_dump_bytes": 50000000}'
-    answer=$(api $LAPTOP /reports --json '{"id": "crash-1", "model": "air", "build": "24A1",
-      "calls": ["abort", "draw_window", "main"], "dump_bytes": 5}')
-    dump=$(echo "$answer" | grep -o '"dump_id":"[^"]*' | cut -d'"' -f4)
+
+Now report a crash as a laptop, and upload the dump that's invited. Then, as an engineer, list the groups
+and download the dump:
+
+    dump_id() { grep -o '"dump_id":"[^"]*' | cut -d'"' -f4; }
+    dump=$(api $LAPTOP /reports --json '{"id": "crash-1", "model": "air", "build": "24A1",
+      "calls": ["abort", "draw_window", "main"], "dump_bytes": 5}' | dump_id)
     api $LAPTOP /dumps/$dump -X PUT --data-binary hello
     api $ENGINEER /groups
     api $ENGINEER /dumps/$dump
+
+The server reads these settings from its environment:
 
 | Setting | Meaning |
 |-|-|
@@ -64,52 +86,67 @@ and download it:
 | `DELETE /dumps/:id` | Administrator | Deletes a dump, even a group's only one |
 | `GET /healthz` | Anyone | Says whether the server is ready |
 
-A list takes `?limit=` (up to 200) and `?from=`, which is the last page's `next`, and `GET /groups` also
-takes `?build=`. Any other name in a query gets 400, and the call does nothing. Only `GET /healthz`
-ignores its query. An error is `{error, message}`.
+A list takes `?limit=`, from 1 to 200 and 50 by default, and `?from=`, which is the last page's `next`.
+`GET /groups` also takes `?build=`. Any other name in a query gets 400, except that `GET /healthz` ignores
+its query. An error is `{error, message}`.
 
-A new report gets 201, and a repeat gets 200. The answer has its `group`, `dump_wanted` and a `reason`:
+## Reporting a crash
 
-- **Wanted:** `first_dump`, `requested`, `new_model` or `new_build`. The laptop then has until
-  `expires_at`, six hours later, to finish uploading to `dump_id`.
-- **Not wanted:** the first that applies of `no_dump` if `dump_bytes` is 0, `too_large` if it's over
-  `max_dump_bytes`, `retired_build`, `nothing_new` and `no_room`, or for a repeat, `already_uploaded` or
-  `invitation_closed`.
+A new report gets 201, and a repeat gets 200. The answer has its `group`, `dump_wanted` and a `reason`.
 
-Reports share a group if the calls that aren't generic are the same, in order. A dump adds variety if its
-group has neither a dump nor an invitation for its model, or for its build. A report may be 1 MiB.
+- A dump is wanted as `first_dump`, `requested`, `new_model` or `new_build`. The laptop then has until
+  `expires_at` to finish uploading it to `dump_id`.
+- A dump is declined as `no_dump` if `dump_bytes` is 0, as `too_large` if that's over `max_dump_bytes`, or
+  else as `retired_build` if its build is retired, whatever its group lacks or has requested. Any other
+  that's declined gets `nothing_new`, or `no_room` if it's wanted but room can't be made.
+- A repeat whose invitation has ended gets `already_uploaded` or `invitation_closed`.
 
-When the store is full, dumps are chosen from the groups that have the most, until there is room. Those
-that still fit then stay, and the rest are displaced. NOTES.md has the details.
+A report that's repeated under the same `idempotency-key` header gets its first reply, with 201, even if
+its invitation has since ended.
+
+Recursions of different depths make different groups, and a report over 1 MiB gets 413 and isn't counted.
+So a laptop should shorten such a stack before it reports.
 
 ## Correcting a size
 
 A laptop may report an estimate, and pack its dump only once it's invited. Before it uploads, it sends
 the real size:
 
-    api $LAPTOP /invitations/$dump/size -X PUT --json '{"dump_bytes": 4}'
+    estimated=$(api $LAPTOP /reports --json '{"id": "crash-2", "model": "pro", "build": "24A1",
+      "calls": ["abort", "draw_window", "main"], "dump_bytes": 6}' | dump_id)
+    api $LAPTOP /invitations/$estimated/size -X PUT --json '{"dump_bytes": 4}'
 
-The reply is the invitation, as `GET /invitations` shows it. Only its size changes, and a repeat of the
-report still has to give the estimate. The same size or a smaller one is always accepted. A larger one
-gets 409 `too_large` if it's over `max_dump_bytes`, or 409 `no_room` if the increase doesn't fit in the
-free room, since a correction displaces nothing. So estimate a little high, but only a little: dumps that
-are displaced for the estimate don't come back.
+The reply is the invitation, as `GET /invitations` shows it. A repeat of the report still has to give the
+estimate. The same size or a smaller one is always accepted. A larger one gets 409 `too_large` if it's
+over `max_dump_bytes`, and otherwise 409 `no_room` if the increase doesn't fit in the free room, since a
+correction displaces nothing. So estimate a little high, but only a little: dumps that are displaced for
+the estimate don't come back.
 
 A laptop whose correction is refused should withdraw. Otherwise its invitation holds the room, and
 stands for its model and build, until it lapses:
 
-    api $LAPTOP /invitations/$dump -X DELETE
+    api $LAPTOP /invitations/$estimated -X DELETE
+
+## Downloading a dump
+
+Resuming a download takes both `Range` and `If-Range`, with the first reply's `etag`. `Range` alone gets
+the whole dump.
+
+A dump whose file is lost or damaged fails to download, and counts as held until it's deleted. So the
+administrator should delete it, to let its group get another.
 
 ## Retiring a build
 
+The administrator *retires* a build that's no longer tested, to free the room of its dumps. Start with a
+dry run, which only says what would be deleted:
+
     api $ADMIN /builds/retire --json '{"build": "24A1", "dry_run": true}'
 
-The reply has `dumps_deleted`, `bytes_freed` and `groups_emptied`, the number of groups that lost their
-last dump. `dry_run` goes in the body, and not in the URL. A dry run changes nothing. Without it, the
-build is marked as retired, so that no more of its dumps are invited, and the stored dumps of all retired
-builds are deleted for good. But a *live* group that would lose them all keeps its newest. A group is
-live if it has an open request, or a report counted under a build that isn't retired. If the call is cut
-short, repeat it.
+The reply has `dumps_deleted`, `bytes_freed` and `groups_emptied`, the number of groups that lose their
+last dump. `dry_run` goes in the body, and not in the URL. Without it, the build is marked as retired, so
+that no more of its dumps are invited, and the stored dumps of all retired builds are deleted for good.
+But a *live* group that would lose them all keeps its newest. A group is live if it has an open request,
+or a report counted under a build that isn't retired. If the call is cut short, repeat it.
 
 **Before a first retirement,** note that reports from before there were counts by build count under no
 build. They're still in their groups' totals, but they make no group live. So a crash that still happens
