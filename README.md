@@ -98,7 +98,7 @@ A new report gets 201, and a repeat gets 200. The answer has its `group`, `dump_
   `expires_at` to finish uploading it to `dump_id`.
 - A dump is declined as `no_dump` if `dump_bytes` is 0, as `too_large` if that's over `max_dump_bytes`, or
   else as `retired_build` if its build is retired, whatever its group lacks or has requested. Any other
-  that's declined gets `nothing_new`, or `no_room` if it's wanted but room can't be made.
+  gets `nothing_new` if it adds no variety and no request needs it, or `no_room` if room can't be made.
 - A repeat whose invitation has ended gets `already_uploaded` or `invitation_closed`.
 
 A report that's repeated under the same `idempotency-key` header gets its first reply, with 201, even if
@@ -155,104 +155,72 @@ retired build. Let the laptops report on the current builds for a while first, o
 each group that you want to keep a dump of, and look at `groups_emptied` in a dry run. Back up before
 the upgrade too, since the older release can't open the data once a new report has been counted.
 
-## What's proved, and what isn't
+## What's proved
 
-The proofs take the store's word for how its tables work. Those marked † rest on a total, or a
-remembered search for room, that's right in a new store and that every change keeps right. So they don't
-cover data that was already damaged.
+`stet prove --thorough` proves SPEC.md's three rules of every change that a route or a job can save:
 
-They're about what's saved, and not about HTTP. That a route acts on just what was sent, such as the
-limit, a request's count or the id to delete, and that its reply tells what it did, is only tested.
-Where a rule says that something succeeds, the store can still refuse to save it, as when the disk is
-full or a merge is too large.
+1. **Every distinct report is counted once.** A saved report is never forgotten, and adds exactly one to
+   its stack's count. A group's count is the sum over its stacks, also after a merge.
+2. **Stored dumps and outstanding invitations together never exceed the limit.** That counts the dumps'
+   bytes, and each file on the disk is a little larger.
+3. **A group's only dump is never displaced.** Only deleting it by its id, or retiring, can remove it.
 
-These are proved of every route and job, including any that's added later:
+These are proved of every change too:
 
-- No report is forgotten. A signature's count rises by one with each of its reports, and a group's
-  count is the sum over its signatures, also after a merge.†
-- The counts by build rise, in all, by one with each new report. None ever falls, and one only moves
-  in a merge, to the same build of the group that's joined.
-- The total size of the dumps and invitations never passes the limit.† That uploads that are still
-  arriving keep to it is only tested. It isn't a limit on the disk, where each file is a little larger
-  than its dump.
-- No group's last dump is removed, and no dump that would fit in the room left free. The only
-  exceptions are the one dump that a `DELETE` removes, and retiring.
-- A change that invites a dump removes no dump of that dump's group.
+- The counts by build rise, in all, by one with each new report. None falls, except to move in a merge.
+- No dump is displaced if it would fit in the room left free, or for a dump of its own group.
+- A dump is only invited if it adds variety or matches a request that still needs it, and never if it's
+  empty, too large or of a retired build. Each upload counts toward its request, which nothing raises.
+- A dump is only stored by its invited laptop, in time and at the size that's reserved. After that, only
+  a merge changes it, by moving it.
+- An invitation stands until it's used, lapses, or is withdrawn by its laptop or the administrator. Only
+  its laptop corrects it. Neither a withdrawal nor a correction costs a stored dump.
 - Retiring deletes only dumps of retired builds, and never a live group's last.
-- A dump is only stored by its invited laptop, in time and at the size that its invitation then has.
-  After that its file and details never change, except that it follows its group in a merge.
-- An invitation stands until it's used, lapses, or is withdrawn by its own laptop or the administrator,
-  and changes only in a merge or a correction. A change that withdraws one touches no stored dump.
-- Only its own laptop changes an invitation's size, and only while it's open. A change that does so
-  touches nothing else about it, and no stored dump, count, request or other invitation.
-- No invitation goes out for a dump that's empty, over the largest size or of a retired build. None
-  grows to a size over the largest.
-- A dump is invited only if its group lacks its model or its build, or it matches the group, model and
-  build of an open request.
-- A request never brings more dumps than it asked for. An invitation for it only goes out while it
-  needs more than it has been promised, each upload takes one off, and nothing raises or widens it.
-- A dump's file is only read out by a download, which sends nothing to a role below an engineer's. The
-  role is checked on every call. Finding a token's role is only tested.
 
-These are proved of the functions that today's routes call. They count a lapsed invitation until it has
-been cleared away, and that the routes clear those first is only tested. A *spare* dump is one that can
-go and still leave its group with a dump.
+These are proved of the functions that today's routes call:
 
-- A report with a new id adds exactly one to its group's count, and to that group's count of its
-  build, whatever is decided about its dump. A repeat changes nothing. Telling a repeat from another
-  crash with the same id is only tested.
-- A new report gets `no_dump` if its size is 0, `too_large` if that's over the largest size, and
-  otherwise `retired_build` if its build is retired, with no search for room and no change to a dump,
-  an invitation or a request.
-- Any other dump that adds variety, or that a request still needs, is always invited if there's free
-  room. One that does neither is declined as `nothing_new`.
-- A report displaces nothing if it's declined, or if there's free room for its dump, and nor does a
-  refused limit. Only a group's first dump or a lower limit displaces an extra. A dump that nobody
-  requested leaves each group that gives way with at least as many as its own will have.
-- No report displaces a dump of its own group.
-- A report only gets `no_room`, and a limit is only refused, if displacing as many dumps as it may, up
-  to 1,000, can still leave too little room.† Where sizes differ, another choice of dumps might have
-  freed enough. That a lower limit may displace any spare dump is only tested.
-- A limit only gets `step_too_large` if more than 1,000 dumps are spare.†
-- Once the invited laptop's dump has arrived, it's accepted if it's in time, of the right size and not
-  already stored.
-- A withdrawal succeeds just if the invitation is open, and the caller is its laptop or the
-  administrator. It frees exactly that invitation's room, and changes no other invitation, and no
-  dump, count or request.
-- A correction succeeds just if the invitation is open and the caller's, and the size is either no
-  larger than before, or within the largest size with an increase that fits in the free room. It sets
-  just that size, and moves the room in use by the difference. One that's refused changes nothing, and
-  which error it gets is only tested.
-- A merge moves all of a group's signatures, dumps, invitations and requests to the target, otherwise
-  unchanged, and adds its count and its counts by build to the target's. Other groups' stay as they
-  were.
-- Retiring finds every stored dump of a retired build, and works in batches. A batch deletes all of its
-  dumps, except that a live group with only dumps of retired builds keeps its newest. It totals the
-  dumps and bytes that it deleted, and changes no count, invitation or request. Running and adding up
-  all the batches, `groups_emptied` and the dry run are only tested.
+- A report with a new id adds one to its group, and one under its build. A repeat changes nothing.
+- A new report gets `no_dump`, `too_large`, `retired_build` or `nothing_new` just when this page says. Any
+  other is invited if there's free room, and then displaces nothing. Nor does one that's declined.
+- A report displaces an extra only for a group's first dump. A dump that nobody requested leaves each
+  group that gives way with at least as many as its own will have.
+- A search for room only fails if taking as many dumps as it may, up to 1,000, can leave too little.
+  Where sizes differ, another choice of dumps might have freed enough. A limit only gets `step_too_large`
+  if more than 1,000 dumps are spare.
+- The invited laptop's dump is accepted if it has arrived in time, is of the right size and isn't already
+  stored.
+- A withdrawal or a correction succeeds just if the invitation is open and this page allows it. It changes
+  the room in use by exactly the bytes that it frees or adds.
+- A merge moves all of a group's counts, stacks, dumps, invitations and requests, and no other group's.
+- A batch of retiring deletes all of its dumps that may go, and reports their number and bytes.
 
-These are checked on every change, which isn't saved if one fails: only the administrator sets the
-limit or the largest size, deletes a dump, or retires or restores a build, and only an engineer or the
-administrator adds a request.
+The proofs take the store's word for how its tables work. Those about totals and searches show that each
+change keeps right what's right in a new store, so they don't cover data that was already damaged. Where
+they say that something succeeds, the store can still refuse to save it, as when the disk is full.
 
-The rest is only tested:
+Some roles are checked as the server runs. Every download checks for at least an engineer. No change is
+saved that adds a request without that role, or that sets the limit or the largest size, deletes a dump,
+or retires or restores a build without the administrator's.
 
-- which reports share a group, and which `reason` a wanted dump is given
-- the order in which spare dumps are chosen and then allowed to stay, and that a remembered search
-  gives just the answer that a new one would
-- that the oldest request is served first, and that a request stays open until it's met or canceled
-- that an invitation lasts six hours, and that its uploads are cut off when it lapses, is withdrawn or
-  shrinks
-- that a call with an unknown name in its query is refused before its route runs
-- what the lists show, which sizes get 400, and who may call the other routes
-- that a download has the uploaded bytes, and that no reply to a laptop or a stranger depends on them
+## What's only tested
 
-The tests compare generated steps with a plain model, which works out each decision and each displaced
-dump for itself. They also break each stored rule on purpose, race callers against each other, and
-simulate crashes and disk faults.
-test/large.py runs the built server with the largest reports, a large dump, and a withdrawal and a
-correction during an upload. test/retiring.py retires 20,000 dumps while reports arrive, with a kill
-partway through, and test/old_data.py opens data that was saved before there were counts by build.
-test/bursts.py times bursts of 2,000 reports that get `no_room`, and test/ranking.py the lists of 200,000
-groups by build. slow/large_build.py retires 300,000 dumps. It takes minutes, so run it by hand, as its
-first lines say.
+No proof covers the following, so they rest on tests.
+
+- **HTTP.** A route acts on just what was sent, and its reply, error or list is right. An unknown name in
+  a query is refused. A token gets its own role, and the other routes refuse a role that's too low.
+- **Reports.** The right reports share a group, and a repeat is told from another crash with the same id.
+  A wanted dump gets the right `reason`.
+- **Requests.** The oldest is served first, and each stays open until it's met or canceled.
+- **Making room.** Dumps are chosen in the order that NOTES.md gives, and a lower limit may take any spare
+  one. A remembered search gives just the answer that a new one would.
+- **Invitations.** One lasts six hours, and counts for nothing once it has lapsed. An upload that's still
+  arriving keeps to its room, and is cut off when that goes.
+- **Downloads.** One has the uploaded bytes, and no reply to a laptop or a stranger depends on them.
+- **Retiring.** All the batches are run and added up, and `groups_emptied` is right. A dry run changes
+  nothing, and gives the totals that retiring would.
+
+`stet test --thorough --scripts` runs the tests. They compare generated steps with a plain model, break
+each stored rule on purpose, race callers against each other, and simulate crashes and disk faults. The
+scripts in test/ run the built server on old data, large reports and dumps, bursts of 2,000 reports, lists
+of 200,000 groups and a retirement of 20,000 dumps. slow/large_build.py retires 300,000. It takes minutes,
+so run it by hand, as its first lines say.
