@@ -72,7 +72,9 @@ Sizes:
   size and the largest size start at 1. One that's null or out of range gets 400, and so does a report
   or a correction that has none.
 - Until it's set, the largest size is the greatest that it may be, also in data from before there was
-  one.
+  one. It only bounds invitations as they go out or grow.
+- A dump that's empty, too large or of a retired build is declined with no search for room, and so as
+  quickly as one that adds nothing new.
 - A size is believed, up to the largest size. So a wrong one below that can still displace spare dumps,
   and hold their room until its invitation lapses or is withdrawn.
 - `PUT /storage` keeps a value that's left out, and gets 400 if both are. If the limit is refused, the
